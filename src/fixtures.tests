@@ -1,0 +1,22 @@
+// Values that several modules' tests start from.
+import ./geometry { Line, Point }
+import ./heat { Plate }
+
+pub fn steel(thickness: F64) -> Plate {
+  Plate {
+    thickness,
+    conductivity: 0.041,
+    heat_capacity: 0.0045,
+    surface_loss: 15e-6,
+    ambient: 20.0,
+  }
+}
+
+// A line that starts on the y axis and runs to the right.
+pub fn level_line(y: F64, length: F64) -> Line {
+  Line { from: Point { x: 0.0, y }, to: Point { x: length, y } }
+}
+
+pub fn is_within(share: F64, actual: F64, expected: F64) -> Bool {
+  (actual - expected).abs() <= share * expected.abs()
+}

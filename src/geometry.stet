@@ -1,0 +1,28 @@
+// Positions on the plate's top face, in millimetres.
+
+pub data Point { x: F64, y: F64 }
+
+pub data Line { from: Point, to: Point }
+
+// Where a point lies, measured along a line from its start, and square to it.
+pub data Offset { along: F64, across: F64 }
+
+pub fn Line.length(self) -> F64 {
+  (run, rise) = (@to.x - @from.x, @to.y - @from.y)
+  (run * run + rise * rise).sqrt()
+}
+
+// The line must have a length.
+pub fn Line.offset_of(self, point: Point) -> Offset {
+  (run, rise) = (@to.x - @from.x, @to.y - @from.y)
+  (x, y) = (point.x - @from.x, point.y - @from.y)
+  length = @length()
+  Offset { along: (x * run + y * rise) / length, across: (y * run - x * rise) / length }
+}
+
+test "a point is measured from a sloping line" {
+  line = Line { from: Point { x: 1.0, y: 1.0 }, to: Point { x: 4.0, y: 5.0 } }
+  expect line.length() == 5.0
+  expect line.offset_of(line.to) == Offset { along: 5.0, across: 0.0 }
+  expect line.offset_of(Point { x: -6.0, y: 0.0 }) == Offset { along: -5.0, across: 5.0 }
+}

@@ -1,0 +1,91 @@
+// How heat spreads through a wide, flat plate that loses it to the air from both faces.
+//
+// A joule that's put in at one spot spreads out as a Gaussian, which is known exactly. The plate's
+// properties are taken as constant, so the effects of all such joules add up, and a moving source
+// is their integral over the time that it burned. Units are mm, s, J and K.
+import math { pi, tau }
+import ./geometry { Line, Offset, Point }
+
+pub data Plate {
+  thickness: F64,
+  conductivity: F64,   // W/(mm K)
+  heat_capacity: F64,  // J/(mm³ K)
+  surface_loss: F64,   // W/(mm² K), from each face
+  ambient: F64,        // °C
+}
+
+// Heat that travels steadily from one end of a line to the other.
+pub data Source { line: Line, start: F64, duration: F64, watts: F64 }
+
+// The standard deviation of the arc's heat about its centre. A true point would be infinitely hot.
+const arc_radius = 2.0
+
+// Heat is left out once distance and cooling have thinned it by e to this power, which is 10^13.
+const negligible_decay = 30.0
+
+// The three-point Gauss-Legendre rule on 0 to 1, as positions and weights.
+const quadrature = [
+  (0.1127016653792583, 5.0 / 18.0),
+  (0.5, 8.0 / 18.0),
+  (0.8872983346207417, 5.0 / 18.0),
+]
+
+fn Plate.diffusivity(self) -> F64 { @conductivity / @heat_capacity }
+
+// The share of the plate's heat that the air takes each second.
+fn Plate.loss_rate(self) -> F64 { 2.0 * @surface_loss / (@heat_capacity * @thickness) }
+
+// The variance of heat that was put in `age` seconds ago, in each direction.
+fn Plate.variance(self, age: F64) -> F64 { arc_radius * arc_radius + 2.0 * @diffusivity() * age }
+
+// How much hotter the top face is than the mean through the thickness, as a ratio. The heat
+// reflects between the faces, and each of the two series for that needs few terms on its side of 1.
+fn Plate.surface_factor(self, variance: F64) -> F64 {
+  evenness = pi * pi * variance / (2.0 * @thickness * @thickness)
+  if evenness > negligible_decay { return 1.0 }
+  if evenness < 1.0 {
+    return (pi / evenness).sqrt() * (1.0 + 2.0 * (-pi * pi / evenness).exp())
+  }
+
+  mode = (-evenness).exp()
+  1.0 + 2.0 * (mode + mode.powi(4) + mode.powi(9))
+}
+
+// The rise at `offset` for each joule that the source put in `age` seconds ago, when it had done
+// the share `progress` of its work.
+fn Plate.rise_per_joule(self, length: F64, offset: Offset, age: F64, progress: F64) -> F64 {
+  variance = @variance(age)
+  along = offset.along - length * progress
+  decay = (along * along + offset.across * offset.across) / (2.0 * variance) + @loss_rate() * age
+  @surface_factor(variance) * (-decay).exp() / (tau * variance * @heat_capacity * @thickness)
+}
+
+// How much `source` has raised the top face's temperature at `point` by `time`.
+pub fn Plate.rise(self, source: Source, point: Point, time: F64) -> F64 {
+  elapsed = time - source.start
+  if elapsed <= 0.0 { return 0.0 }
+
+  length = source.line.length()
+  offset = source.line.offset_of(point)
+  past_end = max(max(-offset.along, offset.along - length), 0.0)
+  distance_decay =
+    (past_end * past_end + offset.across * offset.across) / (2.0 * @variance(elapsed))
+
+  // Older heat is smoother, so the slices of time grow with age. In each, the heat's variance grows
+  // by at most half, and the source moves by about one standard deviation.
+  var total = 0.0, age = max(elapsed - source.duration, 0.0)
+  while age < elapsed and distance_decay + @loss_rate() * age < negligible_decay {
+    variance = @variance(age)
+    slice = min(variance / (4.0 * @diffusivity()), variance.sqrt() * source.duration / length)
+    end = min(age + slice, elapsed)
+    for (position, weight) in quadrature {
+      sample_age = age + (end - age) * position
+      progress = (elapsed - sample_age) / source.duration
+      total += weight * (end - age) * @rise_per_joule(length, offset, sample_age, progress)
+    }
+
+    age = end
+  }
+
+  source.watts * total
+}

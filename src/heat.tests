@@ -1,0 +1,62 @@
+import ./fixtures { is_within, level_line, steel }
+import ./plain_heat
+
+// 1 kJ/mm at 10 mm/s, which passes x = 500 at 50 s.
+const long_arc = Source {
+  line: level_line(0.0, 1000.0),
+  start: 0.0,
+  duration: 100.0,
+  watts: 10_000.0,
+}
+
+const middle = Point { x: 500.0, y: 0.0 }
+
+test "a thick plate cools as Rosenthal's formula says" {
+  age = each(20.0, 60.0, 200.0)
+  plate = Plate { ..steel(500.0), surface_loss: 0.0 }
+  expect is_within(0.02, plate.rise(long_arc, middle, 50.0 + age), 1000.0 / (tau * 0.041 * age))
+}
+
+test "a thin plate cools as Rosenthal's formula says" {
+  age = each(20.0, 60.0, 200.0)
+  plate = Plate { ..steel(4.0), surface_loss: 0.0 }
+  expected = 1000.0 / (4.0 * (4.0 * pi * 0.041 * 0.0045 * age).sqrt())
+  expect is_within(0.01, plate.rise(long_arc, middle, 50.0 + age), expected)
+}
+
+test "the plate holds all the heat that the air hasn't taken" {
+  plate = steel(10.0)
+  arc = Source { line: level_line(0.0, 100.0), start: 0.0, duration: 20.0, watts: 5000.0 }
+  var joules = 0.0
+  for x in -600..=700 by 20 {
+    for y in -600..=600 by 20 {
+      joules += plate.rise(arc, Point { x: F64(x), y: F64(y) }, 610.0) * 20.0 * 20.0 * 10.0 * 0.0045
+    }
+  }
+
+  // The air takes 2 × 15e-6 / (0.0045 × 10) of it each second, which is one part in 1,500.
+  expect is_within(0.001, joules, 100_000.0 * (-600.0 / 1500.0).exp())
+}
+
+test "a source does nothing before it starts" {
+  expect steel(10.0).rise(long_arc, long_arc.line.from, each(-5.0, 0.0)) == 0.0
+}
+
+type Nearby = Int where -100 <= it <= 100
+type Small = Int where 1 <= it <= 60
+
+test "agrees with the plain version, during a pass and after it" (
+  thickness: Small,
+  end: (Small, Nearby),
+  duration: Small,
+  place: (Nearby, Nearby),
+  time: (Small, Small),
+) {
+  plate = steel(F64(thickness))
+  line = Line { from: Point { x: -5.0, y: 3.0 }, to: Point { x: F64(end.0), y: F64(end.1) } }
+  source = Source { line, start: 2.0, duration: F64(duration), watts: 4000.0 }
+  point = Point { x: F64(place.0), y: F64(place.1) }
+  seconds = F64(time.0 * time.1) / 2.0
+  expected = plain_heat.rise(plate, source, point, seconds, 5000)
+  expect plate.rise(source, point, seconds).is_near(expected, 0.001 + expected / 5000.0)
+}
