@@ -20,3 +20,8 @@ pub fn level_line(y: F64, length: F64) -> Line {
 pub fn is_within(share: F64, actual: F64, expected: F64) -> Bool {
   (actual - expected).abs() <= share * expected.abs()
 }
+
+// A table of seams, with its header.
+pub fn table_of(rows: [Str]) -> Text {
+  "seam,x1_mm,y1_mm,x2_mm,y2_mm,passes,speed_mm_min,heat_kj_mm,min_c,max_c\n{rows.join("\n")}\n"
+}

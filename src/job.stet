@@ -1,0 +1,11 @@
+// What has to be welded, and how.
+import ./geometry { Line }
+
+// The temperatures at which a pass may start, in °C. Both ends count as inside.
+pub data Window { min: F64, max: F64 }
+
+// `seconds` is how long the arc takes to travel along `line`, and `watts` is its power.
+pub data Pass { line: Line, seconds: F64, watts: F64, window: Window }
+
+// The passes are in the order in which they have to be welded.
+pub data Seam { name: Text, passes: List<Pass> }

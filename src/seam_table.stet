@@ -1,0 +1,78 @@
+// Reads the seams from CSV. A row is a run of equal passes, and a later row with the same name adds
+// more passes to that seam.
+import csv
+import system
+import unicode
+import ./geometry { Line, Point }
+import ./job { Pass, Seam, Window }
+
+// These ranges are far wider than any real weld needs. They keep the arithmetic finite.
+type Coordinate = F64 where -1e6 <= it <= 1e6, "must be from -1000000 to 1000000"
+type Speed = F64 where 1.0 <= it <= 1e5, "must be from 1 to 100000"
+type HeatInput = F64 where 0.001 <= it <= 100.0, "must be from 0.001 to 100"
+type Celsius = F64 where -273.0 <= it <= 1500.0, "must be from -273 to 1500"
+type PassCount = Int where 1 <= it <= 1000
+
+data Row {
+  seam: Text,
+  x1_mm: Coordinate,
+  y1_mm: Coordinate,
+  x2_mm: Coordinate,
+  y2_mm: Coordinate,
+  passes: PassCount,
+  speed_mm_min: Speed,
+  heat_kj_mm: HeatInput,
+  min_c: Celsius,
+  max_c: Celsius,
+}
+
+Row is csv.Csv
+
+pub type TableError =
+  | no_seams
+  | no_name(line: Int)
+  | no_length(line: Int, seam: Text)
+  | backward_window(line: Int, seam: Text)
+
+pub TableError is Shown {
+  fn text(self) -> LogLine {
+    system.unquoted_line(match self {
+      :no_seams => "the table has no seams"
+      :no_name(line) => "line {line}: the seam has no name"
+      :no_length(line, seam) => "line {line}: seam \"{seam}\" starts and ends at the same point"
+      :backward_window(line, seam) => "line {line}: seam \"{seam}\" has min_c above max_c"
+    })
+  }
+}
+
+fn Row.pass(self, line_number: Int) -> Pass {
+  line = Line { from: Point { x: @x1_mm, y: @y1_mm }, to: Point { x: @x2_mm, y: @y2_mm } }
+  if line.length() == 0.0 { fail TableError.no_length(line_number, @seam) }
+  if @min_c > @max_c { fail TableError.backward_window(line_number, @seam) }
+
+  Pass {
+    line,
+    seconds: 60.0 * line.length() / @speed_mm_min,
+    watts: 1000.0 * @heat_kj_mm * @speed_mm_min / 60.0,
+    window: Window { min: @min_c, max: @max_c },
+  }
+}
+
+// Returns the seams in the order in which they're first named.
+pub fn parse(text: Str) -> List<Seam> {
+  var reader = csv.named_reader(text, ','), seams = Map<Text, Seam>()
+  reader.rename_columns(name => name.trim().lower_ascii())
+  while reader.next() {
+    if reader.row.all(cell => cell.is_blank()) { continue }  // A spreadsheet's empty row.
+    row = reader.decode<Row>(csv.RecordOptions { trim_cells: true })
+    key = unicode.name_key(row.seam)
+    if key.is_empty() { fail TableError.no_name(reader.line) }
+
+    pass = row.pass(reader.line)
+    edit seam = seams.get_or_insert(key, Seam { name: row.seam, passes: [] })
+    seam.passes.grow_by(row.passes, pass)
+  }
+
+  if seams.is_empty() { fail TableError.no_seams }
+  seams.values()
+}

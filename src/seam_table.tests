@@ -1,0 +1,59 @@
+import ./fixtures { table_of }
+
+fn complaint(rows: [Str]) -> Text {
+  _ = parse(table_of(rows)) catch e { return "{e}" }
+  "accepted"
+}
+
+test "a row becomes passes with a duration and a power" {
+  pass = Pass {
+    line: Line { from: Point { x: 10.0, y: -20.0 }, to: Point { x: 190.0, y: 220.0 } },
+    seconds: 90.0,
+    watts: 5000.0,
+    window: Window { min: 100.0, max: 250.0 },
+  }
+
+  expect parse(table_of(["web,10,-20,190,220,2,200,1.5,100,250"]))
+    == [Seam { name: "web", passes: [pass, pass] }]
+}
+
+test "rows with one name make one seam, in the order of the rows" {
+  seams = parse(table_of([
+    "Web,0,0,100,0,1,100,1,0,250",
+    "chord,0,50,100,50,1,300,1,0,250",
+    ",,,,,,,,,",
+    " web ,100,0,0,0,2,200,1,0,250",
+  ]))
+  expect seams.map(seam => seam.name) == ["Web", "chord"]
+  expect seams[0].passes.map(pass => pass.seconds) == [60.0, 30.0, 30.0]
+}
+
+test "a spreadsheet's export may reorder, capitalize and add columns" {
+  exported = "\u{feff}Max_C, min_c,note,seam,x1_mm,y1_mm,x2_mm,y2_mm,passes,speed_mm_min,heat_kJ_mm"
+    + "\r\n250,0,root,a,0,0,100,0,1,100,1\r\n"
+  expect parse(exported) == parse(table_of(["a,0,0,100,0,1,100,1,0,250"]))
+}
+
+test "a mistake is reported with its line" {
+  expect complaint([]) == "the table has no seams"
+  expect complaint([" ,0,0,1,0,1,100,1,0,250"]) == "line 2: the seam has no name"
+  expect complaint(["a,5,5,5,5,1,100,1,0,250"])
+    == `line 2: seam "a" starts and ends at the same point`
+  expect complaint(["a,0,0,1,0,1,100,1,0,250", "b,0,0,1,0,1,100,1,250,100"])
+    == `line 3: seam "b" has min_c above max_c`
+}
+
+test "a number that's out of range is refused, by its column" {
+  (row, column) = each(
+    ("a,NaN,0,1,0,1,100,1,0,250", "x1_mm"),
+    ("a,0,0,1,1e300,1,100,1,0,250", "y2_mm"),
+    ("a,0,0,1,0,0,100,1,0,250", "passes"),
+    ("a,0,0,1,0,1.5,100,1,0,250", "passes"),
+    ("a,0,0,1,0,1,0,1,0,250", "speed_mm_min"),
+    ("a,0,0,1,0,1,100,1200,0,250", "heat_kj_mm"),
+    ("a,0,0,1,0,1,100,1,,250", "min_c"),
+    ("a,0,0,1,0,1,100,1,0,inf", "max_c"),
+  )
+  expect parse(table_of([row])) fails csv.RecordError { line: 2, .. }
+  expect complaint([row]).contains(column)
+}
