@@ -1,6 +1,7 @@
 // Values that several modules' tests start from.
 import ./geometry { Line, Point }
 import ./heat { Plate }
+import ./job { Pass, Window }
 
 pub fn steel(thickness: F64) -> Plate {
   Plate {
@@ -15,6 +16,11 @@ pub fn steel(thickness: F64) -> Plate {
 // A line that starts on the y axis and runs to the right.
 pub fn level_line(y: F64, length: F64) -> Line {
   Line { from: Point { x: 0.0, y }, to: Point { x: length, y } }
+}
+
+// 100 mm at 1.5 kJ/mm.
+pub fn short_pass(y: F64, min: F64, max: F64) -> Pass {
+  Pass { line: level_line(y, 100.0), seconds: 25.0, watts: 6000.0, window: Window { min, max } }
 }
 
 pub fn is_within(share: F64, actual: F64, expected: F64) -> Bool {

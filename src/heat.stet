@@ -35,6 +35,10 @@ fn Plate.diffusivity(self) -> F64 { @conductivity / @heat_capacity }
 // The share of the plate's heat that the air takes each second.
 fn Plate.loss_rate(self) -> F64 { 2.0 * @surface_loss / (@heat_capacity * @thickness) }
 
+// The seconds after which nothing more will change: the air has taken all but 3 parts in 10 million
+// of any heat.
+pub fn Plate.settling_time(self) -> F64 { 15.0 / @loss_rate() }
+
 // The variance of heat that was put in `age` seconds ago, in each direction.
 fn Plate.variance(self, age: F64) -> F64 { arc_radius * arc_radius + 2.0 * @diffusivity() * age }
 
