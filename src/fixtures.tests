@@ -1,7 +1,8 @@
 // Values that several modules' tests start from.
 import ./geometry { Line, Point }
 import ./heat { Plate }
-import ./job { Pass, Window }
+import ./job { Job, Pass, Window }
+import ./seam_table
 
 pub fn steel(thickness: F64) -> Plate {
   Plate {
@@ -30,4 +31,9 @@ pub fn is_within(share: F64, actual: F64, expected: F64) -> Bool {
 // A table of seams, with its header.
 pub fn table_of(rows: [Str]) -> Text {
   "seam,x1_mm,y1_mm,x2_mm,y2_mm,passes,speed_mm_min,heat_kj_mm,min_c,max_c\n{rows.join("\n")}\n"
+}
+
+// These rows, on a 10 mm plate.
+pub fn job_of(rows: [Str]) -> Job {
+  Job { plate: steel(10.0), seams: seam_table.parse(table_of(rows)), changeover: 20 }
 }

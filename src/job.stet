@@ -1,5 +1,6 @@
 // What has to be welded, and how.
 import ./geometry { Line }
+import ./heat { Plate }
 
 // The temperatures at which a pass may start, in °C. Both ends count as inside.
 pub data Window { min: F64, max: F64 }
@@ -9,3 +10,8 @@ pub data Pass { line: Line, seconds: F64, watts: F64, window: Window }
 
 // The passes are in the order in which they have to be welded.
 pub data Seam { name: Text, passes: List<Pass> }
+
+pub type Changeover = Int where 0 <= it <= 86_400
+
+// `changeover` is the seconds that the welder needs after each pass, to clean it and move on.
+pub data Job { plate: Plate, seams: List<Seam>, changeover: Changeover }

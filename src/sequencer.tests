@@ -1,0 +1,103 @@
+import ./fixtures { job_of, steel }
+import ./geometry { Line, Point }
+import ./heat { Source }
+import ./job { Pass, Seam, Window }
+import ./plain_heat
+
+fn order(schedule: Schedule) -> Text {
+  schedule.steps.map(step => "{schedule.job.seams[step.seam].name}{step.number + 1}").join(" ")
+}
+
+test "a seam cools while another is welded" {
+  schedule = plan(job_of(["a,0,0,100,0,2,240,1.5,0,200", "b,0,500,100,500,2,240,1.5,0,200"]))
+  expect order(schedule) == "a1 b1 a2 b2"
+  expect schedule.steps.map(step => step.start.time) == [0, 45, 90, 135]
+}
+
+test "the seam with the most passes left goes first" {
+  schedule = plan(job_of(["a,0,0,100,0,1,240,1.5,0,200", "b,0,500,100,500,2,240,1.5,0,200"]))
+  expect order(schedule) == "b1 a1 b2"
+  expect schedule.idle_seconds() == 0
+}
+
+test "a seam that a neighbour has heated is passed over" {
+  schedule = plan(job_of([
+    "a,0,0,100,0,1,240,1.5,0,100",
+    "near,90,5,190,5,1,240,1.5,0,100",
+    "far,0,500,100,500,1,240,1.5,0,100",
+  ]))
+  expect order(schedule) == "a1 far1 near1"
+}
+
+test "every seam that's stuck is reported, and no other" {
+  job = job_of([
+    "hot,0,0,100,0,1,240,1.5,0,15",
+    "fine,0,500,100,500,2,240,1.5,0,250",
+    "later,0,900,100,900,1,240,1.5,0,250",
+    "later,0,900,100,900,2,240,1.5,1400,1500",
+  ])
+  expect plan(job) fails Unreachable {
+    seams: [
+      Stuck { seam: 0, number: 0, obstacle: :too_hot },
+      Stuck { seam: 2, number: 1, obstacle: :too_cold },
+    ],
+  }
+}
+
+// Generated seams lie on a small grid, so that they often touch, cross and overlap.
+type Cell = Int where 0 <= it <= 3
+type Few = Int where 1 <= it <= 3
+data Sketch { from: (Cell, Cell), run: Few, rise: Cell, passes: Few, heat: Few, max: Few }
+type Sketches = List<Sketch> where it.size <= 5
+
+fn Sketch.seam(self) -> Seam {
+  from = Point { x: 40.0 * F64(@from.0), y: 40.0 * F64(@from.1) }
+  to = Point { x: from.x + 40.0 * F64(@run), y: from.y - 40.0 * F64(@rise) }
+  window = Window { min: 0.0, max: 20.0 + 50.0 * F64(@max) }
+  passes = List.filled_by(@passes, number => Pass {
+    line: if number % 2 == 0 { Line { from, to } } else { Line { from: to, to: from } },
+    seconds: 12.5 * F64(@run + number),
+    watts: 2000.0 * F64(@heat),
+    window,
+  })
+
+  Seam { name: "seam", passes }
+}
+
+fn sketched_job(sketches: [Sketch], thickness: Few, changeover: Cell) -> Job {
+  Job {
+    plate: steel(4.0 * F64(thickness * thickness)),
+    seams: sketches.map(sketch => sketch.seam()),
+    changeover: 10 * changeover,
+  }
+}
+
+// Welds the steps again in the plain heat model, and holds them to the rules in NOTES.md.
+fn expect_rules_hold(job: Job, steps: [Step]) {
+  for at, seam in job.seams {
+    expect steps.filter(step => step.seam == at).map(step => step.pass) == seam.passes
+  }
+
+  var sources = List<Source>(), free_at = 0.0
+  for step in steps {
+    (pass, start) = (step.pass, F64(step.start.time))
+    expect start >= free_at
+
+    celsius = job.plate.ambient
+      + sources.sum(source => plain_heat.rise(job.plate, source, pass.line.from, start, 500))
+    expect step.start.celsius.is_near(celsius, 0.1)
+    expect pass.window.min <= step.start.celsius <= pass.window.max
+
+    sources.push(Source { line: pass.line, start, duration: pass.seconds, watts: pass.watts })
+    free_at = start + pass.seconds + F64(job.changeover)
+  }
+}
+
+test "any job whose windows can be reached gets a plan that keeps the rules" (
+  sketches: Sketches,
+  thickness: Few,
+  changeover: Cell,
+) {
+  job = sketched_job(sketches, thickness, changeover)
+  expect_rules_hold(job, plan(job).steps)
+}
