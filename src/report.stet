@@ -1,0 +1,80 @@
+// Words a plan, or the reason that there's none, for the person who asked.
+import unicode
+import ./job { Job, Window }
+import ./schedule { Schedule }
+import ./sequencer { Stuck }
+import ./step { Step }
+
+// As m:ss, or h:mm:ss from an hour on.
+fn clock(seconds: Int) -> Text {
+  (hours, minutes, rest) = (seconds / 3600, seconds / 60 % 60, (seconds % 60).zero_pad(2))
+  if hours == 0 { "{minutes}:{rest}" } else { "{hours}:{minutes.zero_pad(2)}:{rest}" }
+}
+
+expect [0, 59, 60, 3599, 3605].map(clock) == ["0:00", "0:59", "1:00", "59:59", "1:00:05"]
+
+fn range_text(window: Window) -> Text { "{window.min} to {window.max}" }
+
+table Column | heading: Str | align: unicode.Align {
+  position   | "step"       | :right
+  seam       | "seam"       | :left
+  pass       | "pass"       | :right
+  wait       | "wait"       | :right
+  start      | "start"      | :right
+  celsius    | "at °C"      | :right
+  window     | "window °C"  | :right
+  arc        | "arc"        | :right
+}
+
+fn cell(schedule: Schedule, position: Int, step: Step, column: Column) -> Text {
+  seam = schedule.job.seams[step.seam]
+  match column {
+    :position => "{position + 1}"
+    :seam => seam.name
+    :pass => "{step.number + 1}/{seam.passes.size}"
+    :wait => if step.wait() == 0 { "-" } else { clock(step.wait()) }
+    :start => clock(step.start.time)
+    :celsius => step.start.celsius.to_fixed(1)
+    :window => range_text(step.pass.window)
+    :arc => clock(step.arc_seconds())
+  }
+}
+
+fn sequence_table(schedule: Schedule) -> Text {
+  var rows: List<List<Text>> = [Column.all.map(column => "{column.heading}")]
+  for position, step in schedule.steps {
+    rows.push(Column.all.map(column => cell(schedule, position, step, column)))
+  }
+
+  unicode.format_table(rows, Column.all.map(column => column.align))
+}
+
+fn totals_table(schedule: Schedule) -> Text {
+  steps = schedule.steps
+  last = steps.last() else panic("a table of seams has a pass")
+  totals = [
+    ("Welding", steps.sum(step => step.arc_seconds())),
+    ("Changeovers", (steps.size - 1) * schedule.job.changeover),
+    ("Waiting", steps.sum(step => step.wait())),
+    ("Total", last.end()),
+  ]
+  unicode.format_table(totals.map(((name, seconds)) => ["{name}", clock(seconds)]), [:left, :right])
+}
+
+pub fn plan_text(schedule: Schedule) -> Text {
+  plate = schedule.job.plate
+  heading = "{schedule.steps.size.with_noun("pass", "passes")} on a {plate.thickness} mm plate, "
+    + "in air at {plate.ambient} °C\n"
+  [heading, sequence_table(schedule), totals_table(schedule)].join("\n")
+}
+
+pub fn stuck_text(job: Job, stuck: Stuck) -> Text {
+  seam = job.seams[stuck.seam]
+  window = range_text(seam.passes[stuck.number].window)
+  reason = match stuck.obstacle {
+    :too_hot => "it can't cool that far in air at {job.plate.ambient} °C"
+    :too_cold => "nothing warms it that far"
+  }
+
+  "seam \"{seam.name}\", pass {stuck.number + 1}, can't reach {window} °C: {reason}"
+}
