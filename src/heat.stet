@@ -14,11 +14,14 @@ pub data Plate {
   ambient: F64,        // °C
 }
 
-// Heat that travels steadily from one end of a line to the other.
-pub data Source { line: Line, start: F64, duration: F64, watts: F64 }
+// An arc travels steadily from one end of its line to the other. A torch is played evenly over all
+// of it. `radius` is the standard deviation of the heat about its centre, as it goes in.
+pub table Tool | radius: F64 {
+  arc          | 2.0
+  torch        | 25.0
+}
 
-// The standard deviation of the arc's heat about its centre. A true point would be infinitely hot.
-const arc_radius = 2.0
+pub data Source { tool: Tool, line: Line, start: F64, duration: F64, watts: F64 }
 
 // Heat is left out once distance and cooling have thinned it by e to this power, which is 10^13.
 const negligible_decay = 30.0
@@ -40,7 +43,9 @@ fn Plate.loss_rate(self) -> F64 { 2.0 * @surface_loss / (@heat_capacity * @thick
 pub fn Plate.settling_time(self) -> F64 { 15.0 / @loss_rate() }
 
 // The variance of heat that was put in `age` seconds ago, in each direction.
-fn Plate.variance(self, age: F64) -> F64 { arc_radius * arc_radius + 2.0 * @diffusivity() * age }
+fn Plate.variance(self, tool: Tool, age: F64) -> F64 {
+  tool.radius * tool.radius + 2.0 * @diffusivity() * age
+}
 
 // How much hotter the top face is than the mean through the thickness, as a ratio. The heat
 // reflects between the faces, and each of the two series for that needs few terms on its side of 1.
@@ -55,13 +60,33 @@ fn Plate.surface_factor(self, variance: F64) -> F64 {
   1.0 + 2.0 * (mode + mode.powi(4) + mode.powi(9))
 }
 
-// The rise at `offset` for each joule that the source put in `age` seconds ago, when it had done
-// the share `progress` of its work.
-fn Plate.rise_per_joule(self, length: F64, offset: Offset, age: F64, progress: F64) -> F64 {
-  variance = @variance(age)
-  along = offset.along - length * progress
-  decay = (along * along + offset.across * offset.across) / (2.0 * variance) + @loss_rate() * age
-  @surface_factor(variance) * (-decay).exp() / (tau * variance * @heat_capacity * @thickness)
+// The rise at `offset` for each joule that the tool put in `age` seconds ago, when it had done the
+// share `progress` of its work on a line of this length.
+fn Plate.rise_per_joule(
+  self,
+  tool: Tool,
+  length: F64,
+  offset: Offset,
+  age: F64,
+  progress: F64,
+) -> F64 {
+  variance = @variance(tool, age)
+  decay = offset.across * offset.across / (2.0 * variance) + @loss_rate() * age
+  share_per_area = match tool {
+    :arc => {
+      along = offset.along - length * progress
+      @surface_factor(variance) * (-decay - along * along / (2.0 * variance)).exp()
+        / (tau * variance)
+    }
+    // There's no surface factor here, since a hot skin over cold steel isn't preheat.
+    :torch => {
+      scale = (2.0 * variance).sqrt()
+      covered = ((offset.along / scale).erf() + ((length - offset.along) / scale).erf()) / 2.0
+      covered / length * (-decay).exp() / (tau * variance).sqrt()
+    }
+  }
+
+  share_per_area / (@heat_capacity * @thickness)
 }
 
 // How much `source` has raised the top face's temperature at `point` by `time`.
@@ -73,19 +98,24 @@ pub fn Plate.rise(self, source: Source, point: Point, time: F64) -> F64 {
   offset = source.line.offset_of(point)
   past_end = max(max(-offset.along, offset.along - length), 0.0)
   distance_decay =
-    (past_end * past_end + offset.across * offset.across) / (2.0 * @variance(elapsed))
+    (past_end * past_end + offset.across * offset.across) / (2.0 * @variance(source.tool, elapsed))
 
   // Older heat is smoother, so the slices of time grow with age. In each, the heat's variance grows
-  // by at most half, and the source moves by about one standard deviation.
+  // by at most half, the air takes only part of it, and an arc moves by one standard deviation.
   var total = 0.0, age = max(elapsed - source.duration, 0.0)
   while age < elapsed and distance_decay + @loss_rate() * age < negligible_decay {
-    variance = @variance(age)
-    slice = min(variance / (4.0 * @diffusivity()), variance.sqrt() * source.duration / length)
+    variance = @variance(source.tool, age)
+    var slice = min(variance / (4.0 * @diffusivity()), 1.0 / @loss_rate())
+    if source.tool is :arc {
+      slice = min(slice, variance.sqrt() * source.duration / length)
+    }
+
     end = min(age + slice, elapsed)
     for (position, weight) in quadrature {
       sample_age = age + (end - age) * position
       progress = (elapsed - sample_age) / source.duration
-      total += weight * (end - age) * @rise_per_joule(length, offset, sample_age, progress)
+      sample = @rise_per_joule(source.tool, length, offset, sample_age, progress)
+      total += weight * (end - age) * sample
     }
 
     age = end

@@ -3,6 +3,7 @@ import ./plain_heat
 
 // 1 kJ/mm at 10 mm/s, which passes x = 500 at 50 s.
 const long_arc = Source {
+  tool: :arc,
   line: level_line(0.0, 1000.0),
   start: 0.0,
   duration: 100.0,
@@ -26,16 +27,41 @@ test "a thin plate cools as Rosenthal's formula says" {
 
 test "the plate holds all the heat that the air hasn't taken" {
   plate = steel(10.0)
-  arc = Source { line: level_line(0.0, 100.0), start: 0.0, duration: 20.0, watts: 5000.0 }
+  source = Source {
+    tool: each(Tool.all),
+    line: level_line(0.0, 100.0),
+    start: 0.0,
+    duration: 20.0,
+    watts: 5000.0,
+  }
+
   var joules = 0.0
   for x in -600..=700 by 20 {
     for y in -600..=600 by 20 {
-      joules += plate.rise(arc, Point { x: F64(x), y: F64(y) }, 610.0) * 20.0 * 20.0 * 10.0 * 0.0045
+      joules += plate.rise(source, Point { x: F64(x), y: F64(y) }, 610.0) * 20.0 * 20.0 * 10.0
+        * 0.0045
     }
   }
 
   // The air takes 2 × 15e-6 / (0.0045 × 10) of it each second, which is one part in 1,500.
   expect is_within(0.001, joules, 100_000.0 * (-600.0 / 1500.0).exp())
+}
+
+test "a torch that's left on a long line reaches the steady state of a cooling fin" {
+  plate = steel(10.0)
+  torch = Source {
+    tool: :torch,
+    line: level_line(0.0, 4000.0),
+    start: 0.0,
+    duration: 1e5,
+    watts: 4000.0,
+  }
+
+  // A watt in each millimetre, seen from 200 mm away. The torch's width makes it 2% more.
+  falloff = (2.0 * 15e-6 / (0.041 * 10.0)).sqrt()
+  fin = (-falloff * 200.0).exp() / (2.0 * 0.041 * 10.0 * falloff)
+  expected = fin * (falloff * falloff * 25.0 * 25.0 / 2.0).exp()
+  expect is_within(0.001, plate.rise(torch, Point { x: 2000.0, y: 200.0 }, 1e5), expected)
 }
 
 test "a source does nothing before it starts" {
@@ -45,7 +71,8 @@ test "a source does nothing before it starts" {
 type Nearby = Int where -100 <= it <= 100
 type Small = Int where 1 <= it <= 60
 
-test "agrees with the plain version, during a pass and after it" (
+test "agrees with the plain version, while a source burns and after it" (
+  tool: Tool,
   thickness: Small,
   end: (Small, Nearby),
   duration: Small,
@@ -54,9 +81,9 @@ test "agrees with the plain version, during a pass and after it" (
 ) {
   plate = steel(F64(thickness))
   line = Line { from: Point { x: -5.0, y: 3.0 }, to: Point { x: F64(end.0), y: F64(end.1) } }
-  source = Source { line, start: 2.0, duration: F64(duration), watts: 4000.0 }
+  source = Source { tool, line, start: 2.0, duration: F64(duration), watts: 4000.0 }
   point = Point { x: F64(place.0), y: F64(place.1) }
   seconds = F64(time.0 * time.1) / 2.0
-  expected = plain_heat.rise(plate, source, point, seconds, 5000)
+  expected = plain_heat.rise(plate, source, point, seconds, if tool is :arc { 5000 } else { 200 })
   expect plate.rise(source, point, seconds).is_near(expected, 0.001 + expected / 5000.0)
 }

@@ -1,7 +1,7 @@
 // A slow, plain version of the heat model, which calls none of its code. It cuts a source into many
 // equal bursts, and reflects each between the plate's faces.
 import math { pi }
-import ./geometry { Point }
+import ./geometry { Line, Point }
 import ./heat { Plate, Source }
 
 // The share of some heat that's in each millimetre, at `distance` from its centre.
@@ -17,8 +17,16 @@ fn share_at_top_face(thickness: F64, variance: F64) -> F64 {
   share
 }
 
+// The share of some heat that's in each square millimetre at `point`, if it's centred on the spot
+// that's the share `done` of the way along the line.
+fn share_around(line: Line, done: F64, point: Point, variance: F64) -> F64 {
+  bell(line.from.x + (line.to.x - line.from.x) * done - point.x, variance)
+    * bell(line.from.y + (line.to.y - line.from.y) * done - point.y, variance)
+}
+
+const torch_spots = 100
+
 pub fn rise(plate: Plate, source: Source, point: Point, time: F64, bursts: Int) -> F64 {
-  (from, to) = (source.line.from, source.line.to)
   burned = min(source.duration, time - source.start)
   if burned <= 0.0 { return 0.0 }
 
@@ -26,12 +34,21 @@ pub fn rise(plate: Plate, source: Source, point: Point, time: F64, bursts: Int) 
   for burst in 0..bursts {
     since_start = burned * (F64(burst) + 0.5) / F64(bursts)
     age = time - source.start - since_start
-    done = since_start / source.duration
-    variance = 4.0 + 2.0 * age * plate.conductivity / plate.heat_capacity
+    spread = 2.0 * age * plate.conductivity / plate.heat_capacity
+    var share = 0.0
+    match source.tool {
+      :arc => {
+        share = share_around(source.line, since_start / source.duration, point, 4.0 + spread)
+          * share_at_top_face(plate.thickness, 4.0 + spread)
+      }
+      :torch => for spot in 0..torch_spots {
+        done = (F64(spot) + 0.5) / F64(torch_spots)
+        share += share_around(source.line, done, point, 625.0 + spread) / F64(torch_spots)
+          / plate.thickness
+      }
+    }
+
     kept = (-2.0 * plate.surface_loss * age / (plate.heat_capacity * plate.thickness)).exp()
-    share = bell(from.x + (to.x - from.x) * done - point.x, variance)
-      * bell(from.y + (to.y - from.y) * done - point.y, variance)
-      * share_at_top_face(plate.thickness, variance)
     total += source.watts * burned / F64(bursts) * kept * share / plate.heat_capacity
   }
 

@@ -88,7 +88,14 @@ fn expect_rules_hold(job: Job, steps: [Step]) {
     expect step.start.celsius.is_near(celsius, 0.1)
     expect pass.window.min <= step.start.celsius <= pass.window.max
 
-    sources.push(Source { line: pass.line, start, duration: pass.seconds, watts: pass.watts })
+    sources.push(Source {
+      tool: :arc,
+      line: pass.line,
+      start,
+      duration: pass.seconds,
+      watts: pass.watts,
+    })
+
     free_at = start + pass.seconds + F64(job.changeover)
   }
 }

@@ -25,6 +25,7 @@ pub fn Step.end(self) -> Int { @start.time + @arc_seconds() }
 
 fn Step.rise(self, plate: Plate, point: Point, time: F64) -> F64 {
   arc = Source {
+    tool: :arc,
     line: @pass.line,
     start: F64(@start.time),
     duration: @pass.seconds,
