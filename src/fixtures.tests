@@ -35,5 +35,10 @@ pub fn table_of(rows: [Str]) -> Text {
 
 // These rows, on a 10 mm plate.
 pub fn job_of(rows: [Str]) -> Job {
-  Job { plate: steel(10.0), seams: seam_table.parse(table_of(rows)), changeover: 20 }
+  Job {
+    plate: steel(10.0),
+    seams: seam_table.parse(table_of(rows)),
+    changeover: 20,
+    torch_watts: 3000.0,
+  }
 }

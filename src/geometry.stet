@@ -20,9 +20,17 @@ pub fn Line.offset_of(self, point: Point) -> Offset {
   Offset { along: (x * run + y * rise) / length, across: (y * run - x * rise) / length }
 }
 
-test "a point is measured from a sloping line" {
+// The same line, carried on by `overrun` past both ends. It must have a length.
+pub fn Line.extended(self, overrun: F64) -> Line {
+  (x, y) = (overrun * (@to.x - @from.x) / @length(), overrun * (@to.y - @from.y) / @length())
+  Line { from: Point { x: @from.x - x, y: @from.y - y }, to: Point { x: @to.x + x, y: @to.y + y } }
+}
+
+test "a sloping line is measured and extended" {
   line = Line { from: Point { x: 1.0, y: 1.0 }, to: Point { x: 4.0, y: 5.0 } }
   expect line.length() == 5.0
   expect line.offset_of(line.to) == Offset { along: 5.0, across: 0.0 }
   expect line.offset_of(Point { x: -6.0, y: 0.0 }) == Offset { along: -5.0, across: 5.0 }
+  expect line.extended(10.0)
+    == Line { from: Point { x: -5.0, y: -7.0 }, to: Point { x: 10.0, y: 13.0 } }
 }

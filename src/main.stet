@@ -14,6 +14,7 @@ type Ambient = F64 where -100.0 <= it <= 400.0, "must be from -100 to 400"
 type Conductivity = F64 where 1.0 <= it <= 1000.0, "must be from 1 to 1000"
 type HeatCapacity = F64 where 1.0 <= it <= 20.0, "must be from 1 to 20"
 type SurfaceLoss = F64 where 1.0 <= it <= 1000.0, "must be from 1 to 1000"
+type TorchPower = F64 where 0.0 <= it <= 1000.0, "must be from 0 to 1000"
 type Efficiency = F64 where 0.0 < it <= 1.0, "must be above 0 and at most 1"
 
 // Orders weld passes so that each starts inside its temperature window, with little waiting.
@@ -24,6 +25,7 @@ data Options {
   thickness: Thickness,               // of the plate
   ambient: Ambient = 20.0,            // of the air, and of the plate at first
   changeover: Changeover = 20,        // the welder's time between passes
+  torch: TorchPower = 3.0,            // what the torch puts into the plate, or 0 for none
   efficiency: Efficiency = 1.0,       // the share of heat_kj_mm that enters the plate
   conductivity: Conductivity = 41.0,  // in W/(m K)
   heat_capacity: HeatCapacity = 4.5,  // in MJ/(m³ K)
@@ -35,6 +37,7 @@ Options is cli.Cli {
   thickness as "-t --thickness MM"
   ambient as "--ambient CELSIUS"
   changeover as "--changeover SECONDS"
+  torch as "--torch KW"
   efficiency as "--efficiency SHARE"
 }
 
@@ -61,7 +64,7 @@ fn Options.job(self, take seams: List<Seam>) -> Job {
     ambient: @ambient,
   }
 
-  Job { plate, seams, changeover: @changeover }
+  Job { plate, seams, changeover: @changeover, torch_watts: @torch * 1e3 }
 }
 
 fn main() -> u8 {

@@ -2,7 +2,7 @@
 import server/scenarios { CommandResult, run_command }
 import ./fixtures { table_of }
 
-const two_seams = table_of(["a,0,0,100,0,3,240,1.5,0,200", "b,0,500,100,500,1,240,1.5,0,200"])
+const two_seams = table_of(["a,0,0,100,0,3,240,1.5,0,200", "b,0,500,100,500,1,240,1.5,75,200"])
 
 fn with_tool(scene: fn()) {
   scenarios.run(main, autostart: false, files: [("seams.csv", two_seams)], scene)
@@ -14,18 +14,19 @@ fn refusal(exit_code: u8, message: Str) -> CommandResult {
 
 test "prints the plan for a file or for standard input" with scenarios {
   plan = """
-    4 passes on a 10 mm plate, in air at 20 °C
+    4 passes on a 10 mm plate, in air at 20 °C, with a 3 kW torch
 
-    step  seam  pass  wait  start  at °C  window °C   arc
-       1  a      1/3     -   0:00   20.0   0 to 200  0:25
-       2  b      1/1     -   0:45   20.0   0 to 200  0:25
-       3  a      2/3     -   1:30  174.4   0 to 200  0:25
-       4  a      3/3  1:56   4:11  199.5   0 to 200  0:25
+    step  seam  pass  wait  reheat  start  at °C  window °C   arc
+       1  a      1/3     -       -   0:00   20.0   0 to 200  0:25
+       2  b      1/1     -    0:15   1:00   77.6  75 to 200  0:25
+       3  a      2/3     -       -   1:45  160.9   0 to 200  0:25
+       4  a      3/3  1:51       -   4:21  199.5   0 to 200  0:25
 
     Welding      1:40
     Changeovers  1:00
-    Waiting      1:56
-    Total        4:36
+    Waiting      1:51
+    Reheating    0:15
+    Total        4:46
 
     """
   with_tool(() => {
@@ -41,6 +42,7 @@ test "each option reaches the job in the model's units" {
     thickness: 8.0,
     ambient: -5.0,
     changeover: 7,
+    torch: 2.5,
     efficiency: 0.5,
     conductivity: 50.0,
     heat_capacity: 4.0,
@@ -56,7 +58,7 @@ test "each option reaches the job in the model's units" {
     ambient: -5.0,
   }
 
-  expect job.changeover == 7
+  expect job.changeover == 7 and job.torch_watts == 2500.0
   expect job.seams.all(seam => seam.passes.all(pass => pass.watts == 3000.0))
 }
 
@@ -73,6 +75,19 @@ test "each window that can't be reached is reported by name, with no plan" with 
       stderr: "weldseq: seam \"top flange\", pass 1, can't reach 0 to 15 °C: {reason}\n"
         + "weldseq: seam \"web\", pass 2, can't reach 0 to 20 °C: {reason}\n",
     }
+  })
+}
+
+test "a window that the torch can't reach is reported with the reason" with scenarios {
+  (option, window, reason) = each(
+    ("--torch 0", (75, 200), "it stays too cold with no torch"),
+    ("--torch 0.05", (75, 200), "it stays too cold with a 0.05 kW torch"),
+    ("--torch 3", (75, 75), "the window is too narrow to hit with a 3 kW torch"),
+  )
+  (min, max) = window
+  with_tool(() => {
+    expect run_command("-t 10 {option}", input: table_of(["web,0,0,100,0,1,240,1.5,{min},{max}"]))
+      == refusal(1, "seam \"web\", pass 1, can't reach {min} to {max} °C: {reason}")
   })
 }
 

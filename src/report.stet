@@ -3,7 +3,7 @@ import unicode
 import ./job { Job, Window }
 import ./schedule { Schedule }
 import ./sequencer { Stuck }
-import ./step { Step }
+import ./step { Reheat, Step }
 
 // As m:ss, or h:mm:ss from an hour on.
 fn clock(seconds: Int) -> Text {
@@ -15,11 +15,25 @@ expect [0, 59, 60, 3599, 3605].map(clock) == ["0:00", "0:59", "1:00", "59:59", "
 
 fn range_text(window: Window) -> Text { "{window.min} to {window.max}" }
 
+fn reheat_text(reheat: Reheat?) -> Text {
+  Reheat { seconds, percent } = reheat else return "-"
+  if percent == 100 { clock(seconds) } else { "{clock(seconds)} at {percent}%" }
+}
+
+fn torch_text(job: Job) -> Text {
+  if job.torch_watts == 0.0 {
+    "no torch"
+  } else {
+    "a {(job.torch_watts / 1e3).round_to(6)} kW torch"
+  }
+}
+
 table Column | heading: Str | align: unicode.Align {
   position   | "step"       | :right
   seam       | "seam"       | :left
   pass       | "pass"       | :right
   wait       | "wait"       | :right
+  reheat     | "reheat"     | :right
   start      | "start"      | :right
   celsius    | "at °C"      | :right
   window     | "window °C"  | :right
@@ -33,6 +47,7 @@ fn cell(schedule: Schedule, position: Int, step: Step, column: Column) -> Text {
     :seam => seam.name
     :pass => "{step.number + 1}/{seam.passes.size}"
     :wait => if step.wait() == 0 { "-" } else { clock(step.wait()) }
+    :reheat => reheat_text(step.start.reheat)
     :start => clock(step.start.time)
     :celsius => step.start.celsius.to_fixed(1)
     :window => range_text(step.pass.window)
@@ -56,6 +71,7 @@ fn totals_table(schedule: Schedule) -> Text {
     ("Welding", steps.sum(step => step.arc_seconds())),
     ("Changeovers", (steps.size - 1) * schedule.job.changeover),
     ("Waiting", steps.sum(step => step.wait())),
+    ("Reheating", steps.sum(step => step.reheat_seconds())),
     ("Total", last.end()),
   ]
   unicode.format_table(totals.map(((name, seconds)) => ["{name}", clock(seconds)]), [:left, :right])
@@ -64,7 +80,7 @@ fn totals_table(schedule: Schedule) -> Text {
 pub fn plan_text(schedule: Schedule) -> Text {
   plate = schedule.job.plate
   heading = "{schedule.steps.size.with_noun("pass", "passes")} on a {plate.thickness} mm plate, "
-    + "in air at {plate.ambient} °C\n"
+    + "in air at {plate.ambient} °C, with {torch_text(schedule.job)}\n"
   [heading, sequence_table(schedule), totals_table(schedule)].join("\n")
 }
 
@@ -73,7 +89,8 @@ pub fn stuck_text(job: Job, stuck: Stuck) -> Text {
   window = range_text(seam.passes[stuck.number].window)
   reason = match stuck.obstacle {
     :too_hot => "it can't cool that far in air at {job.plate.ambient} °C"
-    :too_cold => "nothing warms it that far"
+    :too_cold => "it stays too cold with {torch_text(job)}"
+    :too_narrow => "the window is too narrow to hit with {torch_text(job)}"
   }
 
   "seam \"{seam.name}\", pass {stuck.number + 1}, can't reach {window} °C: {reason}"

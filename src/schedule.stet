@@ -31,7 +31,7 @@ pub fn Schedule.offer(self, seam: Size, max_delay: Int) -> Offer {
   number = @welded[seam]
   pass = @job.seams[seam].passes[number]
   ready = @ready()
-  match readiness.earliest(@job.plate, @steps, pass, ready, max_delay) {
+  match readiness.earliest(@job, @steps, pass, ready, max_delay) {
     :ready(start) => :step(Step { seam, number, pass, ready, start })
     :blocked(obstacle) => :blocked(obstacle)
   }
@@ -44,4 +44,4 @@ pub fn Schedule.add(edit self, step: Step) {
 }
 
 // The seconds that the welder spends on anything but passes and changeovers.
-pub fn Schedule.idle_seconds(self) -> Int { @steps.sum(step => step.start.time - step.ready) }
+pub fn Schedule.idle_seconds(self) -> Int { @steps.sum(step => step.delay()) }

@@ -27,8 +27,8 @@ fn next_step(schedule: Schedule, seams: [Size]) -> Step {
   for seam in seams {
     match schedule.offer(seam, max_delay) {
       :step(step) => {
-        if step.start.time == step.ready { return step }
-        max_delay = step.start.time - step.ready - 1
+        if step.delay() == 0 { return step }
+        max_delay = step.delay() - 1
         best = step
       }
       :blocked(obstacle) => stuck.push(Stuck { seam, number: schedule.welded[seam], obstacle })

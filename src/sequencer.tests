@@ -47,13 +47,23 @@ test "every seam that's stuck is reported, and no other" {
 // Generated seams lie on a small grid, so that they often touch, cross and overlap.
 type Cell = Int where 0 <= it <= 3
 type Few = Int where 1 <= it <= 3
-data Sketch { from: (Cell, Cell), run: Few, rise: Cell, passes: Few, heat: Few, max: Few }
+
+data Sketch {
+  from: (Cell, Cell),
+  run: Few,
+  rise: Cell,
+  passes: Few,
+  heat: Few,
+  min: Cell,
+  width: Few,
+}
+
 type Sketches = List<Sketch> where it.size <= 5
 
 fn Sketch.seam(self) -> Seam {
   from = Point { x: 40.0 * F64(@from.0), y: 40.0 * F64(@from.1) }
   to = Point { x: from.x + 40.0 * F64(@run), y: from.y - 40.0 * F64(@rise) }
-  window = Window { min: 0.0, max: 20.0 + 50.0 * F64(@max) }
+  window = Window { min: 40.0 * F64(@min), max: 40.0 * F64(@min) + 25.0 * F64(@width * @width) }
   passes = List.filled_by(@passes, number => Pass {
     line: if number % 2 == 0 { Line { from, to } } else { Line { from: to, to: from } },
     seconds: 12.5 * F64(@run + number),
@@ -69,6 +79,7 @@ fn sketched_job(sketches: [Sketch], thickness: Few, changeover: Cell) -> Job {
     plate: steel(4.0 * F64(thickness * thickness)),
     seams: sketches.map(sketch => sketch.seam()),
     changeover: 10 * changeover,
+    torch_watts: 5000.0,
   }
 }
 
@@ -82,9 +93,19 @@ fn expect_rules_hold(job: Job, steps: [Step]) {
   for step in steps {
     (pass, start) = (step.pass, F64(step.start.time))
     expect start >= free_at
+    if step.start.reheat is some(reheat) {
+      seconds = F64(reheat.seconds)
+      expect start - seconds >= free_at and 0 < reheat.percent <= 100
+      watts = job.torch_watts * F64(reheat.percent) / 100.0
+      line = pass.line.extended(75.0)
+      sources.push(Source { tool: :torch, line, start: start - seconds, duration: seconds, watts })
+    }
 
-    celsius = job.plate.ambient
-      + sources.sum(source => plain_heat.rise(job.plate, source, pass.line.from, start, 500))
+    celsius = job.plate.ambient + sources.sum(source => {
+      bursts = if source.tool is :arc { 500 } else { 50 }
+      plain_heat.rise(job.plate, source, pass.line.from, start, bursts)
+    })
+
     expect step.start.celsius.is_near(celsius, 0.1)
     expect pass.window.min <= step.start.celsius <= pass.window.max
 

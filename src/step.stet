@@ -1,11 +1,33 @@
 // A pass that has been given its time, and the temperatures that such steps leave in the plate.
 // Times are whole seconds from the start of the job.
 import ./geometry { Point }
-import ./heat { Plate, Source }
-import ./job { Pass }
+import ./heat { Source }
+import ./job { Job, Pass }
+
+// The torch is played this many millimetres past both ends of a seam. If it stopped at them, the
+// middle would be heated twice as much as the starting point.
+const torch_overrun = 75.0
+
+// Heating with the torch, at a percentage of its full flame, until just before the arc is struck.
+pub data Reheat { seconds: Int, percent: Int = 100 }
+
+fn Reheat.source(self, job: Job, pass: Pass, end: Int) -> Source {
+  Source {
+    tool: :torch,
+    line: pass.line.extended(torch_overrun),
+    start: F64(end - @seconds),
+    duration: F64(@seconds),
+    watts: job.torch_watts * F64(@percent) / 100.0,
+  }
+}
+
+// How much this has raised the pass's starting point by the time that it ends.
+pub fn Reheat.lift(self, job: Job, pass: Pass) -> F64 {
+  job.plate.rise(@source(job, pass, 0), pass.line.from, 0.0)
+}
 
 // When the arc is struck, and the temperature of the starting point just then.
-pub data Start { time: Int, celsius: F64 }
+pub data Start { time: Int, reheat: Reheat?, celsius: F64 }
 
 pub data Step {
   seam: Size,    // The seam's position in the job.
@@ -15,7 +37,12 @@ pub data Step {
   start: Start,
 }
 
-pub fn Step.wait(self) -> Int { @start.time - @ready }
+// The seconds for which the welder waits or reheats.
+pub fn Step.delay(self) -> Int { @start.time - @ready }
+
+pub fn Step.reheat_seconds(self) -> Int { @start.reheat?.seconds else 0 }
+
+pub fn Step.wait(self) -> Int { @delay() - @reheat_seconds() }
 
 pub fn Step.arc_seconds(self) -> Int {
   @pass.seconds.ceil().to_int(0) else panic("a pass takes a finite time")
@@ -23,7 +50,7 @@ pub fn Step.arc_seconds(self) -> Int {
 
 pub fn Step.end(self) -> Int { @start.time + @arc_seconds() }
 
-fn Step.rise(self, plate: Plate, point: Point, time: F64) -> F64 {
+fn Step.rise(self, job: Job, point: Point, time: F64) -> F64 {
   arc = Source {
     tool: :arc,
     line: @pass.line,
@@ -32,12 +59,14 @@ fn Step.rise(self, plate: Plate, point: Point, time: F64) -> F64 {
     watts: @pass.watts,
   }
 
-  plate.rise(arc, point, time)
+  arc_rise = job.plate.rise(arc, point, time)
+  reheat = @start.reheat else return arc_rise
+  arc_rise + job.plate.rise(reheat.source(job, @pass, @start.time), point, time)
 }
 
 // The top face's temperature in °C, with the heat of all these steps.
-pub fn temperature(plate: Plate, steps: [Step], point: Point, time: F64) -> F64 {
-  var total = plate.ambient
-  for step in steps { total += step.rise(plate, point, time) }
+pub fn temperature(job: Job, steps: [Step], point: Point, time: F64) -> F64 {
+  var total = job.plate.ambient
+  for step in steps { total += step.rise(job, point, time) }
   total
 }
