@@ -21,3 +21,8 @@ pub data Job {
   changeover: Changeover,  // The seconds that it takes to clean a pass and move on.
   torch_watts: F64,        // What a full flame puts into the plate, or 0 if there's no torch.
 }
+
+// Waiting or reheating for longer than this many seconds changes nothing more.
+pub fn Job.longest_delay(self) -> Int {
+  @plate.settling_time().ceil().to_int(0) else panic("a plate loses heat")
+}

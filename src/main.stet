@@ -3,6 +3,7 @@ import cli
 import io
 import system
 import ./heat { Plate }
+import ./improver
 import ./job { Changeover, Job, Seam }
 import ./report
 import ./seam_table
@@ -22,14 +23,15 @@ type Efficiency = F64 where 0.0 < it <= 1.0, "must be above 0 and at most 1"
 // seam,x1_mm,y1_mm,x2_mm,y2_mm,passes,speed_mm_min,heat_kj_mm,min_c,max_c
 data Options {
   file: cli.FileOrDash?,
-  thickness: Thickness,               // of the plate
-  ambient: Ambient = 20.0,            // of the air, and of the plate at first
-  changeover: Changeover = 20,        // the welder's time between passes
-  torch: TorchPower = 3.0,            // what the torch puts into the plate, or 0 for none
-  efficiency: Efficiency = 1.0,       // the share of heat_kj_mm that enters the plate
+  thickness: Thickness,  // of the plate
+  ambient: Ambient = 20.0,  // of the air, and of the plate at first
+  changeover: Changeover = 20,  // the welder's time between passes
+  torch: TorchPower = 3.0,  // what the torch puts into the plate, or 0 for none
+  efficiency: Efficiency = 1.0,  // the share of heat_kj_mm that enters the plate
   conductivity: Conductivity = 41.0,  // in W/(m K)
   heat_capacity: HeatCapacity = 4.5,  // in MJ/(m³ K)
-  surface_loss: SurfaceLoss = 15.0,   // from each face, in W/(m² K)
+  surface_loss: SurfaceLoss = 15.0,  // from each face, in W/(m² K)
+  trials: Size?,  // other orders to try (up to 2000 by default, fewer for a large job)
 }
 
 Options is cli.Cli {
@@ -77,12 +79,12 @@ fn main() -> u8 {
   seams = seam_table.parse(text) catch e { return complain(:bad_input, "{e}") }
 
   job = options.job(seams)
-  schedule = sequencer.plan(job) catch unreachable {
+  plan = sequencer.plan(job, options.trials else improver.default_trials(job)) catch unreachable {
     for stuck in unreachable.seams { _ = complain(:unreachable, report.stuck_text(job, stuck)) }
     return Exit.unreachable.code
   }
 
-  io.write_stdout(report.plan_text(schedule)) catch e {
+  io.write_stdout(report.plan_text(plan)) catch e {
     return complain(:lost_output, "the plan is incomplete: {e}")
   }
 

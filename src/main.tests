@@ -18,15 +18,17 @@ test "prints the plan for a file or for standard input" with scenarios {
 
     step  seam  pass  wait  reheat  start  at °C  window °C   arc
        1  a      1/3     -       -   0:00   20.0   0 to 200  0:25
-       2  b      1/1     -    0:15   1:00   77.6  75 to 200  0:25
-       3  a      2/3     -       -   1:45  160.9   0 to 200  0:25
-       4  a      3/3  1:51       -   4:21  199.5   0 to 200  0:25
+       2  a      2/3  0:24       -   1:09  199.1   0 to 200  0:25
+       3  b      1/1     -    0:15   2:09   77.6  75 to 200  0:25
+       4  a      3/3  1:04       -   3:58  199.4   0 to 200  0:25
 
     Welding      1:40
     Changeovers  1:00
-    Waiting      1:51
+    Waiting      1:28
     Reheating    0:15
-    Total        4:46
+    Total        4:23
+
+    Seam by seam, as listed, the total would be 5:23.
 
     """
   with_tool(() => {
@@ -47,6 +49,7 @@ test "each option reaches the job in the model's units" {
     conductivity: 50.0,
     heat_capacity: 4.0,
     surface_loss: 10.0,
+    trials: none,
   }
 
   job = options.job(seam_table.parse(two_seams))

@@ -2,7 +2,7 @@
 import unicode
 import ./job { Job, Window }
 import ./schedule { Schedule }
-import ./sequencer { Stuck }
+import ./sequencer { Plan, Stuck }
 import ./step { Reheat, Step }
 
 // As m:ss, or h:mm:ss from an hour on.
@@ -64,24 +64,33 @@ fn sequence_table(schedule: Schedule) -> Text {
   unicode.format_table(rows, Column.all.map(column => column.align))
 }
 
+fn total_seconds(schedule: Schedule) -> Int {
+  (schedule.steps.last() else panic("a table of seams has a pass")).end()
+}
+
 fn totals_table(schedule: Schedule) -> Text {
   steps = schedule.steps
-  last = steps.last() else panic("a table of seams has a pass")
   totals = [
     ("Welding", steps.sum(step => step.arc_seconds())),
     ("Changeovers", (steps.size - 1) * schedule.job.changeover),
     ("Waiting", steps.sum(step => step.wait())),
     ("Reheating", steps.sum(step => step.reheat_seconds())),
-    ("Total", last.end()),
+    ("Total", total_seconds(schedule)),
   ]
   unicode.format_table(totals.map(((name, seconds)) => ["{name}", clock(seconds)]), [:left, :right])
 }
 
-pub fn plan_text(schedule: Schedule) -> Text {
+fn comparison(as_listed: Schedule?) -> Text {
+  listed = as_listed else return "Seam by seam, as listed, a window can't be reached.\n"
+  "Seam by seam, as listed, the total would be {clock(total_seconds(listed))}.\n"
+}
+
+pub fn plan_text(plan: Plan) -> Text {
+  schedule = plan.schedule
   plate = schedule.job.plate
   heading = "{schedule.steps.size.with_noun("pass", "passes")} on a {plate.thickness} mm plate, "
     + "in air at {plate.ambient} °C, with {torch_text(schedule.job)}\n"
-  [heading, sequence_table(schedule), totals_table(schedule)].join("\n")
+  [heading, sequence_table(schedule), totals_table(schedule), comparison(plan.as_listed)].join("\n")
 }
 
 pub fn stuck_text(job: Job, stuck: Stuck) -> Text {

@@ -12,7 +12,7 @@ pub type Schedule {
 pub type Offer = step(Step) | blocked(Obstacle)
 
 pub fn Schedule.new(job: Job) -> Schedule {
-  Schedule { job, steps: [], welded: List.filled(job.seams.size, 0) }
+  Schedule { job: copy job, steps: [], welded: List.filled(job.seams.size, 0) }
 }
 
 pub fn Schedule.passes_left(self, seam: Size) -> Int {
@@ -41,6 +41,13 @@ pub fn Schedule.offer(self, seam: Size, max_delay: Int) -> Offer {
 pub fn Schedule.add(edit self, step: Step) {
   @steps.push(step)
   @welded[step.seam] += 1
+}
+
+// The schedule as it was when it had `count` steps.
+pub fn Schedule.first_steps(self, count: Size) -> Schedule {
+  var earlier = Schedule.new(@job)
+  for step in @steps[..count] { earlier.add(step) }
+  earlier
 }
 
 // The seconds that the welder spends on anything but passes and changeovers.

@@ -1,4 +1,5 @@
 // Chooses the order of the passes.
+import ./improver
 import ./job { Job }
 import ./readiness { Obstacle }
 import ./schedule { Schedule }
@@ -8,6 +9,9 @@ import ./step { Step }
 pub data Stuck { seam: Size, number: Size, obstacle: Obstacle }
 
 pub data Unreachable { seams: List<Stuck> }
+
+// `as_listed` is there to compare with, and is none if that order misses a window.
+pub data Plan { schedule: Schedule, as_listed: Schedule? }
 
 // The seams that have passes left. Those with the most come first, so that the job doesn't end with
 // one seam and nothing to do while it cools.
@@ -23,7 +27,7 @@ fn unfinished_seams(schedule: Schedule) -> List<Size> {
 // Returns the step that starts soonest, and in a tie, that of the first of these seams.
 fn next_step(schedule: Schedule, seams: [Size]) -> Step {
   var best: Step? = none, stuck = List<Stuck>()
-  var max_delay = schedule.job.plate.settling_time().to_int(0) else panic("a plate loses heat")
+  var max_delay = schedule.job.longest_delay()
   for seam in seams {
     match schedule.offer(seam, max_delay) {
       :step(step) => {
@@ -38,11 +42,24 @@ fn next_step(schedule: Schedule, seams: [Size]) -> Step {
   best else fail Unreachable { seams: stuck.sorted_by(each => each.seam) }
 }
 
-pub fn plan(job: Job) -> Schedule {
+fn soonest_first(job: Job) -> Schedule {
   var schedule = Schedule.new(job)
   loop {
     seams = unfinished_seams(schedule)
     if seams.is_empty() { return schedule }
     schedule.add(next_step(schedule, seams))
   }
+}
+
+// Returns the better of two simple orders. It fails only if neither reaches every window.
+fn first_schedule(job: Job, as_listed: Schedule?) -> Schedule {
+  listed = as_listed else return soonest_first(job)
+  soonest = soonest_first(job) catch Unreachable(_) { return listed }
+  if listed.idle_seconds() < soonest.idle_seconds() { listed } else { soonest }
+}
+
+// `trials` is how many changes to the order are tried.
+pub fn plan(job: Job, trials: Size) -> Plan {
+  as_listed = improver.as_listed(job)
+  Plan { schedule: improver.improve(first_schedule(job, as_listed), trials), as_listed }
 }

@@ -9,19 +9,21 @@ fn order(schedule: Schedule) -> Text {
 }
 
 test "a seam cools while another is welded" {
-  schedule = plan(job_of(["a,0,0,100,0,2,240,1.5,0,200", "b,0,500,100,500,2,240,1.5,0,200"]))
+  schedule =
+    soonest_first(job_of(["a,0,0,100,0,2,240,1.5,0,200", "b,0,500,100,500,2,240,1.5,0,200"]))
   expect order(schedule) == "a1 b1 a2 b2"
   expect schedule.steps.map(step => step.start.time) == [0, 45, 90, 135]
 }
 
 test "the seam with the most passes left goes first" {
-  schedule = plan(job_of(["a,0,0,100,0,1,240,1.5,0,200", "b,0,500,100,500,2,240,1.5,0,200"]))
+  schedule =
+    soonest_first(job_of(["a,0,0,100,0,1,240,1.5,0,200", "b,0,500,100,500,2,240,1.5,0,200"]))
   expect order(schedule) == "b1 a1 b2"
   expect schedule.idle_seconds() == 0
 }
 
 test "a seam that a neighbour has heated is passed over" {
-  schedule = plan(job_of([
+  schedule = soonest_first(job_of([
     "a,0,0,100,0,1,240,1.5,0,100",
     "near,90,5,190,5,1,240,1.5,0,100",
     "far,0,500,100,500,1,240,1.5,0,100",
@@ -36,12 +38,51 @@ test "every seam that's stuck is reported, and no other" {
     "later,0,900,100,900,1,240,1.5,0,250",
     "later,0,900,100,900,2,240,1.5,1400,1500",
   ])
-  expect plan(job) fails Unreachable {
+  expect plan(job, 10) fails Unreachable {
     seams: [
       Stuck { seam: 0, number: 0, obstacle: :too_hot },
       Stuck { seam: 2, number: 1, obstacle: :too_cold },
     ],
   }
+}
+
+test "the listed order is used if only it reaches every window" {
+  // Nothing may warm the first seam's starting point before it's welded.
+  job = job_of(["cold,0,0,100,0,1,240,1.5,0,20", "b,0,50,100,50,2,240,1.5,0,250"])
+  expect soonest_first(job) fails Unreachable { .. }
+  expect order(plan(job, 100).schedule) == "cold1 b1 b2"
+}
+
+test "a window that the listed order misses is reached with a neighbour's heat" {
+  rows = ["warm,50,20,150,20,1,240,1.5,100,250", "b,0,0,100,0,1,240,1.5,0,250"]
+  found = plan(Job { ..job_of(rows), torch_watts: 0.0 }, 100)
+  expect order(found.schedule) == "b1 warm1" and found.as_listed is none
+}
+
+// Tries every order.
+fn least_idle_seconds(schedule: Schedule) -> Int {
+  idle_by_seam = unfinished_seams(schedule).map(seam => {
+    :step(step) = schedule.offer(seam, 100_000) else panic("every window can be reached")
+    var longer = copy schedule
+    longer.add(step)
+    least_idle_seconds(longer)
+  })
+
+  idle_by_seam.min() else schedule.idle_seconds()
+}
+
+test "a crowded joint comes close to the best of all orders" {
+  job = job_of([
+    "chord,-200,0,200,0,2,260,1.6,75,200",
+    "post,0,30,0,220,2,260,1.6,75,200",
+    "left,-50,40,-180,170,2,260,1.6,75,200",
+    "right,50,40,180,170,1,260,1.6,75,200",
+  ])
+
+  // No single move leads from the order that's found to the best one.
+  expect least_idle_seconds(Schedule.new(job)) == 226
+  expect plan(job, improver.default_trials(job)).schedule.idle_seconds() == 235
+  expect plan(job, 0).schedule.idle_seconds() > 400
 }
 
 // Generated seams lie on a small grid, so that they often touch, cross and overlap.
@@ -127,5 +168,7 @@ test "any job whose windows can be reached gets a plan that keeps the rules" (
   changeover: Cell,
 ) {
   job = sketched_job(sketches, thickness, changeover)
-  expect_rules_hold(job, plan(job).steps)
+  Plan { schedule, as_listed } = plan(job, 20)
+  expect_rules_hold(job, schedule.steps)
+  expect as_listed is some(listed) and schedule.idle_seconds() <= listed.idle_seconds()
 }

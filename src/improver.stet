@@ -1,0 +1,57 @@
+// Looks for an order with less idle time, by moving one pass at a time. Taking the seam that's
+// ready soonest can leave all the work in one hot corner for the end, and this often halves the
+// cost.
+import random
+import ./job { Job }
+import ./schedule { Schedule }
+
+// Gives the seams their turns in this order, each as early as it can be. Returns none if a window
+// can't be reached, or as soon as the welder has been idle for more than `max_idle` seconds.
+fn follow(take schedule: Schedule, order: [Size], max_idle: Int) -> Schedule? {
+  var spare = max_idle - schedule.idle_seconds()
+  for seam in order {
+    :step(step) = schedule.offer(seam, min(spare, schedule.job.longest_delay())) else return none
+    spare -= step.delay()
+    schedule.add(step)
+  }
+
+  schedule
+}
+
+// Finishes each seam before it begins the next, as a welder with no plan would.
+pub fn as_listed(job: Job) -> Schedule? {
+  var order = List<Size>()
+  for at, seam in job.seams { order.grow_by(seam.passes.size, at) }
+  follow(Schedule.new(job), order, Int.max_value())
+}
+
+// Moves one turn to another place in the order, unless that adds idle time.
+fn with_turn_moved(schedule: Schedule, from: Size, to: Size) -> Schedule? {
+  var order = schedule.steps.map(step => step.seam)
+  seam = order.remove(from)
+  order.insert(to, seam)
+
+  unchanged = min(from, to)
+  follow(schedule.first_steps(unchanged), order[unchanged..], schedule.idle_seconds())
+}
+
+// A trial's cost grows with the square of the passes, so this keeps a run to a few seconds.
+pub fn default_trials(job: Job) -> Size {
+  passes = max(job.seams.sum(seam => seam.passes.size), 1)
+  min(2000, 2_000_000 / passes / passes)
+}
+
+pub fn improve(take first: Schedule, trials: Size) -> Schedule {
+  // Ties are followed, since they may lead to a gain, but they don't reshuffle the answer.
+  var best = first, current = best
+  var rng = random.new(1)  // The seed is fixed, so that a job always gets the same plan.
+  for _ in 0..trials {
+    if best.idle_seconds() == 0 { break }
+
+    (from, to) = (rng.below(current.steps.size), rng.below(current.steps.size))
+    current = with_turn_moved(current, from, to) else continue
+    if current.idle_seconds() < best.idle_seconds() { best = current }
+  }
+
+  best
+}
