@@ -12,6 +12,10 @@ pub fn Line.length(self) -> F64 {
   (run * run + rise * rise).sqrt()
 }
 
+pub fn Line.middle(self) -> Point {
+  Point { x: (@from.x + @to.x) / 2.0, y: (@from.y + @to.y) / 2.0 }
+}
+
 // The line must have a length.
 pub fn Line.offset_of(self, point: Point) -> Offset {
   (run, rise) = (@to.x - @from.x, @to.y - @from.y)
@@ -29,6 +33,7 @@ pub fn Line.extended(self, overrun: F64) -> Line {
 test "a sloping line is measured and extended" {
   line = Line { from: Point { x: 1.0, y: 1.0 }, to: Point { x: 4.0, y: 5.0 } }
   expect line.length() == 5.0
+  expect line.middle() == Point { x: 2.5, y: 3.0 }
   expect line.offset_of(line.to) == Offset { along: 5.0, across: 0.0 }
   expect line.offset_of(Point { x: -6.0, y: 0.0 }) == Offset { along: -5.0, across: 5.0 }
   expect line.extended(10.0)

@@ -16,11 +16,11 @@ test "prints the plan for a file or for standard input" with scenarios {
   plan = """
     4 passes on a 10 mm plate, in air at 20 °C, with a 3 kW torch
 
-    step  seam  pass  wait  reheat  start  at °C  window °C   arc
-       1  a      1/3     -       -   0:00   20.0   0 to 200  0:25
-       2  a      2/3  0:24       -   1:09  199.1   0 to 200  0:25
-       3  b      1/1     -    0:15   2:09   77.6  75 to 200  0:25
-       4  a      3/3  1:04       -   3:58  199.4   0 to 200  0:25
+    step  seam  pass  wait  reheat  start  at °C  window °C   arc  t8/5 s  cools in
+       1  a      1/3     -       -   0:00   20.0   0 to 200  0:25    20.8      0:44
+       2  a      2/3  0:24       -   1:09  199.1   0 to 200  0:25    38.0      2:24
+       3  b      1/1     -    0:15   2:09   77.6  75 to 200  0:25    23.8      1:08
+       4  a      3/3  1:04       -   3:58  199.4   0 to 200  0:25    40.3      2:59
 
     Welding      1:40
     Changeovers  1:00

@@ -1,5 +1,6 @@
 // Words a plan, or the reason that there's none, for the person who asked.
 import unicode
+import ./cooling
 import ./job { Job, Window }
 import ./schedule { Schedule }
 import ./sequencer { Plan, Stuck }
@@ -38,10 +39,13 @@ table Column | heading: Str | align: unicode.Align {
   celsius    | "at °C"      | :right
   window     | "window °C"  | :right
   arc        | "arc"        | :right
+  t85        | "t8/5 s"     | :right
+  cooling    | "cools in"   | :right
 }
 
-fn cell(schedule: Schedule, position: Int, step: Step, column: Column) -> Text {
-  seam = schedule.job.seams[step.seam]
+fn cell(job: Job, steps: [Step], position: Size, column: Column) -> Text {
+  step = steps[position]
+  seam = job.seams[step.seam]
   match column {
     :position => "{position + 1}"
     :seam => seam.name
@@ -52,13 +56,15 @@ fn cell(schedule: Schedule, position: Int, step: Step, column: Column) -> Text {
     :celsius => step.start.celsius.to_fixed(1)
     :window => range_text(step.pass.window)
     :arc => clock(step.arc_seconds())
+    :t85 => cooling.t85(job, steps, step)?.to_fixed(1) else "-"
+    :cooling => cooling.seconds_to_window(job, steps[..position + 1]).map(clock) else "never"
   }
 }
 
 fn sequence_table(schedule: Schedule) -> Text {
   var rows: List<List<Text>> = [Column.all.map(column => "{column.heading}")]
-  for position, step in schedule.steps {
-    rows.push(Column.all.map(column => cell(schedule, position, step, column)))
+  for position in 0..schedule.steps.size {
+    rows.push(Column.all.map(column => cell(schedule.job, schedule.steps, position, column)))
   }
 
   unicode.format_table(rows, Column.all.map(column => column.align))
