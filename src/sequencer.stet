@@ -24,10 +24,10 @@ fn unfinished_seams(schedule: Schedule) -> List<Size> {
   seams.sorted_by(seam => -schedule.passes_left(seam))
 }
 
-// Returns the step that starts soonest, and in a tie, that of the first of these seams.
-fn next_step(schedule: Schedule, seams: [Size]) -> Step {
-  var best: Step? = none, stuck = List<Stuck>()
-  var max_delay = schedule.job.longest_delay()
+// Returns the step that starts soonest, and in a tie, that of the first of these seams. It fails if
+// none can start within `horizon` seconds.
+fn soonest_step(schedule: Schedule, seams: [Size], horizon: Int) -> Step {
+  var best: Step? = none, stuck = List<Stuck>(), max_delay = horizon
   for seam in seams {
     match schedule.offer(seam, max_delay) {
       :step(step) => {
@@ -40,6 +40,17 @@ fn next_step(schedule: Schedule, seams: [Size]) -> Step {
   }
 
   best else fail Unreachable { seams: stuck.sorted_by(each => each.seam) }
+}
+
+// Among many seams, one is usually ready at once or soon. Looking a short way ahead first saves
+// working out how long all the hot ones would take.
+fn next_step(schedule: Schedule, seams: [Size]) -> Step {
+  longest = schedule.job.longest_delay()
+  for horizon in [0, 4, 32] {
+    return soonest_step(schedule, seams, min(horizon, longest)) catch Unreachable(_) { continue }
+  }
+
+  soonest_step(schedule, seams, longest)
 }
 
 fn soonest_first(job: Job) -> Schedule {
