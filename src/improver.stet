@@ -3,13 +3,27 @@
 // cost.
 import random
 import ./job { Job }
-import ./schedule { Schedule }
+import ./schedule { Schedule, turns }
+
+spec fn turns_in(order: [Size], seam: Int) -> Int { order.count(each => each == seam) }
 
 // Gives the seams their turns in this order, each as early as it can be. Returns none if a window
 // can't be reached, or as soon as the welder has been idle for more than `max_idle` seconds.
 fn follow(take schedule: Schedule, order: [Size], max_idle: Int) -> Schedule? {
+  claim if result is some(longer) {
+    identical(longer.job, old schedule.job) and every seam: Int {
+      turns(longer.steps, seam) == turns(old schedule.steps, seam) + turns_in(order, seam)
+    }
+  }
+
   var spare = max_idle - schedule.idle_seconds()
-  for seam in order {
+  for at, seam in order {
+    invariant identical(schedule.job, old schedule.job)
+    invariant every other: Int {
+      turns(schedule.steps, other)
+        == turns(old schedule.steps, other) + turns_in(order[..at], other)
+    }
+
     :step(step) = schedule.offer(seam, min(spare, schedule.job.longest_delay())) else return none
     spare -= step.delay()
     schedule.add(step)
@@ -20,19 +34,39 @@ fn follow(take schedule: Schedule, order: [Size], max_idle: Int) -> Schedule? {
 
 // Finishes each seam before it begins the next, as a welder with no plan would.
 pub fn as_listed(job: Job) -> Schedule? {
+  claim if result is some(listed) { listed.completes(job) }
+
   var order = List<Size>()
-  for at, seam in job.seams { order.grow_by(seam.passes.size, at) }
+  for at, seam in job.seams {
+    invariant every other in 0..job.seams.size {
+      turns_in(order, other) == if other < at { job.seams[other].passes.size } else { 0 }
+    }
+
+    order.grow_by(seam.passes.size, at)
+  }
+
   follow(Schedule.new(job), order, Int.max_value())
 }
 
 // Moves one turn to another place in the order, unless that adds idle time.
 fn with_turn_moved(schedule: Schedule, from: Size, to: Size) -> Schedule? {
-  var order = schedule.steps.map(step => step.seam)
-  seam = order.remove(from)
-  order.insert(to, seam)
+  claim if schedule.completes(schedule.job) and result is some(moved) {
+    moved.completes(schedule.job)
+  }
 
   unchanged = min(from, to)
-  follow(schedule.first_steps(unchanged), order[unchanged..], schedule.idle_seconds())
+  var rest = schedule.steps[unchanged..].map(step => step.seam)
+  prove every other: Int {
+    turns_in(rest, other) == turns(schedule.steps[unchanged..], other)
+  }
+
+  seam = rest.remove(from - unchanged)
+  rest.insert(to - unchanged, seam)
+  prove every other: Int {
+    turns_in(rest, other) == turns(schedule.steps[unchanged..], other)
+  }
+
+  follow(schedule.first_steps(unchanged), rest, schedule.idle_seconds())
 }
 
 // A trial's cost grows with the square of the passes, so this keeps a run to a few seconds.
@@ -42,6 +76,11 @@ pub fn default_trials(job: Job) -> Size {
 }
 
 pub fn improve(take first: Schedule, trials: Size) -> Schedule {
+  proved require first.completes(first.job)
+
+  claim result.completes(old first.job)
+  claim result.idle_seconds() <= (old first).idle_seconds()
+
   // Ties are followed, since they may lead to a gain, but they don't reshuffle the answer.
   var best = first, current = best
   var rng = random.new(1)  // The seed is fixed, so that a job always gets the same plan.

@@ -92,6 +92,8 @@ fn comparison(as_listed: Schedule?) -> Text {
 }
 
 pub fn plan_text(plan: Plan) -> Text {
+  proved require plan.schedule.completes(plan.schedule.job)
+
   schedule = plan.schedule
   plate = schedule.job.plate
   heading = "{schedule.steps.size.with_noun("pass", "passes")} on a {plate.thickness} mm plate, "

@@ -1,17 +1,47 @@
 // A job's steps so far. Only this module can add one, so the rules hold whoever picks the order.
 import ./job { Job }
 import ./readiness { Obstacle }
-import ./step { Step }
+import ./step { Step, is_after, is_in_window }
 
 pub type Schedule {
   pub readonly job: Job,
   pub readonly steps: List<Step>,
   pub readonly welded: List<Size>,  // How many of each seam's passes are in `steps`.
 }
+  claim @welded.size == @job.seams.size
+  claim every seam, count in @welded {
+    count == turns(@steps, seam) and count <= @job.seams[seam].passes.size
+  }
+  claim every at, step in @steps { can_follow(@job, @steps[..at], step) }
+
+// How many of these steps are on this seam.
+pub spec fn turns(steps: [Step], seam: Int) -> Int { steps.count(step => step.seam == seam) }
+
+// The rules for one step, given those before it.
+pub spec fn can_follow(job: Job, earlier: [Step], step: Step) -> Bool {
+  is_next_pass(job, earlier, step)
+    and is_in_window(job, earlier, step.pass, step.start)
+    and is_after(step.start, step.ready)
+    and step.ready == if earlier.last() is some(last) { last.end() + job.changeover } else { 0 }
+}
+
+spec fn is_next_pass(job: Job, earlier: [Step], step: Step) -> Bool {
+  step.seam < job.seams.size
+    and step.number == turns(earlier, step.seam)
+    and step.number < job.seams[step.seam].passes.size
+    and identical(step.pass, job.seams[step.seam].passes[step.number])
+}
+
+// Each seam has as many steps as it has passes.
+pub spec fn Schedule.completes(self, job: Job) -> Bool {
+  identical(@job, job) and every at, seam in job.seams { turns(@steps, at) == seam.passes.size }
+}
 
 pub type Offer = step(Step) | blocked(Obstacle)
 
 pub fn Schedule.new(job: Job) -> Schedule {
+  claim identical(result.job, job) and result.steps.is_empty()
+
   Schedule { job: copy job, steps: [], welded: List.filled(job.seams.size, 0) }
 }
 
@@ -28,6 +58,8 @@ pub fn Schedule.ready(self) -> Int {
 pub fn Schedule.offer(self, seam: Size, max_delay: Int) -> Offer {
   require seam < @job.seams.size and @passes_left(seam) > 0
 
+  claim if result is :step(step) { step.seam == seam and can_follow(@job, @steps, step) }
+
   number = @welded[seam]
   pass = @job.seams[seam].passes[number]
   ready = @ready()
@@ -37,18 +69,65 @@ pub fn Schedule.offer(self, seam: Size, max_delay: Int) -> Offer {
   }
 }
 
-// The step has to be one that `offer` gave for the schedule as it is now.
 pub fn Schedule.add(edit self, step: Step) {
+  proved require can_follow(@job, @steps, step)
+
+  claim identical(@job, old @job) and identical(@steps, old @steps + [step])
+
   @steps.push(step)
   @welded[step.seam] += 1
 }
 
 // The schedule as it was when it had `count` steps.
 pub fn Schedule.first_steps(self, count: Size) -> Schedule {
+  require count <= @steps.size
+
+  claim identical(result.job, @job) and identical(result.steps, @steps[..count])
+
   var earlier = Schedule.new(@job)
-  for step in @steps[..count] { earlier.add(step) }
+  for at in 0..count {
+    invariant identical(earlier.job, @job) and identical(earlier.steps, @steps[..at])
+
+    earlier.add(@steps[at])
+  }
+
   earlier
 }
 
 // The seconds that the welder spends on anything but passes and changeovers.
 pub fn Schedule.idle_seconds(self) -> Int { @steps.sum(step => step.delay()) }
+
+// The next two state the harm directly: no pass is welded twice or out of turn, and none is missed.
+pub proof fn later_steps_have_later_passes(schedule: Schedule, first: Size, second: Size) {
+  require first < second < schedule.steps.size
+  require schedule.steps[first].seam == schedule.steps[second].seam
+
+  claim schedule.steps[first].number < schedule.steps[second].number
+
+  steps = schedule.steps
+  seam = steps[first].seam
+  prove steps[first].number == turns(steps[..first], seam)
+  prove steps[second].number == turns(steps[..second], seam)
+  prove turns(steps[..first + 1], seam) == turns(steps[..first], seam) + 1
+  prove turns(steps[..second], seam)
+    == turns(steps[..first + 1], seam) + turns(steps[first + 1..second], seam)
+}
+
+pub proof fn no_pass_is_missed(schedule: Schedule, job: Job, seam: Size, number: Size) {
+  require schedule.completes(job)
+  require seam < job.seams.size and number < job.seams[seam].passes.size
+
+  claim any step in schedule.steps { step.seam == seam and step.number == number }
+
+  is_among_first(schedule, schedule.steps.size, seam, number)
+}
+
+proof fn is_among_first(schedule: Schedule, count: Size, seam: Size, number: Size) {
+  require count <= schedule.steps.size and number < turns(schedule.steps[..count], seam)
+
+  claim any step in schedule.steps { step.seam == seam and step.number == number }
+
+  if number < turns(schedule.steps[..count - 1], seam) {
+    is_among_first(schedule, count - 1, seam, number)
+  }
+}

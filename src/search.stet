@@ -4,6 +4,10 @@
 // newest heat went in. Heat changes more slowly as it ages, so this looks ahead by an eighth of the
 // time so far, and then bisects. It can miss a spell that's shorter than that.
 pub fn first_tick(from: Int, last: Int, holds: fn(Int) -> Bool) -> Int? {
+  require from >= 0
+
+  claim if result is some(tick) { from <= tick <= last }
+
   var before = from - 1
   while before < last {
     var after = min(before + 1 + before / 8, last)

@@ -2,7 +2,7 @@
 import ./improver
 import ./job { Job }
 import ./readiness { Obstacle }
-import ./schedule { Schedule }
+import ./schedule { Schedule, can_follow }
 import ./step { Step }
 
 // A seam whose next pass can't be brought into its window, however long the welder waits.
@@ -16,6 +16,8 @@ pub data Plan { schedule: Schedule, as_listed: Schedule? }
 // The seams that have passes left. Those with the most come first, so that the job doesn't end with
 // one seam and nothing to do while it cools.
 fn unfinished_seams(schedule: Schedule) -> List<Size> {
+  claim if result.is_empty() { schedule.completes(schedule.job) }
+
   var seams = List<Size>()
   for seam in 0..schedule.job.seams.size {
     if schedule.passes_left(seam) > 0 { seams.push(seam) }
@@ -27,6 +29,8 @@ fn unfinished_seams(schedule: Schedule) -> List<Size> {
 // Returns the step that starts soonest, and in a tie, that of the first of these seams. It fails if
 // none can start within `horizon` seconds.
 fn soonest_step(schedule: Schedule, seams: [Size], horizon: Int) -> Step {
+  claim if succeeds { can_follow(schedule.job, schedule.steps, result) }
+
   var best: Step? = none, stuck = List<Stuck>(), max_delay = horizon
   for seam in seams {
     match schedule.offer(seam, max_delay) {
@@ -45,6 +49,8 @@ fn soonest_step(schedule: Schedule, seams: [Size], horizon: Int) -> Step {
 // Among many seams, one is usually ready at once or soon. Looking a short way ahead first saves
 // working out how long all the hot ones would take.
 fn next_step(schedule: Schedule, seams: [Size]) -> Step {
+  claim if succeeds { can_follow(schedule.job, schedule.steps, result) }
+
   longest = schedule.job.longest_delay()
   for horizon in [0, 4, 32] {
     return soonest_step(schedule, seams, min(horizon, longest)) catch Unreachable(_) { continue }
@@ -54,6 +60,8 @@ fn next_step(schedule: Schedule, seams: [Size]) -> Step {
 }
 
 fn soonest_first(job: Job) -> Schedule {
+  claim if succeeds { result.completes(job) }
+
   var schedule = Schedule.new(job)
   loop {
     seams = unfinished_seams(schedule)
@@ -64,6 +72,11 @@ fn soonest_first(job: Job) -> Schedule {
 
 // Returns the better of two simple orders. It fails only if neither reaches every window.
 fn first_schedule(job: Job, as_listed: Schedule?) -> Schedule {
+  proved require if as_listed is some(listed) { listed.completes(job) }
+
+  claim if succeeds { result.completes(job) }
+  claim if as_listed is some(listed) { succeeds and result.idle_seconds() <= listed.idle_seconds() }
+
   listed = as_listed else return soonest_first(job)
   soonest = soonest_first(job) catch Unreachable(_) { return listed }
   if listed.idle_seconds() < soonest.idle_seconds() { listed } else { soonest }
@@ -71,6 +84,11 @@ fn first_schedule(job: Job, as_listed: Schedule?) -> Schedule {
 
 // `trials` is how many changes to the order are tried.
 pub fn plan(job: Job, trials: Size) -> Plan {
+  claim if succeeds { result.schedule.completes(job) }
+  claim if succeeds and result.as_listed is some(listed) {
+    result.schedule.idle_seconds() <= listed.idle_seconds()
+  }
+
   as_listed = improver.as_listed(job)
   Plan { schedule: improver.improve(first_schedule(job, as_listed), trials), as_listed }
 }

@@ -70,3 +70,25 @@ pub fn temperature(job: Job, steps: [Step], point: Point, time: F64) -> F64 {
   for step in steps { total += step.rise(job, point, time) }
   total
 }
+
+// The starting point's temperature as the arc is struck: the heat of every earlier step, and of the
+// pass's own reheat.
+pub spec fn starting_temperature(job: Job, earlier: [Step], pass: Pass, start: Start) -> F64 {
+  unaided = temperature(job, earlier, pass.line.from, F64(start.time))
+  if start.reheat is some(reheat) { unaided + reheat.lift(job, pass) } else { unaided }
+}
+
+// The start records its true temperature, which is inside the pass's window.
+pub spec fn is_in_window(job: Job, earlier: [Step], pass: Pass, start: Start) -> Bool {
+  identical(start.celsius, starting_temperature(job, earlier, pass, start))
+    and pass.window.min <= start.celsius <= pass.window.max
+}
+
+// Neither the torch nor the arc is lit before `ready`.
+pub spec fn is_after(start: Start, ready: Int) -> Bool {
+  if start.reheat is some(reheat) {
+    ready <= start.time - reheat.seconds < start.time
+  } else {
+    ready <= start.time
+  }
+}
