@@ -17,13 +17,7 @@ fn follow(take schedule: Schedule, order: [Size], max_idle: Int) -> Schedule? {
   }
 
   var spare = max_idle - schedule.idle_seconds()
-  for at, seam in order {
-    invariant identical(schedule.job, old schedule.job)
-    invariant every other: Int {
-      turns(schedule.steps, other)
-        == turns(old schedule.steps, other) + turns_in(order[..at], other)
-    }
-
+  for seam in order {
     :step(step) = schedule.offer(seam, min(spare, schedule.job.longest_delay())) else return none
     spare -= step.delay()
     schedule.add(step)
@@ -56,16 +50,8 @@ fn with_turn_moved(schedule: Schedule, from: Size, to: Size) -> Schedule? {
 
   unchanged = min(from, to)
   var rest = schedule.steps[unchanged..].map(step => step.seam)
-  prove every other: Int {
-    turns_in(rest, other) == turns(schedule.steps[unchanged..], other)
-  }
-
   seam = rest.remove(from - unchanged)
   rest.insert(to - unchanged, seam)
-  prove every other: Int {
-    turns_in(rest, other) == turns(schedule.steps[unchanged..], other)
-  }
-
   follow(schedule.first_steps(unchanged), rest, schedule.idle_seconds())
 }
 

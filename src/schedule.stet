@@ -85,12 +85,7 @@ pub fn Schedule.first_steps(self, count: Size) -> Schedule {
   claim identical(result.job, @job) and identical(result.steps, @steps[..count])
 
   var earlier = Schedule.new(@job)
-  for at in 0..count {
-    invariant identical(earlier.job, @job) and identical(earlier.steps, @steps[..at])
-
-    earlier.add(@steps[at])
-  }
-
+  for step in @steps[..count] { earlier.add(step) }
   earlier
 }
 
@@ -104,13 +99,7 @@ pub proof fn later_steps_have_later_passes(schedule: Schedule, first: Size, seco
 
   claim schedule.steps[first].number < schedule.steps[second].number
 
-  steps = schedule.steps
-  seam = steps[first].seam
-  prove steps[first].number == turns(steps[..first], seam)
-  prove steps[second].number == turns(steps[..second], seam)
-  prove turns(steps[..first + 1], seam) == turns(steps[..first], seam) + 1
-  prove turns(steps[..second], seam)
-    == turns(steps[..first + 1], seam) + turns(steps[first + 1..second], seam)
+  prove schedule.steps[second].number == turns(schedule.steps[..second], schedule.steps[first].seam)
 }
 
 pub proof fn no_pass_is_missed(schedule: Schedule, job: Job, seam: Size, number: Size) {
