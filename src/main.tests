@@ -1,5 +1,5 @@
 // These tests run the real main on a simulated machine.
-import server/scenarios { CommandResult, run_command }
+import server/scenarios { CommandResult, run_command, start_command, write_file }
 import ./fixtures { table_of }
 
 const two_seams = table_of(["a,0,0,100,0,3,240,1.5,0,200", "b,0,500,100,500,1,240,1.5,75,200"])
@@ -103,5 +103,30 @@ test "a mistake in the input or the options exits with 2" with scenarios {
     expect run_command("seams.csv").exit_code == 2
     expect run_command("seams.csv -t 0").exit_code == 2
     expect run_command("seams.csv -t nan").exit_code == 2
+  })
+}
+
+test "a damaged table gives a plan or a message, and never a crash" (position: u8, new_byte: u8?)
+    with scenarios {
+  var input = copy two_seams.bytes
+  at = Int(position) % input.size
+  if new_byte is some(byte) { input[at] = byte } else { input.truncate(at) }
+  with_tool(() => {
+    write_file("damaged.csv", input)
+    outcome = run_command("damaged.csv -t 10 --trials 2")
+    if outcome.exit_code == 0 {
+      expect outcome.stdout.contains("Total") and outcome.stderr.is_empty()
+    } else {
+      expect outcome.exit_code is 1 | 2 and outcome.stdout.is_empty()
+      expect outcome.stderr.starts_with("weldseq: ")
+    }
+  })
+}
+
+test "a plan that can't be delivered exits with 3" with scenarios {
+  with_tool(() => {
+    process = start_command("seams.csv -t 10")
+    process.close_output()
+    expect process.wait_for_exit(1m) == 3
   })
 }

@@ -3,6 +3,7 @@ import ./geometry { Line, Point }
 import ./heat { Source }
 import ./job { Pass, Seam, Window }
 import ./plain_heat
+import ./seam_table
 
 fn order(schedule: Schedule) -> Text {
   schedule.steps.map(step => "{schedule.job.seams[step.seam].name}{step.number + 1}").join(" ")
@@ -170,5 +171,21 @@ test "any job whose windows can be reached gets a plan that keeps the rules" (
   job = sketched_job(sketches, thickness, changeover)
   Plan { schedule, as_listed } = plan(job, 20)
   expect_rules_hold(job, schedule.steps)
-  expect as_listed is some(listed) and schedule.idle_seconds() <= listed.idle_seconds()
+
+  listed = as_listed else panic("every window can be reached in any order")
+  expect listed.steps.map(step => step.seam).is_sorted()
+  expect schedule.idle_seconds() <= listed.idle_seconds()
+}
+
+const gusset: Str = embed "../examples/gusset.csv"
+
+test "the example's plan keeps the rules" {
+  job = Job {
+    plate: steel(12.0),
+    seams: seam_table.parse(gusset),
+    changeover: 20,
+    torch_watts: 3000.0,
+  }
+
+  expect_rules_hold(job, plan(job, 200).schedule.steps)
 }

@@ -1,0 +1,23 @@
+#!/bin/sh
+# Plans 100 seams of 5 passes each with the built program, and checks the printed plan.
+set -eu
+
+awk 'BEGIN {
+  print "seam,x1_mm,y1_mm,x2_mm,y2_mm,passes,speed_mm_min,heat_kj_mm,min_c,max_c"
+  for (i = 0; i < 100; i++) {
+    x = i % 10 * 220; y = int(i / 10) * 80
+    printf "s%d,%d,%d,%d,%d,5,260,1.5,75,200\n", i, x, y, x + 200, y
+  }
+}' > seams.csv
+
+"$PROGRAM" seams.csv --thickness 15 > plan
+
+awk '$2 ~ /^s[0-9]+$/ {
+  steps++
+  if ($3 != ++welded[$2] "/5") { print "out of order: " $0; failed = 1 }
+  if ($7 < 75 || $7 > 200) { print "outside the window: " $0; failed = 1 }
+}
+END {
+  if (steps != 500) { print steps " steps"; failed = 1 }
+  exit failed
+}' plan
