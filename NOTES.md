@@ -1,13 +1,17 @@
 # Notes
 
 ## Open questions
+- **Is the starting point enough?** The spec holds only that point to the window, and so does the
+  program. The rest of a seam may be hotter or colder, and the search will use such an order if it
+  saves time. A long t8/5 is the sign of a hot one.
 - **What is a "reheat"?** It's taken to be torch heating of a seam that's below its window, including
   the preheat before its first pass. It could also mean the heat that later passes put into earlier
   ones. That heat is in every temperature, but has no column.
 - **Which "cooling times"?** Both usual ones are printed: t8/5, and the time until the starting point
   is back down to the top of its window.
-- **Is the starting point enough?** The spec holds only that point to the window, and so does the
-  program. The far end of a seam was welded later, and may be hotter.
+- **Must it always take "the next ready seam"?** It starts that way, but may then pass over a ready
+  seam if that means less waiting in all. `--trials 0` turns that search off, and gives the better of
+  the next-ready order and the listed one.
 
 ## Rules that must always hold
 1. Every pass is scheduled exactly once.
@@ -16,4 +20,22 @@
    everything that came before it.
 4. The welder does one thing at a time.
 5. A window that can't be reached is reported with the seam's name, and no plan is printed.
-6. The welder never waits longer in all than if the seams were welded as listed.
+6. Waits and reheats never take longer in all than if the seams were welded as listed.
+
+## Other rules
+- Passes start on whole seconds, and an arc's time is rounded up to one.
+- Both ends of a window are inside it. No margin is added, so narrow the window to get one.
+- A window can't be reached if no wait or reheat gets there before the plate has settled. Each stuck
+  seam is reported once, at its first such pass.
+- A window that needs a neighbour's heat, or an untouched plate, may be reachable only in some orders.
+  It's reported if both the next-ready order and the listed one miss it.
+- A warmed plate never quite returns to the air's temperature, so it can't reach a `max_c` equal to it.
+- The torch is played evenly over the whole seam and 75 mm past each end, in a band about 100 mm wide.
+  Its heat counts as soaked through the thickness, and the arc is struck as it comes off.
+- A changeover comes between every two passes, even on one seam, and doesn't count as waiting.
+- t8/5 is `-` for a pass whose middle doesn't reach 800 °C.
+- Names that differ only in case or outer spaces are one seam. Columns may come in any order, and
+  extra columns and empty rows are ignored.
+- Numbers have wide ranges, which an error message gives. A row holds up to 1,000 passes, and there's
+  no limit on rows.
+- The same input always gives the same plan.
