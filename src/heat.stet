@@ -23,6 +23,10 @@ pub table Tool | radius: F64 {
 
 pub data Source { tool: Tool, line: Line, start: F64, duration: F64, watts: F64 }
 
+// How much a source has raised a temperature, and a rate in K/s that limits its cooling:
+// any number of seconds later, it has lost no more than that many times `fastest_fall`.
+pub data Effect { rise: F64, fastest_fall: F64 }
+
 // Heat is left out once distance and cooling have thinned it by e to this power, which is 10^13.
 const negligible_decay = 30.0
 
@@ -45,6 +49,12 @@ pub fn Plate.settling_time(self) -> F64 { 15.0 / @loss_rate() }
 // The variance of heat that was put in `age` seconds ago, in each direction.
 fn Plate.variance(self, tool: Tool, age: F64) -> F64 {
   tool.radius * tool.radius + 2.0 * @diffusivity() * age
+}
+
+// The largest share of itself that a rise can lose each second, once its heat is `age` seconds old.
+// That's right under the source, where it thins as the variance to the power of 3/2 at most.
+pub fn Plate.fastest_cooling(self, tool: Tool, age: F64) -> F64 {
+  3.0 * @diffusivity() / @variance(tool, age) + @loss_rate()
 }
 
 // How much hotter the top face is than the mean through the thickness, as a ratio. The heat
@@ -91,8 +101,12 @@ fn Plate.rise_per_joule(
 
 // How much `source` has raised the top face's temperature at `point` by `time`.
 pub fn Plate.rise(self, source: Source, point: Point, time: F64) -> F64 {
+  @effect(source, point, time).rise
+}
+
+pub fn Plate.effect(self, source: Source, point: Point, time: F64) -> Effect {
   elapsed = time - source.start
-  if elapsed <= 0.0 { return 0.0 }
+  if elapsed <= 0.0 { return Effect { rise: 0.0, fastest_fall: 0.0 } }
 
   length = source.line.length()
   offset = source.line.offset_of(point)
@@ -102,7 +116,7 @@ pub fn Plate.rise(self, source: Source, point: Point, time: F64) -> F64 {
 
   // Older heat is smoother, so the slices of time grow with age. In each, the heat's variance grows
   // by at most half, the air takes only part of it, and an arc moves by one standard deviation.
-  var total = 0.0, age = max(elapsed - source.duration, 0.0)
+  var total = 0.0, fall = 0.0, age = max(elapsed - source.duration, 0.0)
   while age < elapsed and distance_decay + @loss_rate() * age < negligible_decay {
     variance = @variance(source.tool, age)
     var slice = min(variance / (4.0 * @diffusivity()), 1.0 / @loss_rate())
@@ -111,15 +125,17 @@ pub fn Plate.rise(self, source: Source, point: Point, time: F64) -> F64 {
     }
 
     end = min(age + slice, elapsed)
+    cooling = @fastest_cooling(source.tool, age)
     for (position, weight) in quadrature {
       sample_age = age + (end - age) * position
       progress = (elapsed - sample_age) / source.duration
       sample = @rise_per_joule(source.tool, length, offset, sample_age, progress)
       total += weight * (end - age) * sample
+      fall += weight * (end - age) * sample * cooling
     }
 
     age = end
   }
 
-  source.watts * total
+  Effect { rise: source.watts * total, fastest_fall: source.watts * fall }
 }

@@ -87,3 +87,27 @@ test "agrees with the plain version, while a source burns and after it" (
   expected = plain_heat.rise(plate, source, point, seconds, if tool is :arc { 5000 } else { 200 })
   expect plate.rise(source, point, seconds).is_near(expected, 0.001 + expected / 5000.0)
 }
+
+// The searches skip ahead on the strength of these two limits.
+test "a rise never cools faster than its limits say" (
+  tool: Tool,
+  thickness: (Small, Small),
+  length: Small,
+  duration: Small,
+  place: (Nearby, Nearby),
+) {
+  plate = steel(F64(thickness.0 * thickness.1) / 10.0)
+  line = level_line(0.0, F64(length))
+  source = Source { tool, line, start: 0.0, duration: F64(duration), watts: 4000.0 }
+  for point in [line.from, line.to, Point { x: F64(place.0), y: F64(place.1) }] {
+    for age in [-0.5, 0.0, 0.1, 1.0, 10.0, 100.0, 1000.0, 10_000.0] {
+      now = plate.effect(source, point, source.duration + age)
+      for seconds in [0.01, 1.0, 30.0, 1000.0] {
+        // The limits are exact for the integral, and the model's slices may be off by this much.
+        later = plate.rise(source, point, source.duration + age + seconds) + 0.001
+        expect later >= now.rise - seconds * now.fastest_fall
+        expect later >= now.rise * (-seconds * plate.fastest_cooling(tool, max(age, 0.0))).exp()
+      }
+    }
+  }
+}
