@@ -51,10 +51,17 @@ fn Plate.variance(self, tool: Tool, age: F64) -> F64 {
   tool.radius * tool.radius + 2.0 * @diffusivity() * age
 }
 
-// The largest share of itself that a rise can lose each second, once its heat is `age` seconds old.
-// That's right under the source, where it thins as the variance to the power of 3/2 at most.
-pub fn Plate.fastest_cooling(self, tool: Tool, age: F64) -> F64 {
+// Heat cools fastest right under its source, where it thins as its variance to the power of 3/2.
+// So this is the largest share of itself that a rise can lose each second, from this age on.
+fn Plate.fastest_cooling(self, tool: Tool, age: F64) -> F64 {
   3.0 * @diffusivity() / @variance(tool, age) + @loss_rate()
+}
+
+// For the same reason, a rise that's at least `age` old can't shrink by more than this factor in
+// the next `seconds`. An arc's heat is the narrowest, so the limit holds for a torch too.
+pub fn Plate.most_shrinkage(self, age: F64, seconds: F64) -> F64 {
+  spread = @variance(:arc, age + seconds) / @variance(:arc, age)
+  spread * spread.sqrt() * (@loss_rate() * seconds).exp()
 }
 
 // How much hotter the top face is than the mean through the thickness, as a ratio. The heat

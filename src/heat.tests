@@ -106,7 +106,7 @@ test "a rise never cools faster than its limits say" (
         // The limits are exact for the integral, and the model's slices may be off by this much.
         later = plate.rise(source, point, source.duration + age + seconds) + 0.001
         expect later >= now.rise - seconds * now.fastest_fall
-        expect later >= now.rise * (-seconds * plate.fastest_cooling(tool, max(age, 0.0))).exp()
+        expect later >= now.rise / plate.most_shrinkage(max(age, 0.0), seconds)
       }
     }
   }

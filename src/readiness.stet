@@ -1,7 +1,9 @@
 // Finds the earliest second at which a pass can start inside its window, with a reheat if need be.
 import ./job { Job, Pass }
-import ./search
-import ./step { Reheat, Start, Step, is_after, is_in_window, temperature }
+import ./search { Probe }
+import ./step {
+  Reheat, Start, Step, is_after, is_in_window, reading, temperature, temperature_ceiling,
+}
 
 // A window is too narrow if the smallest change of the torch's flame jumps over it.
 pub type Obstacle = too_hot | too_cold | too_narrow
@@ -29,17 +31,9 @@ fn shortest_reheat(job: Job, pass: Pass, celsius: F64, max_seconds: Int) -> Rehe
 }
 
 // Whether the pass can start `delay` seconds after `ready`, if the torch may use all of that time.
-fn readiness_at(job: Job, earlier: [Step], pass: Pass, ready: Int, delay: Int) -> Readiness {
-  require delay >= 0
-
-  claim if result is :ready(start) {
-    is_in_window(job, earlier, pass, start)
-      and is_after(start, ready)
-      and start.time == ready + delay
-  }
-
+// Without the torch, its starting point would then be at `unaided` °C.
+fn readiness_from(job: Job, pass: Pass, unaided: F64, ready: Int, delay: Int) -> Readiness {
   time = ready + delay
-  unaided = temperature(job, earlier, pass.line.from, F64(time))
   if pass.window.has(unaided) {
     return :ready(Start { time, reheat: none, celsius: unaided })
   }
@@ -52,21 +46,69 @@ fn readiness_at(job: Job, earlier: [Step], pass: Pass, ready: Int, delay: Int) -
   :ready(Start { time, reheat, celsius })
 }
 
+fn readiness_at(job: Job, earlier: [Step], pass: Pass, ready: Int, delay: Int) -> Readiness {
+  require delay >= 0
+
+  claim if result is :ready(start) {
+    is_in_window(job, earlier, pass, start)
+      and is_after(start, ready)
+      and start.time == ready + delay
+  }
+
+  unaided = temperature(job, earlier, pass.line.from, F64(ready + delay))
+  readiness_from(job, pass, unaided, ready, delay)
+}
+
+// For how many more seconds a pass that's too cold after `delay` is sure to stay so, even with the
+// torch on it. Its temperature now, `unaided`, only serves to drop hopeless spans cheaply.
+fn seconds_too_cold(
+  job: Job,
+  earlier: [Step],
+  pass: Pass,
+  unaided: F64,
+  ready: Int,
+  delay: Int,
+) -> Int {
+  var span = 4 + 2 * delay
+  while span > 0 {
+    enough = pass.window.min - Reheat { seconds: delay + span }.lift(job, pass)
+    (from, to) = (ready + delay + 1, ready + delay + span)
+    if unaided < enough and temperature_ceiling(job, earlier, pass.line.from, from, to) < enough {
+      break
+    }
+
+    span /= 2
+  }
+
+  span
+}
+
+// A neighbour's heat can take a seam in and out of its window within seconds, so this skips only
+// the time in which it's sure to stay too hot or too cold.
+fn probe(job: Job, earlier: [Step], pass: Pass, ready: Int, delay: Int) -> Probe {
+  now = reading(job, earlier, pass.line.from, F64(ready + delay))
+  match readiness_from(job, pass, now.celsius, ready, delay) {
+    :ready(_) => :found
+    :blocked(:too_hot) => :skip(now.ticks_above(pass.window.max, ticks_per_second: 1))
+    :blocked(:too_cold) =>
+      :skip(1 + seconds_too_cold(job, earlier, pass, now.celsius, ready, delay))
+    // Such a window is only hit by luck, and there may be days' worth of seconds to try.
+    :blocked(:too_narrow) => search.rough_skip(delay)
+  }
+}
+
 // Looks for a start from `ready` to `max_delay` seconds after it. If there's none, returns what
-// still stands in the way at the end.
+// still stands in the way at the end. The earlier steps must have ended by `ready`.
 pub fn earliest(job: Job, earlier: [Step], pass: Pass, ready: Int, max_delay: Int) -> Readiness {
+  require max_delay >= 0
+
   claim if result is :ready(start) {
     is_in_window(job, earlier, pass, start) and is_after(start, ready)
   }
 
-  var delay = 0
-  loop {
-    found = readiness_at(job, earlier, pass, ready, delay)
-    if found is :ready(_) { return found }
+  at_once = readiness_at(job, earlier, pass, ready, 0)
+  if at_once is :ready(_) or max_delay == 0 { return at_once }
 
-    // Stop at every change, since a narrow window may lie between too hot and too cold.
-    delay = search.first_tick(delay + 1, max_delay, later => {
-      readiness_at(job, earlier, pass, ready, later) != found
-    }) else return found
-  }
+  delay = search.first_found(1, max_delay, tried => probe(job, earlier, pass, ready, tried))
+  readiness_at(job, earlier, pass, ready, delay else max_delay)
 }

@@ -1,4 +1,8 @@
 import ./fixtures { short_pass, steel }
+import ./geometry { Line, Point }
+import ./job { Window }
+import ./sequencer
+import ./sketches { Cell, Few, Sketches, sketched_job }
 
 const no_torch = Job { plate: steel(10.0), seams: [], changeover: 0, torch_watts: 0.0 }
 const with_torch = Job { ..no_torch, torch_watts: 3000.0 }
@@ -29,6 +33,7 @@ test "a pass waits for the very first second that's inside its window" {
     short_pass(0.0, 0.0, 100.0),    // It has to cool.
     short_pass(0.0, 40.0, 40.1),    // It's in the window for only a few seconds.
     short_pass(40.0, 60.0, 250.0),  // It's warmed by its neighbour.
+    short_pass(61.0, 74.0, 250.0),  // Its neighbour only just warms it enough.
   )
   :ready(start) = after_one_pass(pass) else panic("the window can be reached")
   expect start.time > 25 and pass.window.min <= start.celsius <= pass.window.max
@@ -69,4 +74,62 @@ test "the flame is turned down if one second of it would jump over the window" {
 test "a torch can't heat past the point where the plate loses as much as it gains" {
   weak = Job { ..with_torch, torch_watts: 100.0 }
   expect earliest(weak, [], short_pass(0.0, 100.0, 250.0), 0, 50_000) == :blocked(:too_cold)
+}
+
+const horizon = 300
+
+// The first second that's inside the window, with the fewest seconds of full flame that it needs.
+// `unaided` has the temperature for each second of delay, and `lifts` what each reheat adds to it.
+fn plain_start(unaided: [F64], lifts: [F64], window: Window) -> (Int, Int)? {
+  for delay, celsius in unaided {
+    if celsius <= window.max and celsius + lifts[delay] >= window.min {
+      return (delay, try lifts.find_where(lift => celsius + lift >= window.min))
+    }
+  }
+
+  none
+}
+
+// The values at which a curve peaks or dips, with its ends and one from the middle.
+fn turning_values(curve: [F64]) -> List<F64> {
+  var values: List<F64> = [curve[0], curve[curve.size / 5], curve[curve.size - 1]]
+  for at in 1..curve.size - 1 {
+    if (curve[at] - curve[at - 1]) * (curve[at + 1] - curve[at]) < 0.0 { values.push(curve[at]) }
+  }
+
+  values
+}
+
+// A drawn window would seldom be met for just a moment, so these are put at the peaks and dips.
+test "no wait or reheat is longer than needed, even if the window is only grazed" (
+  sketches: Sketches,
+  thickness: Few,
+  changeover: Cell,
+  place: (Cell, Cell),
+  torch: Cell,
+) {
+  welded = sequencer.plan(sketched_job(sketches, thickness, changeover), 0).schedule
+  job = Job { ..welded.job, torch_watts: [0.0, 30.0, 300.0, 5000.0][torch] }
+  from = Point { x: 45.0 * F64(place.0), y: 45.0 * F64(place.1) - 30.0 }
+  pass = Pass { ..short_pass(0.0, 0.0, 0.0), line: Line { from, to: Point { x: 200.0, y: 0.0 } } }
+
+  ready = welded.ready()
+  unaided =
+    List.filled_by(horizon + 1, delay => temperature(job, welded.steps, from, F64(ready + delay)))
+  lifts = List.filled_by(horizon + 1, seconds => Reheat { seconds }.lift(job, pass))
+  aided = List.filled_by(horizon + 1, delay => unaided[delay] + lifts[delay])
+  for edge in turning_values(unaided) + turning_values(aided) {
+    for window in [
+      Window { min: -100.0, max: edge + 1e-6 },
+      Window { min: edge - 20.0, max: edge + 1e-6 },
+      Window { min: edge - 1e-6, max: edge + 20.0 },
+    ] {
+      found = match earliest(job, welded.steps, Pass { ..pass, window }, ready, horizon) {
+        :ready(start) => some((start.time - ready, start.reheat?.seconds else 0))
+        :blocked(_) => none
+      }
+
+      expect found == plain_start(unaided, lifts, window)
+    }
+  }
 }

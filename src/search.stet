@@ -1,29 +1,41 @@
-// Finds when a slowly changing temperature first meets a test.
+// Finds when a changing temperature first meets a test.
 
-// Returns the first tick from `from` to `last` at which `holds` becomes true. Tick 0 is when the
-// newest heat went in. Heat changes more slowly as it ages, so this looks ahead by an eighth of the
-// time so far, and then bisects. It can miss a spell that's shorter than that.
-pub fn first_tick(from: Int, last: Int, holds: fn(Int) -> Bool) -> Int? {
-  require from >= 0
+// What a look at one tick shows: it's the one, or the next worth trying is so many ticks later.
+pub type Probe = found | skip(Int)
 
+// Returns the first tick from `from` to `last` that `probe` finds. It misses none unless `probe`
+// skips over it.
+pub fn first_found(from: Int, last: Int, probe: fn(Int) -> Probe) -> Int? {
   claim if result is some(tick) { from <= tick <= last }
 
-  var before = from - 1
+  var before = from - 1, stride = 1
   while before < last {
-    var after = min(before + 1 + before / 8, last)
-    if holds(after) {
+    var after = before + min(stride, last - before)
+    :skip(ticks) = probe(after) else {
       while after - before > 1 {
         middle = before + (after - before) / 2
-        if holds(middle) { after = middle } else { before = middle }
+        if probe(middle) is :found { after = middle } else { before = middle }
       }
 
       return after
     }
 
     before = after
+    stride = max(ticks, 1)
   }
 
   none
+}
+
+// Heat changes more slowly as it ages, so this looks ahead by an eighth of the time so far. It can
+// step over a spell that's shorter than that.
+pub fn rough_skip(tick: Int) -> Probe { :skip(1 + tick / 8) }
+
+// Returns the first tick from `from` to `last` at which `holds` becomes true, if it then stays so.
+pub fn first_tick(from: Int, last: Int, holds: fn(Int) -> Bool) -> Int? {
+  claim if result is some(tick) { from <= tick <= last }
+
+  first_found(from, last, tick => if holds(tick) { :found } else { rough_skip(tick) })
 }
 
 test "finds the exact tick of a lasting change" (from: u8, last: u16, change: u16) {

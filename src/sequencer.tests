@@ -1,9 +1,8 @@
 import ./fixtures { job_of, steel }
-import ./geometry { Line, Point }
 import ./heat { Source }
-import ./job { Pass, Seam, Window }
 import ./plain_heat
 import ./seam_table
+import ./sketches { Cell, Few, Sketches, sketched_job }
 
 fn order(schedule: Schedule) -> Text {
   schedule.steps.map(step => "{schedule.job.seams[step.seam].name}{step.number + 1}").join(" ")
@@ -84,45 +83,6 @@ test "a crowded joint comes close to the best of all orders" {
   expect least_idle_seconds(Schedule.new(job)) == 226
   expect plan(job, improver.default_trials(job)).schedule.idle_seconds() == 235
   expect plan(job, 0).schedule.idle_seconds() > 400
-}
-
-// Generated seams lie on a small grid, so that they often touch, cross and overlap.
-type Cell = Int where 0 <= it <= 3
-type Few = Int where 1 <= it <= 3
-
-data Sketch {
-  from: (Cell, Cell),
-  run: Few,
-  rise: Cell,
-  passes: Few,
-  heat: Few,
-  min: Cell,
-  width: Few,
-}
-
-type Sketches = List<Sketch> where it.size <= 5
-
-fn Sketch.seam(self) -> Seam {
-  from = Point { x: 40.0 * F64(@from.0), y: 40.0 * F64(@from.1) }
-  to = Point { x: from.x + 40.0 * F64(@run), y: from.y - 40.0 * F64(@rise) }
-  window = Window { min: 40.0 * F64(@min), max: 40.0 * F64(@min) + 25.0 * F64(@width * @width) }
-  passes = List.filled_by(@passes, number => Pass {
-    line: if number % 2 == 0 { Line { from, to } } else { Line { from: to, to: from } },
-    seconds: 12.5 * F64(@run + number),
-    watts: 2000.0 * F64(@heat),
-    window,
-  })
-
-  Seam { name: "seam", passes }
-}
-
-fn sketched_job(sketches: [Sketch], thickness: Few, changeover: Cell) -> Job {
-  Job {
-    plate: steel(4.0 * F64(thickness * thickness)),
-    seams: sketches.map(sketch => sketch.seam()),
-    changeover: 10 * changeover,
-    torch_watts: 5000.0,
-  }
 }
 
 // Welds the steps again in the plain heat model, and holds them to the rules in NOTES.md.

@@ -1,7 +1,7 @@
 // A pass that has been given its time, and the temperatures that such steps leave in the plate.
 // Times are whole seconds from the start of the job.
 import ./geometry { Point }
-import ./heat { Source }
+import ./heat { Effect, Source }
 import ./job { Job, Pass }
 
 // The torch is played this many millimetres past both ends of a seam. If it stopped at them, the
@@ -50,7 +50,7 @@ pub fn Step.arc_seconds(self) -> Int {
 
 pub fn Step.end(self) -> Int { @start.time + @arc_seconds() }
 
-fn Step.rise(self, job: Job, point: Point, time: F64) -> F64 {
+fn Step.effect(self, job: Job, point: Point, time: F64) -> Effect {
   arc = Source {
     tool: :arc,
     line: @pass.line,
@@ -59,15 +59,50 @@ fn Step.rise(self, job: Job, point: Point, time: F64) -> F64 {
     watts: @pass.watts,
   }
 
-  arc_rise = job.plate.rise(arc, point, time)
-  reheat = @start.reheat else return arc_rise
-  arc_rise + job.plate.rise(reheat.source(job, @pass, @start.time), point, time)
+  of_arc = job.plate.effect(arc, point, time)
+  reheat = @start.reheat else return of_arc
+  of_torch = job.plate.effect(reheat.source(job, @pass, @start.time), point, time)
+  Effect {
+    rise: of_arc.rise + of_torch.rise,
+    fastest_fall: of_arc.fastest_fall + of_torch.fastest_fall,
+  }
 }
 
-// The top face's temperature in °C, with the heat of all these steps.
+// A temperature in °C, and the most K/s by which it can fall from there, whatever is welded next.
+pub data Reading { celsius: F64, fastest_fall: F64 }
+
+// The temperature can't be down to `limit` in fewer ticks than this.
+pub fn Reading.ticks_above(self, limit: F64, ticks_per_second: Int) -> Int {
+  (F64(ticks_per_second) * (@celsius - limit) / @fastest_fall).ceil().to_int_clamped(1)
+}
+
+// The top face's temperature, with the heat of all these steps.
+pub fn reading(job: Job, steps: [Step], point: Point, time: F64) -> Reading {
+  var total = Reading { celsius: job.plate.ambient, fastest_fall: 0.0 }
+  for step in steps {
+    effect = step.effect(job, point, time)
+    total.celsius += effect.rise
+    total.fastest_fall += effect.fastest_fall
+  }
+
+  total
+}
+
 pub fn temperature(job: Job, steps: [Step], point: Point, time: F64) -> F64 {
+  reading(job, steps, point, time).celsius
+}
+
+// A temperature that the point doesn't exceed between two times, which are after the last step. If
+// it were any hotter, it couldn't cool to what it is at `to`.
+pub fn temperature_ceiling(job: Job, steps: [Step], point: Point, from: Int, to: Int) -> F64 {
   var total = job.plate.ambient
-  for step in steps { total += step.rise(job, point, time) }
+  for step in steps {
+    rise = step.effect(job, point, F64(to)).rise
+    if rise > 0.0 {
+      total += rise * job.plate.most_shrinkage(F64(from - step.end()), F64(to - from))
+    }
+  }
+
   total
 }
 

@@ -1,0 +1,43 @@
+// Small jobs for tests to draw.
+import ./fixtures { steel }
+import ./geometry { Line, Point }
+import ./job { Job, Pass, Seam, Window }
+
+// Generated seams lie on a small grid, so that they often touch, cross and overlap.
+pub type Cell = Int where 0 <= it <= 3
+pub type Few = Int where 1 <= it <= 3
+
+pub data Sketch {
+  from: (Cell, Cell),
+  run: Few,
+  rise: Cell,
+  passes: Few,
+  heat: Few,
+  min: Cell,
+  width: Few,
+}
+
+pub type Sketches = List<Sketch> where it.size <= 5
+
+fn Sketch.seam(self) -> Seam {
+  from = Point { x: 40.0 * F64(@from.0), y: 40.0 * F64(@from.1) }
+  to = Point { x: from.x + 40.0 * F64(@run), y: from.y - 40.0 * F64(@rise) }
+  window = Window { min: 40.0 * F64(@min), max: 40.0 * F64(@min) + 25.0 * F64(@width * @width) }
+  passes = List.filled_by(@passes, number => Pass {
+    line: if number % 2 == 0 { Line { from, to } } else { Line { from: to, to: from } },
+    seconds: 12.5 * F64(@run + number),
+    watts: 2000.0 * F64(@heat),
+    window,
+  })
+
+  Seam { name: "seam", passes }
+}
+
+pub fn sketched_job(sketches: [Sketch], thickness: Few, changeover: Cell) -> Job {
+  Job {
+    plate: steel(4.0 * F64(thickness * thickness)),
+    seams: sketches.map(sketch => sketch.seam()),
+    changeover: 10 * changeover,
+    torch_watts: 5000.0,
+  }
+}
