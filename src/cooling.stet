@@ -1,32 +1,45 @@
 // How fast each pass of a finished schedule cools.
+import ./geometry { Point }
 import ./job { Job }
 import ./search
-import ./step { Step, temperature }
+import ./step { Reading, Step, reading }
 
-const ticks_per_second = 100
+// A point's temperature under these steps, in ticks from `origin`, which is a time in seconds.
+data Curve { job: read Job, steps: [Step], point: Point, origin: F64, ticks_per_second: Int }
+
+fn Curve.at(self, tick: Int) -> Reading {
+  reading(@job, @steps, @point, @origin + F64(tick) / F64(@ticks_per_second))
+}
+
+// The first tick that's no hotter than `limit`, even if other heat arrives just after it.
+fn Curve.first_down_to(self, limit: F64, from: Int, last: Int) -> Int? {
+  search.first_found(from, last, tick => {
+    now = @at(tick)
+    if now.celsius <= limit { :found } else { :skip(now.ticks_above(limit, @ticks_per_second)) }
+  })
+}
+
+// The middle of this pass, from when the arc is there.
+fn middle_of(job: Job, steps: [Step], step: Step) -> Curve {
+  origin = F64(step.start.time) + step.pass.seconds / 2.0
+  Curve { job, steps, point: step.pass.line.middle(), origin, ticks_per_second: 100 }
+}
 
 // The seconds that the middle of this pass takes to cool from 800 to 500 °C, with the heat of all
 // the steps, even later ones. It's none if the middle doesn't pass through that range.
 pub fn t85(job: Job, steps: [Step], step: Step) -> F64? {
+  middle = middle_of(job, steps, step)
   finish = (try steps.last()).end()
-  last_tick = (finish - step.start.time + job.longest_delay()) * ticks_per_second
+  last_tick = (finish - step.start.time + job.longest_delay()) * middle.ticks_per_second
   peak = try search.first_tick(0, last_tick, tick => {
-    at_middle(job, steps, step, tick + 1) <= at_middle(job, steps, step, tick)
+    middle.at(tick + 1).celsius <= middle.at(tick).celsius
   })
 
-  if at_middle(job, steps, step, peak) < 800.0 { return none }
+  if middle.at(peak).celsius < 800.0 { return none }
 
-  at_800 =
-    try search.first_tick(peak, last_tick, tick => at_middle(job, steps, step, tick) <= 800.0)
-  at_500 =
-    try search.first_tick(at_800, last_tick, tick => at_middle(job, steps, step, tick) <= 500.0)
-  F64(at_500 - at_800) / F64(ticks_per_second)
-}
-
-// The temperature in the middle of this pass, `tick` ticks after the arc was there.
-fn at_middle(job: Job, steps: [Step], step: Step, tick: Int) -> F64 {
-  time = F64(step.start.time) + step.pass.seconds / 2.0 + F64(tick) / F64(ticks_per_second)
-  temperature(job, steps, step.pass.line.middle(), time)
+  at_800 = try middle.first_down_to(800.0, peak, last_tick)
+  at_500 = try middle.first_down_to(500.0, at_800, last_tick)
+  F64(at_500 - at_800) / F64(middle.ticks_per_second)
 }
 
 // The seconds from the end of the last of these steps until its starting point is no hotter than
@@ -35,7 +48,13 @@ pub fn seconds_to_window(job: Job, steps: [Step]) -> Int? {
   require not steps.is_empty()
 
   step = steps[steps.size - 1]
-  search.first_tick(0, job.longest_delay(), seconds => {
-    temperature(job, steps, step.pass.line.from, F64(step.end() + seconds)) <= step.pass.window.max
-  })
+  start = Curve {
+    job,
+    steps,
+    point: step.pass.line.from,
+    origin: F64(step.end()),
+    ticks_per_second: 1,
+  }
+
+  start.first_down_to(step.pass.window.max, 0, job.longest_delay())
 }

@@ -2,6 +2,7 @@ import math { pi, tau }
 import ./fixtures { is_within, job_of, steel }
 import ./heat { Plate }
 import ./sequencer
+import ./sketches { Cell, Few, Sketches, sketched_job }
 
 fn steps_of(job: Job) -> List<Step> { sequencer.plan(job, 0).schedule.steps }
 
@@ -45,4 +46,32 @@ test "the time to cool is what a second pass would have to wait" {
 test "a seam never cools all the way to the air's temperature" {
   job = job_of(["a,0,0,100,0,1,240,1.5,0,20"])
   expect seconds_to_window(job, steps_of(job)) is none
+}
+
+test "t8/5 ends at the first fall to 500 °C, even if the next pass comes by just afterwards" {
+  // Alone it takes 15.07 s, and the second pass's heat is only beginning to arrive by then.
+  job = job_of(["a,110,40,160,40,1,240,2,0,260", "b,100,20,200,20,1,240,1,0,275"])
+  expect first_t85(job) == 15.26
+}
+
+test "the search finds every dip in a pass's cooling" (
+  sketches: Sketches,
+  thickness: Few,
+  changeover: Cell,
+  position: u8,
+) {
+  job = sketched_job(sketches, thickness, changeover)
+  steps = steps_of(job)
+  if steps.is_empty() { return }
+
+  middle = middle_of(job, steps, steps[Int(position) % steps.size])
+  samples = List.filled_by(400, at => middle.at(50 * at).celsius)
+  for at in 2..samples.size - 1 {
+    if samples[at - 1] > samples[at] and (samples[at] < samples[at + 1] or at % 100 == 0) {
+      limit = samples[at]
+      tick = middle.first_down_to(limit, 50, 1_000_000) else panic("it gets down to the limit")
+      expect middle.at(tick).celsius <= limit
+      expect samples[1..tick.ceil_div(50)].all(celsius => celsius > limit)
+    }
+  }
 }
