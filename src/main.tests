@@ -1,6 +1,10 @@
 // These tests run the real main on a simulated machine.
 import server/scenarios { CommandResult, run_command, start_command, write_file }
-import ./fixtures { table_of }
+import ./fixtures { job_of, steel, table_of }
+import ./geometry { Line, Point }
+import ./job { Pass, Window }
+import ./sketches { Cell, Few }
+import ./welder
 
 const two_seams = table_of(["a,0,0,100,0,3,240,1.5,0,200", "b,0,500,100,500,1,240,1.5,75,200"])
 
@@ -129,4 +133,115 @@ test "a plan that can't be delivered exits with 3" with scenarios {
     process.close_output()
     expect process.wait_for_exit(1m) == 3
   })
+}
+
+fn expect_welder_can_follow(job: Job, options: Str, table: Str) -> Text {
+  outcome = run_command(options, input: table)
+  expect outcome.exit_code == 0 and outcome.stderr.is_empty()
+
+  listed = improver.as_listed(job) else panic("the listed order reaches every window")
+  expect welder.follow_plan(job, outcome.stdout) == listed.steps.last()?.end()
+  outcome.stdout
+}
+
+test "a printed flame that's turned down brings the seam into its window" with scenarios {
+  rows = ["a,0,0,100,0,1,240,1.5,40,45", "b,0,200,100,200,1,240,1.5,150,160"]
+  job = Job { ..job_of(rows), torch_watts: 30_000.0 }
+  with_tool(() => {
+    printed = expect_welder_can_follow(job, "-t 10 --torch 30", table_of(rows))
+    expect printed.count("%") == 2
+  })
+}
+
+test "the printed t8/5 counts the heat of later passes" with scenarios {
+  rows: List<Str> = each(
+    ["a,0,0,100,0,1,300,3,0,1000", "b,40,25,140,25,1,300,3,0,1000"],     // It slows the cooling.
+    ["a,110,40,160,40,1,240,2,0,260", "b,100,20,200,20,1,240,1,0,275"],  // It comes after 500 °C.
+    ["a,90,0,190,0,2,240,2,0,260", "b,50,0,150,0,1,240,2,40,240"],       // It comes after 800 °C.
+  )
+  with_tool(() => {
+    _ = expect_welder_can_follow(job_of(rows), "-t 10", table_of(rows))
+  })
+}
+
+// A row of the table. With few names and a small grid, rows often share a seam or cross.
+data DrawnRow {
+  name: Few,
+  from: (Cell, Cell),
+  run: Few,
+  rise: Cell,
+  is_doubled: Bool,
+  speed: Few,
+  heat: Cell,
+  min: Cell,
+  width: Few,
+}
+
+type DrawnRows = List<DrawnRow> where 1 <= it.size <= 4
+
+data DrawnOptions { thickness: Few, ambient: Cell, changeover: Cell, torch: Few, is_lossy: Bool }
+
+fn DrawnRow.seam_name(self) -> Text { "seam {@name}" }
+
+fn DrawnRow.passes(self) -> Size {
+  if @is_doubled { 2 } else { 1 }
+}
+
+fn DrawnRow.line(self) -> Line {
+  from = Point { x: 40.0 * F64(@from.0), y: 40.0 * F64(@from.1) }
+  Line { from, to: Point { x: from.x + 30.0 * F64(@run), y: from.y - 30.0 * F64(@rise) } }
+}
+
+fn DrawnRow.mm_per_second(self) -> F64 { 3.0 * F64(@speed) }
+
+// The weakest doesn't reach 800 °C.
+fn DrawnRow.kj_per_mm(self) -> F64 { [1.5, 0.75, 2.5, 0.03][@heat] }
+
+fn DrawnRow.window(self) -> Window {
+  Window { min: 40.0 * F64(@min), max: 40.0 * F64(@min) + 25.0 * F64(@width * @width) }
+}
+
+fn DrawnRow.text(self, window: Window) -> Text {
+  Line { from, to } = @line()
+  "{@seam_name()},{from.x},{from.y},{to.x},{to.y},{@passes()},{60.0 * @mm_per_second()},"
+    + "{@kj_per_mm()},{window.min},{window.max}"
+}
+
+// The job and the command line that asks for it. The job doesn't come from the program's reader.
+fn drawn_job(rows: [DrawnRow], options: DrawnOptions) -> (Job, Text) {
+  efficiency = if options.is_lossy { 0.8 } else { 1.0 }
+  var seams = Map<Text, Seam>()
+  for row in rows {
+    pass = Pass {
+      line: row.line(),
+      seconds: row.line().length() / row.mm_per_second(),
+      watts: 1000.0 * efficiency * row.kj_per_mm() * row.mm_per_second(),
+      window: row.window(),
+    }
+
+    edit seam = seams.get_or_insert(row.seam_name(), Seam { name: row.seam_name(), passes: [] })
+    seam.passes.grow_by(row.passes(), pass)
+  }
+
+  (thickness, ambient) = (3 + 3 * options.thickness * options.thickness, 20 - 10 * options.ambient)
+  (changeover, torch) = (10 * options.changeover, [60, 20, 8][options.torch - 1])
+  job = Job {
+    plate: Plate { ..steel(F64(thickness)), ambient: F64(ambient) },
+    seams: seams.values(),
+    changeover,
+    torch_watts: 1000.0 * F64(torch),
+  }
+
+  arguments = "-t {thickness} --ambient {ambient} --changeover {changeover} --torch {torch} "
+    + "--efficiency {efficiency} --trials 10"
+  (job, arguments)
+}
+
+test "a welder who follows the printed plan finds every number on it true" (
+  rows: DrawnRows,
+  options: DrawnOptions,
+) with scenarios {
+  (job, arguments) = drawn_job(rows, options)
+  table = table_of([rows.map(row => row.text(row.window())).join("\n")])
+  with_tool(() => { _ = expect_welder_can_follow(job, arguments, table) })
 }

@@ -54,3 +54,13 @@ pub fn rise(plate: Plate, source: Source, point: Point, time: F64, bursts: Int) 
 
   total
 }
+
+// The temperature under all these sources. Fresh heat is sharper, so it's cut into more bursts.
+pub fn temperature(plate: Plate, sources: [Source], point: Point, time: F64) -> F64 {
+  plate.ambient + sources.sum(source => {
+    age = max(time - source.start - source.duration, 0.0)
+    burst_seconds = if source.tool is :arc { 0.01 + age / 100.0 } else { 0.3 + age / 40.0 }
+    bursts = (source.duration / burst_seconds).ceil().to_int_clamped(1)
+    rise(plate, source, point, time, if source.tool is :arc { max(bursts, 50) } else { bursts })
+  })
+}

@@ -1,0 +1,166 @@
+// Follows a printed plan as a welder would, with nothing but its text and the job. Every number
+// on it is checked against the plain heat model.
+import ./geometry { Point }
+import ./heat { Plate, Source }
+import ./job { Job, Pass }
+import ./plain_heat
+
+// The printed seconds in m:ss or h:mm:ss. A dash is no time.
+fn seconds_in(clock: Str) -> Int {
+  var seconds = 0
+  if clock == "-" { return 0 }
+  for part in clock.split(':') {
+    seconds = 60 * seconds + (part.to_int() else panic("a time"))
+  }
+
+  seconds
+}
+
+fn number_in(cell: Str) -> F64 { cell.to_float() else panic("a number") }
+
+fn cells_in(line: Str) -> List<Text> {
+  line.split_text("  ").filter(cell => not cell.is_blank()).map(cell => "{cell.trim()}")
+}
+
+// A point's temperature in the plain model, from the time `origin` on.
+data Curve { plate: Plate, sources: [Source], point: Point, origin: F64 }
+
+fn Curve.at(self, seconds: F64) -> F64 {
+  plain_heat.temperature(@plate, @sources, @point, @origin + seconds)
+}
+
+// Steps on from `from`, by whole ticks, until it's down to `limit`. It slows down as it gets near.
+fn Curve.first_down_to(self, limit: F64, from: F64, tick: F64) -> F64 {
+  var seconds = from
+  loop {
+    celsius = @at(seconds)
+    if celsius <= limit { return seconds }
+    stride = min(seconds, 500.0) * (celsius - limit) / (celsius - @plate.ambient) / 4.0
+    seconds += tick * max((stride / tick).floor(), 1.0)
+  }
+}
+
+// The two models may differ by `margin` kelvin, so this gives the least and the most that it takes.
+fn Curve.time_down_to(self, limit: F64, margin: F64, from: F64, tick: F64) -> (F64, F64) {
+  soonest = @first_down_to(limit + margin, from, tick)
+  (soonest, @first_down_to(limit - margin, soonest, tick))
+}
+
+fn expect_t85(printed: Str, middle: Curve) {
+  var peak = 0.0
+  while middle.at(peak + 0.05) > middle.at(peak) { peak += 0.05 }
+  if middle.at(peak).is_near(800.0, 5.0) { return }  // It's too close to call.
+  if middle.at(peak) < 800.0 {
+    expect printed == "-"
+    return
+  }
+
+  at_800 = middle.time_down_to(800.0, 0.5, peak, 0.01)
+  at_500 = middle.time_down_to(500.0, 0.5, at_800.0, 0.01)
+
+  // It's printed to a tenth of a second, from two searches that each have ticks of a hundredth.
+  expect at_500.0 - at_800.1 - 0.07 <= number_in(printed) <= at_500.1 - at_800.0 + 0.07
+}
+
+fn expect_cooling(printed: Str, start: Curve, pass: Pass) {
+  (soonest, latest) = start.time_down_to(pass.window.max, 0.1, 0.0, 1.0)
+  expect soonest <= F64(seconds_in(printed)) <= latest
+}
+
+// What has been done so far. Times are in seconds.
+data Welder {
+  sources: List<Source> = [],
+  welded: List<Int>,  // How many passes each seam has had.
+  clock: Int = 0,
+  waiting: Int = 0,
+  reheating: Int = 0,
+  welding: Int = 0,
+}
+
+fn Welder.reheat(edit self, job: Job, pass: Pass, printed: Str) {
+  (clock, flame) = printed.cut_text(" at ")
+  seconds = seconds_in(clock)
+  if seconds == 0 { return }
+
+  percent = number_in((flame else "100%").strip_suffix("%") else panic("a percentage"))
+  expect 0.0 < percent <= 100.0
+  @sources.push(Source {
+    tool: :torch,
+    line: pass.line.extended(75.0),
+    start: F64(@clock),
+    duration: F64(seconds),
+    watts: job.torch_watts * percent / 100.0,
+  })
+
+  @clock += seconds
+  @reheating += seconds
+}
+
+// Does what one row of the plan says.
+fn Welder.follow(edit self, job: Job, row: [Text]) -> Pass {
+  [_, name, number, wait, reheat, start, celsius, window, arc, _, _] = row else panic("11 columns")
+  seam = job.seams.find_where(each => each.name == name) else panic("the seam is in the job")
+  pass = job.seams[seam].passes[@welded[seam]]
+  @welded[seam] += 1
+  expect number == "{@welded[seam]}/{job.seams[seam].passes.size}"
+  expect window == "{pass.window.min} to {pass.window.max}"
+
+  @clock += seconds_in(wait)
+  @waiting += seconds_in(wait)
+  @reheat(job, pass, reheat)
+  expect seconds_in(start) == @clock
+
+  measured = plain_heat.temperature(job.plate, @sources, pass.line.from, F64(@clock))
+  expect pass.window.min - 0.1 <= measured <= pass.window.max + 0.1
+  expect pass.window.min <= number_in(celsius) <= pass.window.max
+  expect number_in(celsius).is_near(measured, 0.15)
+
+  expect F64(seconds_in(arc)) == pass.seconds.ceil()
+  @sources.push(Source {
+    tool: :arc,
+    line: pass.line,
+    start: F64(@clock),
+    duration: pass.seconds,
+    watts: pass.watts,
+  })
+
+  @clock += seconds_in(arc)
+  @welding += seconds_in(arc)
+  pass
+}
+
+// Checks the sequence and its totals, and returns the total that's given for the listed order.
+pub fn follow_plan(job: Job, printed: Str) -> Int {
+  [heading, sequence, totals, comparison] = printed.split_text("\n\n").list() else panic("4 parts")
+  rows = sequence.lines()[1..].map(cells_in)
+  expect heading.starts_with("{rows.size} pass")
+
+  var welder = Welder { welded: List.filled(job.seams.size, 0) }
+  for at, row in rows {
+    expect row[0] == "{at + 1}"
+    if at > 0 { welder.clock += job.changeover }
+    pass = welder.follow(job, row)
+    origin = F64(welder.clock)
+    start = Curve { plate: job.plate, sources: welder.sources, point: pass.line.from, origin }
+    expect_cooling(row[10], start, pass)
+  }
+
+  expect welder.welded == job.seams.map(seam => seam.passes.size)
+  for at, arc in welder.sources.filter(source => source.tool is :arc) {
+    (point, origin) = (arc.line.middle(), arc.start + arc.duration / 2.0)
+    expect_t85(rows[at][9], Curve { plate: job.plate, sources: welder.sources, point, origin })
+  }
+
+  expect totals.lines().map(cells_in).map(cells => (cells[0], seconds_in(cells[1]))) == [
+    ("Welding", welder.welding),
+    ("Changeovers", (rows.size - 1) * job.changeover),
+    ("Waiting", welder.waiting),
+    ("Reheating", welder.reheating),
+    ("Total", welder.clock),
+  ]
+
+  listed_total = comparison.strip_prefix("Seam by seam, as listed, the total would be ")
+  listed_seconds = seconds_in(listed_total?.strip_suffix(".\n") else panic("a comparison"))
+  expect welder.clock <= listed_seconds
+  listed_seconds
+}
