@@ -245,3 +245,42 @@ test "a welder who follows the printed plan finds every number on it true" (
   table = table_of([rows.map(row => row.text(row.window())).join("\n")])
   with_tool(() => { _ = expect_welder_can_follow(job, arguments, table) })
 }
+
+test "the message names each seam with a window below the air's, and no plan is printed" (
+  rows: DrawnRows,
+  options: DrawnOptions,
+  spoiled: (Cell, Cell),
+) with scenarios {
+  (job, arguments) = drawn_job(rows, options)
+  var lines = List<Text>(), passes_before = Map<Text, Int>(), stuck_at = Map<Text, Int>()
+  for at, row in rows {
+    is_spoiled = at == spoiled.0 % rows.size or at == spoiled.1
+    lines.push(row.text(if is_spoiled { Window { min: -50.0, max: -40.0 } } else { row.window() }))
+    edit before = passes_before.get_or_insert(row.seam_name(), 0)
+    if is_spoiled { _ = stuck_at.get_or_insert(row.seam_name(), before + 1) }
+    before += row.passes()
+  }
+
+  var stderr = ""
+  for seam in job.seams {
+    number = stuck_at.get(seam.name) else continue
+    stderr.add("weldseq: seam \"{seam.name}\", pass {number}, can't reach -50 to -40 °C: ")
+    stderr.add("it can't cool that far in air at {job.plate.ambient} °C\n")
+  }
+
+  table = table_of([lines.join("\n")])
+  with_tool(() => {
+    expect run_command(arguments, input: table) == CommandResult { exit_code: 1, stderr }
+  })
+}
+
+test "the plan says so if a seam never cools, or the listed order misses a window" with scenarios {
+  rows = ["warm,50,20,150,20,1,240,1.5,100,250", "b,0,0,100,0,1,240,1.5,0,20"]
+  with_tool(() => {
+    lines =
+      run_command("-t 10 --torch 0", input: table_of(rows)).stdout.lines().map(line => "{line}")
+    expect lines[0] == "2 passes on a 10 mm plate, in air at 20 °C, with no torch"
+    expect lines[3].ends_with("  never")
+    expect lines.last() == "Seam by seam, as listed, a window can't be reached."
+  })
+}

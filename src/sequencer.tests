@@ -1,6 +1,8 @@
 import ./fixtures { job_of, steel }
-import ./heat { Source }
+import ./heat { Plate, Source }
+import ./job { Window }
 import ./plain_heat
+import ./plain_planner
 import ./seam_table
 import ./sketches { Cell, Few, Sketches, sketched_job }
 
@@ -135,6 +137,85 @@ test "any job whose windows can be reached gets a plan that keeps the rules" (
   listed = as_listed else panic("every window can be reached in any order")
   expect listed.steps.map(step => step.seam).is_sorted()
   expect schedule.idle_seconds() <= listed.idle_seconds()
+}
+
+// Without a torch, or with a weak one, the order decides which windows can be reached.
+test "the two simple orders, and the seams that are named, agree with the plain planner" (
+  sketches: Sketches,
+  thickness: Few,
+  changeover: Cell,
+  torch: Cell,
+) {
+  // The air takes a fortieth of the heat each second, so that the plate has settled after 600.
+  sketched = sketched_job(sketches, thickness, changeover)
+  plate = Plate { ..sketched.plate, surface_loss: 0.0045 * sketched.plate.thickness / 80.0 }
+  job = Job { ..sketched, plate, torch_watts: [0.0, 1000.0, 8000.0, 40_000.0][torch] }
+
+  listed = plain_planner.as_listed(job, 600)
+  next_ready = plain_planner.next_ready(job, 600)
+  finished = [next_ready, listed].filter(attempt => attempt.unfinished().is_empty())
+  found = plan(job, 0) catch unreachable {
+    expect finished.is_empty()
+    expect unreachable.seams.map(stuck => (stuck.seam, stuck.number)) == next_ready.unfinished()
+    return
+  }
+
+  best = finished.min_by(attempt => attempt.steps.last()?.end() else 0)
+  expect found.schedule.steps == best?.steps
+  expect found.as_listed?.steps == if listed.unfinished().is_empty() { listed.steps } else { none }
+}
+
+// No order reaches the first three. The last takes hours of cooling, but is always reached.
+table Spoiler  | min: F64 | max: F64 | obstacle: Obstacle? {
+  below_air    | 0.0      | 19.0     | :too_hot
+  beyond_torch | 1e6      | 2e6      | :too_cold
+  hairline     | 20.123   | 20.123   | :too_narrow
+  barely_warm  | 0.0      | 20.01    | none
+}
+
+test "a seam is named if and only if it has a hopeless window, and at the first of them" (
+  sketches: Sketches,
+  thickness: Few,
+  changeover: Cell,
+  spoilers: List<(u8, u8, Spoiler)>,
+) {
+  var job = sketched_job(sketches, thickness, changeover)
+  if job.seams.is_empty() { return }
+
+  var spoiled = Map<(Size, Size), Spoiler>()
+  for (seam_draw, pass_draw, spoiler) in spoilers.first_items(4) {
+    seam = Int(seam_draw) % job.seams.size
+    number = Int(pass_draw) % job.seams[seam].passes.size
+    job.seams[seam].passes[number].window = Window { min: spoiler.min, max: spoiler.max }
+    spoiled[(seam, number)] = spoiler
+  }
+
+  var hopeless = List<Stuck>()
+  for (seam, number) in spoiled.keys().sorted() {
+    obstacle = spoiled[(seam, number)].obstacle else continue
+    if hopeless.last()?.seam != seam { hopeless.push(Stuck { seam, number, obstacle }) }
+  }
+
+  if hopeless.is_empty() {
+    expect plan(job, 5) succeeds
+  } else {
+    expect plan(job, 5) fails Unreachable { seams: hopeless }
+  }
+}
+
+test "the seams that are named are those that the next-ready order is left with" {
+  // The listed order welds the first seam while it's still cold, and only stops at the last.
+  job = job_of([
+    "cold,0,0,100,0,1,240,1.5,0,20",
+    "b,0,50,100,50,2,240,1.5,0,250",
+    "never,0,900,100,900,1,240,1.5,0,15",
+  ])
+  expect plan(job, 10) fails Unreachable {
+    seams: [
+      Stuck { seam: 0, number: 0, obstacle: :too_hot },
+      Stuck { seam: 2, number: 0, obstacle: :too_hot },
+    ],
+  }
 }
 
 const gusset: Str = embed "../examples/gusset.csv"
