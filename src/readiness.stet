@@ -10,21 +10,96 @@ pub type Obstacle = too_hot | too_cold | too_narrow
 
 pub type Readiness = ready(Start) | blocked(Obstacle)
 
+// Whether so many seconds of full flame lift the starting point from `celsius` to the window.
+fn is_enough(job: Job, pass: Pass, celsius: F64, seconds: Int) -> Bool {
+  Reheat { seconds }.lift(job, pass) >= pass.window.min - celsius
+}
+
+// That many seconds are enough, and one fewer isn't.
+spec fn is_just_enough(job: Job, pass: Pass, celsius: F64, seconds: Int) -> Bool {
+  seconds >= 1
+    and is_enough(job, pass, celsius, seconds)
+    and (seconds == 1 or not is_enough(job, pass, celsius, seconds - 1))
+}
+
+// The obstacle is a true reason why a point at `unaided` °C isn't in the window, even with up to
+// `seconds` of the torch. The window is too narrow only if the shortest full flame misses it.
+spec fn is_in_the_way(
+  job: Job,
+  pass: Pass,
+  unaided: F64,
+  seconds: Int,
+  obstacle: Obstacle,
+) -> Bool {
+  is_hot = unaided > pass.window.max
+  not pass.window.has(unaided) and match obstacle {
+    :too_hot => is_hot
+    :too_cold => not is_hot and (seconds < 1 or not is_enough(job, pass, unaided, seconds))
+    :too_narrow => not is_hot
+      and any shortest in 1..=seconds { misses(job, pass, unaided, shortest) }
+  }
+}
+
+spec fn misses(job: Job, pass: Pass, unaided: F64, seconds: Int) -> Bool {
+  is_just_enough(job, pass, unaided, seconds)
+    and not pass.window.has(unaided + Reheat { seconds }.lift(job, pass))
+}
+
+// The obstacle really is in the way of a start that's `delay` seconds after `ready`.
+pub spec fn is_blocked(
+  job: Job,
+  earlier: [Step],
+  pass: Pass,
+  ready: Int,
+  delay: Int,
+  obstacle: Obstacle,
+) -> Bool {
+  opaque
+
+  unaided = temperature(job, earlier, pass.line.from, F64(ready + delay))
+  0 <= delay <= Int.max_value() and is_in_the_way(job, pass, unaided, delay, obstacle)
+}
+
+// Any reheat is needed, and couldn't be a second shorter.
+spec fn has_least_reheat(job: Job, earlier: [Step], pass: Pass, start: Start) -> Bool {
+  unaided = temperature(job, earlier, pass.line.from, F64(start.time))
+  if start.reheat is some(reheat) {
+    not pass.window.has(unaided) and is_just_enough(job, pass, unaided, reheat.seconds)
+  }
+}
+
+pub spec fn is_unready(job: Job, earlier: [Step], pass: Pass, ready: Int, delay: Int) -> Bool {
+  is_blocked(job, earlier, pass, ready, delay, :too_hot)
+    or is_blocked(job, earlier, pass, ready, delay, :too_cold)
+    or is_blocked(job, earlier, pass, ready, delay, :too_narrow)
+}
+
+// No time is wasted: the pass starts at once, or it couldn't have started a second sooner.
+pub spec fn is_prompt(job: Job, earlier: [Step], pass: Pass, ready: Int, start: Start) -> Bool {
+  opaque
+
+  has_least_reheat(job, earlier, pass, start)
+    and (start.time == ready or is_unready(job, earlier, pass, ready, start.time - ready - 1))
+}
+
 // Returns the shortest reheat that lifts the starting point from `celsius` to the bottom of the
 // window. The flame is turned down only if a full one would overshoot the top.
 fn shortest_reheat(job: Job, pass: Pass, celsius: F64, max_seconds: Int) -> Reheat? {
-  claim if result is some(reheat) { 1 <= reheat.seconds <= max_seconds }
+  claim if result is some(reheat) {
+    reheat.seconds <= max_seconds and is_just_enough(job, pass, celsius, reheat.seconds)
+  }
 
-  needed = pass.window.min - celsius
-  if Reheat { seconds: max_seconds }.lift(job, pass) < needed { return none }
+  claim if result is none {
+    max_seconds < 1 or not is_enough(job, pass, celsius, max_seconds)
+  }
 
-  seconds = try search.first_tick(1, max_seconds, tried => {
-    Reheat { seconds: tried }.lift(job, pass) >= needed
-  })
+  if not is_enough(job, pass, celsius, max_seconds) { return none }
 
+  seconds = try search.first_tick(1, max_seconds, tried => is_enough(job, pass, celsius, tried))
   full_lift = Reheat { seconds }.lift(job, pass)
   if celsius + full_lift <= pass.window.max { return Reheat { seconds } }
 
+  needed = pass.window.min - celsius
   percent =
     (100.0 * (needed / full_lift)).ceil().to_int(0, 100) else panic("a full flame is enough")
   Reheat { seconds, percent }
@@ -33,6 +108,8 @@ fn shortest_reheat(job: Job, pass: Pass, celsius: F64, max_seconds: Int) -> Rehe
 // Whether the pass can start `delay` seconds after `ready`, if the torch may use all of that time.
 // Without the torch, its starting point would then be at `unaided` °C.
 fn readiness_from(job: Job, pass: Pass, unaided: F64, ready: Int, delay: Int) -> Readiness {
+  claim if result is :blocked(obstacle) { is_in_the_way(job, pass, unaided, delay, obstacle) }
+
   time = ready + delay
   if pass.window.has(unaided) {
     return :ready(Start { time, reheat: none, celsius: unaided })
@@ -42,7 +119,11 @@ fn readiness_from(job: Job, pass: Pass, unaided: F64, ready: Int, delay: Int) ->
 
   reheat = shortest_reheat(job, pass, unaided, delay) else return :blocked(:too_cold)
   celsius = unaided + reheat.lift(job, pass)
-  if not pass.window.has(celsius) { return :blocked(:too_narrow) }
+  if not pass.window.has(celsius) {
+    prove misses(job, pass, unaided, reheat.seconds)
+    return :blocked(:too_narrow)
+  }
+
   :ready(Start { time, reheat, celsius })
 }
 
@@ -53,7 +134,10 @@ fn readiness_at(job: Job, earlier: [Step], pass: Pass, ready: Int, delay: Int) -
     is_in_window(job, earlier, pass, start)
       and is_after(start, ready)
       and start.time == ready + delay
+      and has_least_reheat(job, earlier, pass, start)
   }
+
+  claim if result is :blocked(obstacle) { is_blocked(job, earlier, pass, ready, delay, obstacle) }
 
   unaided = temperature(job, earlier, pass.line.from, F64(ready + delay))
   readiness_from(job, pass, unaided, ready, delay)
@@ -86,6 +170,11 @@ fn seconds_too_cold(
 // A neighbour's heat can take a seam in and out of its window within seconds, so this skips only
 // the time in which it's sure to stay too hot or too cold.
 fn probe(job: Job, earlier: [Step], pass: Pass, ready: Int, delay: Int) -> Probe {
+  require delay >= 0
+
+  claim if result is :found { readiness_at(job, earlier, pass, ready, delay) is :ready(_) }
+  claim if result is :skip(_) { is_unready(job, earlier, pass, ready, delay) }
+
   now = reading(job, earlier, pass.line.from, F64(ready + delay))
   match readiness_from(job, pass, now.celsius, ready, delay) {
     :ready(_) => :found
@@ -103,12 +192,23 @@ pub fn earliest(job: Job, earlier: [Step], pass: Pass, ready: Int, max_delay: In
   require max_delay >= 0
 
   claim if result is :ready(start) {
-    is_in_window(job, earlier, pass, start) and is_after(start, ready)
+    is_in_window(job, earlier, pass, start)
+      and is_after(start, ready)
+      and is_prompt(job, earlier, pass, ready, start)
+  }
+
+  claim if result is :blocked(obstacle) {
+    is_blocked(job, earlier, pass, ready, max_delay, obstacle)
+      and is_unready(job, earlier, pass, ready, 0)
   }
 
   at_once = readiness_at(job, earlier, pass, ready, 0)
   if at_once is :ready(_) or max_delay == 0 { return at_once }
 
   delay = search.first_found(1, max_delay, tried => probe(job, earlier, pass, ready, tried))
-  readiness_at(job, earlier, pass, ready, delay else max_delay)
+    else return readiness_at(job, earlier, pass, ready, max_delay)
+
+  found = readiness_at(job, earlier, pass, ready, delay)
+  prove found is :ready(_)
+  found
 }

@@ -1,6 +1,6 @@
 // A job's steps so far. Only this module can add one, so the rules hold whoever picks the order.
 import ./job { Job }
-import ./readiness { Obstacle }
+import ./readiness { Obstacle, is_prompt }
 import ./step { Step, is_after, is_in_window }
 
 pub type Schedule {
@@ -22,6 +22,7 @@ pub spec fn can_follow(job: Job, earlier: [Step], step: Step) -> Bool {
   is_next_pass(job, earlier, step)
     and is_in_window(job, earlier, step.pass, step.start)
     and is_after(step.start, step.ready)
+    and is_prompt(job, earlier, step.pass, step.ready, step.start)
     and step.ready == if earlier.last() is some(last) { last.end() + job.changeover } else { 0 }
 }
 

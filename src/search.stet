@@ -6,13 +6,21 @@ pub type Probe = found | skip(Int)
 // Returns the first tick from `from` to `last` that `probe` finds. It misses none unless `probe`
 // skips over it.
 pub fn first_found(from: Int, last: Int, probe: fn(Int) -> Probe) -> Int? {
-  claim if result is some(tick) { from <= tick <= last }
+  claim if result is some(tick) {
+    from <= tick <= last and probe(tick) is :found and (tick == from or probe(tick - 1) is :skip(_))
+  }
+
+  claim if result is none { last < from or probe(last) is :skip(_) }
 
   var before = from - 1, stride = 1
   while before < last {
+    invariant before == from - 1 or probe(before) is :skip(_)
+
     var after = before + min(stride, last - before)
     :skip(ticks) = probe(after) else {
       while after - before > 1 {
+        invariant probe(after) is :found and (before == from - 1 or probe(before) is :skip(_))
+
         middle = before + (after - before) / 2
         if probe(middle) is :found { after = middle } else { before = middle }
       }
@@ -33,7 +41,11 @@ pub fn rough_skip(tick: Int) -> Probe { :skip(1 + tick / 8) }
 
 // Returns the first tick from `from` to `last` at which `holds` becomes true, if it then stays so.
 pub fn first_tick(from: Int, last: Int, holds: fn(Int) -> Bool) -> Int? {
-  claim if result is some(tick) { from <= tick <= last }
+  claim if result is some(tick) {
+    from <= tick <= last and holds(tick) and (tick == from or not holds(tick - 1))
+  }
+
+  claim if result is none { last < from or not holds(last) }
 
   first_found(from, last, tick => if holds(tick) { :found } else { rough_skip(tick) })
 }
