@@ -3,7 +3,8 @@
 // cost.
 import random
 import ./job { Job }
-import ./schedule { Schedule, turns }
+import ./readiness { Obstacle }
+import ./schedule { Schedule, has_finished_before, turns }
 
 spec fn turns_in(order: [Size], seam: Int) -> Int { order.count(each => each == seam) }
 
@@ -26,20 +27,45 @@ fn follow(take schedule: Schedule, order: [Size], max_idle: Int) -> Schedule? {
   schedule
 }
 
+// Welding the seams as listed leads to a pass that's still held up when the plate has settled.
+pub spec fn listed_order_gets_stuck(job: Job) -> Bool {
+  any schedule: Schedule, seam: Size, obstacle: Obstacle {
+    is_stuck_as_listed(job, schedule, seam, obstacle)
+  }
+}
+
+spec fn is_stuck_as_listed(job: Job, schedule: Schedule, seam: Size, obstacle: Obstacle) -> Bool {
+  identical(schedule.job, job)
+    and schedule.is_as_listed()
+    and has_finished_before(job, schedule.steps, seam)
+    and schedule.is_held_up(seam, job.longest_delay(), obstacle)
+}
+
 // Finishes each seam before it begins the next, as a welder with no plan would.
 pub fn as_listed(job: Job) -> Schedule? {
-  claim if result is some(listed) { listed.completes(job) }
+  claim if result is some(listed) { listed.completes(job) and listed.is_as_listed() }
+  claim if result is none { listed_order_gets_stuck(job) }
 
-  var order = List<Size>()
-  for at, seam in job.seams {
-    invariant every other in 0..job.seams.size {
-      turns_in(order, other) == if other < at { job.seams[other].passes.size } else { 0 }
+  var schedule = Schedule.new(job)
+  for seam in 0..job.seams.size {
+    invariant identical(schedule.job, job) and schedule.is_as_listed()
+    invariant has_finished_before(job, schedule.steps, seam)
+
+    while schedule.passes_left(seam) > 0 {
+      invariant identical(schedule.job, job) and schedule.is_as_listed()
+      invariant has_finished_before(job, schedule.steps, seam)
+
+      match schedule.offer(seam, job.longest_delay()) {
+        :step(step) => schedule.add(step)
+        :blocked(obstacle) => {
+          prove is_stuck_as_listed(job, schedule, seam, obstacle)
+          return none
+        }
+      }
     }
-
-    order.grow_by(seam.passes.size, at)
   }
 
-  follow(Schedule.new(job), order, Int.max_value())
+  schedule
 }
 
 // Moves one turn to another place in the order, unless that adds idle time.

@@ -1,6 +1,6 @@
 // A job's steps so far. Only this module can add one, so the rules hold whoever picks the order.
 import ./job { Job }
-import ./readiness { Obstacle, is_prompt }
+import ./readiness { Obstacle, is_blocked, is_prompt, is_unready }
 import ./step { Step, is_after, is_in_window }
 
 pub type Schedule {
@@ -38,6 +38,30 @@ pub spec fn Schedule.completes(self, job: Job) -> Bool {
   identical(@job, job) and every at, seam in job.seams { turns(@steps, at) == seam.passes.size }
 }
 
+// Each seam is finished before the next one in the job is begun.
+pub spec fn Schedule.is_as_listed(self) -> Bool {
+  every at, step in @steps { has_finished_before(@job, @steps[..at], step.seam) }
+}
+
+// These steps have all the passes of the seams that are listed before this one.
+pub spec fn has_finished_before(job: Job, steps: [Step], seam: Int) -> Bool {
+  every at, other in job.seams {
+    if at < seam { turns(steps, at) == other.passes.size }
+  }
+}
+
+// This seam's next pass can't start when the welder is ready, and the obstacle is in its way
+// `delay` seconds later.
+pub spec fn Schedule.is_held_up(self, seam: Size, delay: Int, obstacle: Obstacle) -> Bool {
+  opaque
+
+  if seam >= @job.seams.size or @welded[seam] >= @job.seams[seam].passes.size { return false }
+
+  pass = @job.seams[seam].passes[@welded[seam]]
+  is_unready(@job, @steps, pass, @ready(), 0)
+    and is_blocked(@job, @steps, pass, @ready(), delay, obstacle)
+}
+
 pub type Offer = step(Step) | blocked(Obstacle)
 
 pub fn Schedule.new(job: Job) -> Schedule {
@@ -60,6 +84,7 @@ pub fn Schedule.offer(self, seam: Size, max_delay: Int) -> Offer {
   require seam < @job.seams.size and @passes_left(seam) > 0
 
   claim if result is :step(step) { step.seam == seam and can_follow(@job, @steps, step) }
+  claim if result is :blocked(obstacle) { @is_held_up(seam, max_delay, obstacle) }
 
   number = @welded[seam]
   pass = @job.seams[seam].passes[number]

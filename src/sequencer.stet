@@ -86,8 +86,12 @@ fn first_schedule(job: Job, as_listed: Schedule?) -> Schedule {
 pub fn plan(job: Job, trials: Size) -> Plan {
   claim if succeeds { result.schedule.completes(job) }
   claim if succeeds and result.as_listed is some(listed) {
-    result.schedule.idle_seconds() <= listed.idle_seconds()
+    listed.completes(job)
+      and listed.is_as_listed()
+      and result.schedule.idle_seconds() <= listed.idle_seconds()
   }
+
+  claim if fails or result.as_listed is none { improver.listed_order_gets_stuck(job) }
 
   as_listed = improver.as_listed(job)
   Plan { schedule: improver.improve(first_schedule(job, as_listed), trials), as_listed }
