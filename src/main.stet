@@ -7,7 +7,7 @@ import ./improver
 import ./job { Changeover, Job, Seam }
 import ./report
 import ./seam_table
-import ./sequencer
+import ./sequencer { Unreachable }
 
 // These ranges are far wider than any real plate needs. They keep the arithmetic finite.
 type Thickness = F64 where 0.1 <= it <= 1000.0, "must be from 0.1 to 1000"
@@ -69,7 +69,26 @@ fn Options.job(self, take seams: List<Seam>) -> Job {
   Job { plate, seams, changeover: @changeover, torch_watts: @torch * 1e3 }
 }
 
+fn name_stuck_seams(job: Job, unreachable: Unreachable) {
+  claim every stuck in unreachable.seams {
+    complain(:unreachable, report.stuck_text(job, stuck)) called
+  }
+
+  for stuck in unreachable.seams { _ = complain(:unreachable, report.stuck_text(job, stuck)) }
+}
+
 fn main() -> u8 {
+  // The only plan that's printed is the one that was found, so a stuck job prints none.
+  claim before io.write_stdout(text) {
+    any sequencer.plan(_, _) returned found { text == report.plan_text(found).bytes }
+  }
+
+  claim never uses Stdout except [io.write_stdout, cli.read, cli.report]
+  claim if sequencer.plan failed _ { result == 1 and not io.write_stdout called }
+  claim after sequencer.plan(job, _) failed unreachable {
+    name_stuck_seams(job, unreachable) called
+  }
+
   options = cli.read<Options>("weldseq") catch e { return cli.report(e) }
   input = io.reader_or_stdin(options.file?.path()).read_all() catch e {
     return complain(:bad_input, "{e}")
@@ -80,7 +99,7 @@ fn main() -> u8 {
 
   job = options.job(seams)
   plan = sequencer.plan(job, options.trials else improver.default_trials(job)) catch unreachable {
-    for stuck in unreachable.seams { _ = complain(:unreachable, report.stuck_text(job, stuck)) }
+    name_stuck_seams(job, unreachable)
     return Exit.unreachable.code
   }
 

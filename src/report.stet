@@ -102,6 +102,8 @@ pub fn plan_text(plan: Plan) -> Text {
 }
 
 pub fn stuck_text(job: Job, stuck: Stuck) -> Text {
+  claim result.starts_with("seam \"{job.seams[stuck.seam].name}\", pass {stuck.number + 1},")
+
   seam = job.seams[stuck.seam]
   window = range_text(seam.passes[stuck.number].window)
   reason = match stuck.obstacle {

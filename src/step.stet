@@ -48,7 +48,12 @@ pub fn Step.arc_seconds(self) -> Int {
   @pass.seconds.ceil().to_int(0) else panic("a pass takes a finite time")
 }
 
-pub fn Step.end(self) -> Int { @start.time + @arc_seconds() }
+pub fn Step.end(self) -> Int {
+  // The arc is out by then, and the rounding costs less than a second.
+  claim F64(result - @start.time) == @pass.seconds.ceil()
+
+  @start.time + @arc_seconds()
+}
 
 fn Step.effect(self, job: Job, point: Point, time: F64) -> Effect {
   arc = Source {
