@@ -48,9 +48,6 @@ pub fn as_listed(job: Job) -> Schedule? {
 
   var schedule = Schedule.new(job)
   for seam in 0..job.seams.size {
-    invariant identical(schedule.job, job) and schedule.is_as_listed()
-    invariant has_finished_before(job, schedule.steps, seam)
-
     while schedule.passes_left(seam) > 0 {
       invariant identical(schedule.job, job) and schedule.is_as_listed()
       invariant has_finished_before(job, schedule.steps, seam)
