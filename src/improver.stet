@@ -3,7 +3,7 @@
 // cost.
 import random
 import ./job { Job }
-import ./readiness { Obstacle }
+import ./obstacle { Obstacle }
 import ./schedule { Schedule, has_finished_before, turns }
 
 spec fn turns_in(order: [Size], seam: Int) -> Int { order.count(each => each == seam) }

@@ -1,85 +1,19 @@
 // Finds the earliest second at which a pass can start inside its window, with a reheat if need be.
 import ./job { Job, Pass }
+import ./obstacle {
+  Obstacle, has_least_reheat, is_blocked, is_in_the_way, is_just_enough, is_prompt, is_unready,
+  misses, would_reach,
+}
 import ./search { Probe }
 import ./step {
   Reheat, Start, Step, is_after, is_in_window, reading, temperature, temperature_ceiling,
 }
-
-// A window is too narrow if the smallest change of the torch's flame jumps over it.
-pub type Obstacle = too_hot | too_cold | too_narrow
 
 pub type Readiness = ready(Start) | blocked(Obstacle)
 
 // Whether so many seconds of full flame lift the starting point from `celsius` to the window.
 fn is_enough(job: Job, pass: Pass, celsius: F64, seconds: Int) -> Bool {
   Reheat { seconds }.lift(job, pass) >= pass.window.min - celsius
-}
-
-// That many seconds are enough, and one fewer isn't.
-spec fn is_just_enough(job: Job, pass: Pass, celsius: F64, seconds: Int) -> Bool {
-  seconds >= 1
-    and is_enough(job, pass, celsius, seconds)
-    and (seconds == 1 or not is_enough(job, pass, celsius, seconds - 1))
-}
-
-// The obstacle is a true reason why a point at `unaided` °C isn't in the window, even with up to
-// `seconds` of the torch. The window is too narrow only if the shortest full flame misses it.
-spec fn is_in_the_way(
-  job: Job,
-  pass: Pass,
-  unaided: F64,
-  seconds: Int,
-  obstacle: Obstacle,
-) -> Bool {
-  is_hot = unaided > pass.window.max
-  not pass.window.has(unaided) and match obstacle {
-    :too_hot => is_hot
-    :too_cold => not is_hot and (seconds < 1 or not is_enough(job, pass, unaided, seconds))
-    :too_narrow => not is_hot
-      and any shortest in 1..=seconds { misses(job, pass, unaided, shortest) }
-  }
-}
-
-spec fn misses(job: Job, pass: Pass, unaided: F64, seconds: Int) -> Bool {
-  is_just_enough(job, pass, unaided, seconds)
-    and not pass.window.has(unaided + Reheat { seconds }.lift(job, pass))
-}
-
-// The obstacle really is in the way of a start that's `delay` seconds after `ready`.
-pub spec fn is_blocked(
-  job: Job,
-  earlier: [Step],
-  pass: Pass,
-  ready: Int,
-  delay: Int,
-  obstacle: Obstacle,
-) -> Bool {
-  opaque
-
-  unaided = temperature(job, earlier, pass.line.from, F64(ready + delay))
-  0 <= delay <= Int.max_value() and is_in_the_way(job, pass, unaided, delay, obstacle)
-}
-
-// Any reheat is needed, and couldn't be a second shorter.
-spec fn has_least_reheat(job: Job, earlier: [Step], pass: Pass, start: Start) -> Bool {
-  unaided = temperature(job, earlier, pass.line.from, F64(start.time))
-  if start.reheat is some(reheat) {
-    not pass.window.has(unaided) and is_just_enough(job, pass, unaided, reheat.seconds)
-  }
-}
-
-pub spec fn is_unready(job: Job, earlier: [Step], pass: Pass, ready: Int, delay: Int) -> Bool {
-  is_blocked(job, earlier, pass, ready, delay, :too_hot)
-    or is_blocked(job, earlier, pass, ready, delay, :too_cold)
-    or is_blocked(job, earlier, pass, ready, delay, :too_narrow)
-}
-
-// No time is wasted: the pass starts at once, or it couldn't have started a second sooner.
-pub spec fn is_prompt(job: Job, earlier: [Step], pass: Pass, ready: Int, start: Start) -> Bool {
-  opaque
-
-  has_least_reheat(job, earlier, pass, start)
-    and (start.time == ready or is_unready(job, earlier, pass, ready, start.time - ready - 1))
 }
 
 // Returns the shortest reheat that lifts the starting point from `celsius` to the bottom of the
@@ -90,7 +24,7 @@ fn shortest_reheat(job: Job, pass: Pass, celsius: F64, max_seconds: Int) -> Rehe
   }
 
   claim if result is none {
-    max_seconds < 1 or not is_enough(job, pass, celsius, max_seconds)
+    max_seconds < 1 or not would_reach(job, pass, celsius, max_seconds)
   }
 
   if not is_enough(job, pass, celsius, max_seconds) { return none }
@@ -172,7 +106,6 @@ fn seconds_too_cold(
 fn probe(job: Job, earlier: [Step], pass: Pass, ready: Int, delay: Int) -> Probe {
   require delay >= 0
 
-  claim if result is :found { readiness_at(job, earlier, pass, ready, delay) is :ready(_) }
   claim if result is :skip(_) { is_unready(job, earlier, pass, ready, delay) }
 
   now = reading(job, earlier, pass.line.from, F64(ready + delay))
@@ -208,7 +141,6 @@ pub fn earliest(job: Job, earlier: [Step], pass: Pass, ready: Int, max_delay: In
   delay = search.first_found(1, max_delay, tried => probe(job, earlier, pass, ready, tried))
     else return readiness_at(job, earlier, pass, ready, max_delay)
 
-  found = readiness_at(job, earlier, pass, ready, delay)
-  prove found is :ready(_)
-  found
+  :ready(start) = readiness_at(job, earlier, pass, ready, delay) else panic("the probe found it")
+  :ready(start)
 }

@@ -1,6 +1,7 @@
 // A job's steps so far. Only this module can add one, so the rules hold whoever picks the order.
 import ./job { Job }
-import ./readiness { Obstacle, is_blocked, is_prompt, is_unready }
+import ./obstacle { Obstacle, is_blocked, is_prompt, is_unready }
+import ./readiness
 import ./step { Step, is_after, is_in_window }
 
 pub type Schedule {

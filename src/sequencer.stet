@@ -1,7 +1,7 @@
 // Chooses the order of the passes.
 import ./improver
 import ./job { Job }
-import ./readiness { Obstacle }
+import ./obstacle { Obstacle }
 import ./schedule { Schedule, can_follow, turns }
 import ./step { Step }
 

@@ -1,0 +1,85 @@
+// What can hold a pass up, in the terms that claims use. These rules are kept apart from the search
+// in readiness.stet, and share only its temperatures, so that one slip can't change both.
+import ./job { Job, Pass }
+import ./step { Reheat, Start, Step, temperature }
+
+// A window is too narrow if the smallest change of the torch's flame jumps over it.
+pub type Obstacle = too_hot | too_cold | too_narrow
+
+spec fn is_inside(pass: Pass, celsius: F64) -> Bool {
+  pass.window.min <= celsius <= pass.window.max
+}
+
+// So many seconds of full flame lift the starting point from `celsius` to the window.
+pub spec fn would_reach(job: Job, pass: Pass, celsius: F64, seconds: Int) -> Bool {
+  Reheat { seconds }.lift(job, pass) >= pass.window.min - celsius
+}
+
+// That many seconds are enough, and one fewer isn't.
+pub spec fn is_just_enough(job: Job, pass: Pass, celsius: F64, seconds: Int) -> Bool {
+  seconds >= 1
+    and would_reach(job, pass, celsius, seconds)
+    and (seconds == 1 or not would_reach(job, pass, celsius, seconds - 1))
+}
+
+// The obstacle is a true reason why a point at `unaided` °C isn't in the window, even with up to
+// `seconds` of the torch. The window is too narrow only if the shortest full flame misses it.
+pub spec fn is_in_the_way(
+  job: Job,
+  pass: Pass,
+  unaided: F64,
+  seconds: Int,
+  obstacle: Obstacle,
+) -> Bool {
+  is_hot = unaided > pass.window.max
+  not is_inside(pass, unaided) and match obstacle {
+    :too_hot => is_hot
+    :too_cold => not is_hot and (seconds < 1 or not would_reach(job, pass, unaided, seconds))
+    :too_narrow => not is_hot
+      and any shortest in 1..=seconds { misses(job, pass, unaided, shortest) }
+  }
+}
+
+// The shortest full flame that's enough is this long, and it doesn't end inside the window.
+pub spec fn misses(job: Job, pass: Pass, unaided: F64, seconds: Int) -> Bool {
+  is_just_enough(job, pass, unaided, seconds)
+    and not is_inside(pass, unaided + Reheat { seconds }.lift(job, pass))
+}
+
+// The obstacle really is in the way of a start that's `delay` seconds after `ready`.
+pub spec fn is_blocked(
+  job: Job,
+  earlier: [Step],
+  pass: Pass,
+  ready: Int,
+  delay: Int,
+  obstacle: Obstacle,
+) -> Bool {
+  opaque
+
+  unaided = temperature(job, earlier, pass.line.from, F64(ready + delay))
+  0 <= delay <= Int.max_value() and is_in_the_way(job, pass, unaided, delay, obstacle)
+}
+
+// Any reheat is needed, and couldn't be a second shorter.
+pub spec fn has_least_reheat(job: Job, earlier: [Step], pass: Pass, start: Start) -> Bool {
+  unaided = temperature(job, earlier, pass.line.from, F64(start.time))
+  if start.reheat is some(reheat) {
+    not is_inside(pass, unaided) and is_just_enough(job, pass, unaided, reheat.seconds)
+  }
+}
+
+// Something is in the way of a start that's `delay` seconds after `ready`.
+pub spec fn is_unready(job: Job, earlier: [Step], pass: Pass, ready: Int, delay: Int) -> Bool {
+  is_blocked(job, earlier, pass, ready, delay, :too_hot)
+    or is_blocked(job, earlier, pass, ready, delay, :too_cold)
+    or is_blocked(job, earlier, pass, ready, delay, :too_narrow)
+}
+
+// No time is wasted: the pass starts at once, or it couldn't have started a second sooner.
+pub spec fn is_prompt(job: Job, earlier: [Step], pass: Pass, ready: Int, start: Start) -> Bool {
+  opaque
+
+  has_least_reheat(job, earlier, pass, start)
+    and (start.time == ready or is_unready(job, earlier, pass, ready, start.time - ready - 1))
+}
