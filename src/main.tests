@@ -164,6 +164,14 @@ test "the printed t8/5 counts the heat of later passes" with scenarios {
   })
 }
 
+test "t8/5 is printed as soon as a pass's middle reaches 800 °C" with scenarios {
+  rows = List.filled_by(12, at => "s{at},0,{at}000,100,{at}000,1,240,0.{10 + at},0,200").join("\n")
+  with_tool(() => {
+    printed = expect_welder_can_follow(job_of([rows]), "-t 10", table_of([rows]))
+    expect 0 < printed.count("0:25       -") < 12
+  })
+}
+
 // A row of the table. With few names and a small grid, rows often share a seam or cross.
 data DrawnRow {
   name: Few,
