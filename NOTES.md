@@ -9,6 +9,8 @@
   ones. That heat is in every temperature, but has no column.
 - **Which "cooling times"?** Both usual ones are printed: t8/5, and the time until the starting point
   is back down to the top of its window.
+- **What is t8/5 if a later pass interrupts the cooling?** It runs from the first fall to 800 °C until
+  the first fall to 500 °C, even if the middle goes back above 800 °C between them.
 - **Must it always take "the next ready seam"?** It starts that way, but may then pass over a ready
   seam if that means less waiting in all. `--trials 0` turns that search off, and gives the better of
   the next-ready order and the listed one.
@@ -28,7 +30,12 @@
 - A window can't be reached if no wait or reheat gets there before the plate has settled. Each stuck
   seam is reported once, at its first such pass.
 - A window that needs a neighbour's heat, or an untouched plate, may be reachable only in some orders.
-  It's reported if both the next-ready order and the listed one miss it.
+  There's no plan if both the next-ready order and the listed one get stuck. The seams that are named
+  are those that the next-ready order is left with, even if the listed one got past some of them.
+- A pass starts at the first second that's inside its window, with the shortest reheat that's enough.
+  The flame is turned down only if a full one would overshoot, and then by whole percents. So a window
+  that's narrower than a hundredth of that reheat's rise, usually under 2 °C, is only hit by luck. It
+  may be hit late, or reported as too narrow though a longer and lower flame would reach it.
 - A warmed plate never quite returns to the air's temperature, so it can't reach a `max_c` equal to it.
 - The torch is played evenly over the whole seam and 75 mm past each end, in a band about 100 mm wide.
   Its heat counts as soaked through the thickness, and the arc is struck as it comes off.

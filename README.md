@@ -77,15 +77,35 @@ the idle time further. The order is good, but not always the best possible. Up t
 few seconds, and 1,000 about half a minute.
 
 ## What's proved, and what's tested
-Proved, for every plan that's printed:
+Every proof takes the heat model's temperatures as given, and covers runs that finish. The proofs
+start from the job once it has been read, and stop at the plan before it's put into words.
+
+Proved, for every plan:
 - Every pass of the job is in it exactly once, and each seam's passes are in order.
 - Each pass starts inside its window, by the heat model's sum of all earlier steps and its own reheat.
-- Neither torch nor arc is lit until the previous step's end and the changeover have passed.
-- It has no more idle time than the order that it's compared with.
+- Neither torch nor arc is lit until the previous arc is out and the changeover has passed.
+- Each pass starts as soon as the welder is ready, or something was in its way a second before. Only
+  a seam that's outside its window is reheated, and one second less of full flame wouldn't do.
+- It has no more idle time than the order that it's compared with. That order finishes the seams one
+  by one, as listed, and keeps all the rules above. It's left out only if it gets stuck.
+
+Proved, for every job that gets no plan:
+- The listed order gets stuck, and some order that keeps the rules ends with every unfinished seam
+  stuck. Exactly those seams are reported, once each, by name and with the number of their next pass.
+- No plan is printed, and the exit code is 1.
+
+"Stuck" there means that something is in the pass's way when the welder is ready, and that the reported
+obstacle is in its way once the plate has settled. The obstacle is that it's too hot, that it's too cold
+even with the torch on all that time, or that the shortest full flame that's enough misses the window.
 
 Only tested:
 - The heat model, against Rosenthal's formulas, an energy balance and a slow, plain version. It
   hasn't been compared with measured welds.
-- That a plan is found when the windows can be reached, and that the seams are named when they can't.
-- That waits and reheats are no longer than needed, and that the compared order is the listed one.
-- Reading the table and the options, each pass's duration, the cooling times and the printing.
+- That no earlier start is overlooked, whether the pass then starts later or is called stuck. The search
+  skips time by a limit on how fast the plate can cool. The limit is tested, and the search is compared
+  with one that tries every second. That doesn't cover the very narrow windows in NOTES.md.
+- That the time allowed for the plate to settle is long enough, and how far a flame is turned down.
+- That the first order tried takes the seam that's ready soonest, and that moving passes helps.
+- The printed plan, and both cooling times. A test reads the text for drawn jobs, does what it says in
+  the plain heat model, and checks every column and total.
+- Reading the table and the options, each pass's duration, and writing out the messages.
