@@ -91,12 +91,15 @@ Proved, for every plan:
 
 Proved, for every job that gets no plan:
 - The listed order gets stuck, and some order that keeps the rules ends with every unfinished seam
-  stuck. Exactly those seams are reported, once each, by name and with the number of their next pass.
+  stuck. The list of stuck seams has exactly those, once each, and each gets a message with its name
+  and the number of its next pass.
 - No plan is printed, and the exit code is 1.
 
 "Stuck" there means that something is in the pass's way when the welder is ready, and that the reported
 obstacle is in its way once the plate has settled. The obstacle is that it's too hot, that it's too cold
 even with the torch on all that time, or that the shortest full flame that's enough misses the window.
+
+Checked at run time: that a pass really can start at the second that the search found.
 
 Only tested:
 - The heat model, against Rosenthal's formulas, an energy balance and a slow, plain version. It
