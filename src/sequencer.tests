@@ -61,6 +61,20 @@ test "a window that the listed order misses is reached with a neighbour's heat" 
   expect order(found.schedule) == "b1 warm1" and found.as_listed is none
 }
 
+test "a job that both simple orders get stuck on is welded in another" {
+  // The torch alone can't get the long seam to 150 °C, so it needs the short ones' heat.
+  rows = [
+    "long,-20,-60,-20,-1260,3,260,1.6,150,200",
+    "a,100,-60,100,40,2,260,1.6,150,200",
+    "b,20,0,-80,0,3,260,1.6,150,200",
+    "c,-40,-80,31,-9,1,260,1.6,150,200",
+  ]
+  job = Job { ..job_of(rows), plate: steel(30.0) }
+  found = plan(job, 100)
+  expect found.as_listed is none
+  expect_rules_hold(job, found.schedule.steps)
+}
+
 // Tries every order.
 fn least_idle_seconds(schedule: Schedule) -> Int {
   idle_by_seam = unfinished_seams(schedule).map(seam => {
@@ -203,18 +217,15 @@ test "a seam is named if and only if it has a hopeless window, and at the first 
   }
 }
 
-test "the seams that are named are those that the next-ready order is left with" {
-  // The listed order welds the first seam while it's still cold, and only stops at the last.
+test "a seam that another order gets past isn't named beside one that's hopeless" {
+  // The next-ready order starts with b, and that spoils the first seam.
   job = job_of([
     "cold,0,0,100,0,1,240,1.5,0,20",
     "b,0,50,100,50,2,240,1.5,0,250",
     "never,0,900,100,900,1,240,1.5,0,15",
   ])
   expect plan(job, 10) fails Unreachable {
-    seams: [
-      Stuck { seam: 0, number: 0, obstacle: :too_hot },
-      Stuck { seam: 2, number: 0, obstacle: :too_hot },
-    ],
+    seams: [Stuck { seam: 2, number: 0, obstacle: :too_hot }],
   }
 }
 
