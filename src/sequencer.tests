@@ -4,7 +4,7 @@ import ./job { Window }
 import ./plain_heat
 import ./plain_planner
 import ./seam_table
-import ./sketches { Cell, Few, Sketches, sketched_job }
+import ./sketches { Cell, Few, Sketch, Sketches, sketched_job }
 
 fn order(schedule: Schedule) -> Text {
   schedule.steps.map(step => "{schedule.job.seams[step.seam].name}{step.number + 1}").join(" ")
@@ -177,6 +177,52 @@ test "the two simple orders, and the seams that are named, agree with the plain 
   best = finished.min_by(attempt => attempt.steps.last()?.end() else 0)
   expect found.schedule.steps == best?.steps
   expect found.as_listed?.steps == if listed.unfinished().is_empty() { listed.steps } else { none }
+}
+
+// What every order is left with when it can go no further: each unfinished seam, with the position
+// of its next pass. Each comes with the number of passes that were welded.
+fn endings(schedule: Schedule) -> List<(Size, List<(Size, Size)>)> {
+  var found = List<(Size, List<(Size, Size)>)>(), left = List<(Size, Size)>()
+  for at, seam in schedule.job.seams {
+    if schedule.welded[at] == seam.passes.size { continue }
+
+    left.push((at, schedule.welded[at]))
+    :step(step) = schedule.offer(at, schedule.job.longest_delay()) else continue
+    var longer = copy schedule
+    longer.add(step)
+    found.append(endings(longer))
+  }
+
+  if found.is_empty() { [(schedule.steps.size, left)] } else { found }
+}
+
+// There's no torch, and a pass needs warm steel, or untouched steel, or will take any.
+test "a job is only refused if no order welds it, and by an order that gets furthest" (
+  sketches: (Sketch, Sketch, Sketch),
+  needs: [Cell; 6],
+  thickness: Few,
+  changeover: Cell,
+) {
+  var job = sketched_job([sketches.0, sketches.1, sketches.2], thickness, changeover)
+  job.torch_watts = 0.0
+  for at, edit seam in job.seams {
+    seam.passes.truncate(2)
+    for number, edit pass in seam.passes {
+      (min, max) = [(0.0, 250.0), (30.0, 250.0), (0.0, 20.0), (70.0, 250.0)][needs[2 * at + number]]
+      pass.window = Window { min, max }
+    }
+  }
+
+  all_endings = endings(Schedule.new(job))
+  (most_welded, least_left) = all_endings.max_by(ending => ending.0) else panic("an order ends")
+  found = plan(job, 90) catch unreachable {  // Three seams of two passes have 90 orders.
+    expect not least_left.is_empty()
+    named = unreachable.seams.map(stuck => (stuck.seam, stuck.number))
+    expect all_endings.has((most_welded, named))
+    return
+  }
+
+  expect_rules_hold(job, found.schedule.steps)
 }
 
 // No order reaches the first three. The last takes hours of cooling, but is always reached.
