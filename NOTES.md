@@ -30,8 +30,9 @@
 - A window can't be reached if no wait or reheat gets there before the plate has settled. Each stuck
   seam is reported once, at its first such pass.
 - A window that needs a neighbour's heat, or an untouched plate, may be reachable only in some orders.
-  There's no plan if both the next-ready order and the listed one get stuck. The seams that are named
-  are those that the next-ready order is left with, even if the listed one got past some of them.
+  If the next-ready order and the listed one both get stuck, up to `--trials` others are tried, each
+  with every pass as early as it can be. The seams that are named are those that the furthest of the
+  next-ready order and these others is left with.
 - A pass starts at the first second that's inside its window, with the shortest reheat that's enough.
   The flame is turned down only if a full one would overshoot, and then by whole percents. So a window
   that's narrower than a hundredth of that reheat's rise, usually under 2 °C, is only hit by luck. It

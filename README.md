@@ -76,6 +76,10 @@ The program keeps taking the seam that can start soonest, and then tries moving 
 the idle time further. The order is good, but not always the best possible. Up to 500 passes take a
 few seconds, and 1,000 about half a minute.
 
+A seam may need a neighbour's heat to reach its window. So if that first order gets stuck, and the
+listed one does too, the program backs up and tries others. If `--trials` runs out before the orders
+do, a last message says so. The job may then still have a plan.
+
 ## What's proved, and what's tested
 Every proof takes the heat model's temperatures as given, and covers runs that finish. The proofs
 start from the job once it has been read, and stop at the plan before it's put into words.
@@ -107,6 +111,8 @@ Only tested:
 - That no earlier start is overlooked, whether the pass then starts later or is called stuck. The search
   skips time by a limit on how fast the plate can cool. The limit is tested, and the search is compared
   with one that tries every second. That doesn't cover the very narrow windows in NOTES.md.
+- That no order is overlooked unless the message says so, and that the seams are named by an order
+  that gets furthest. Small drawn jobs are compared with a search of all their orders.
 - That the time allowed for the plate to settle is long enough, and how far a flame is turned down.
 - That the first order tried takes the seam that's ready soonest, and that moving passes helps.
 - The printed plan, and both cooling times. A test reads the text for drawn jobs, does what it says in

@@ -100,6 +100,10 @@ fn main() -> u8 {
   job = options.job(seams)
   plan = sequencer.plan(job, options.trials else improver.default_trials(job)) catch unreachable {
     name_stuck_seams(job, unreachable)
+    if unreachable.has_untried_orders {
+      return complain(:unreachable, "not every order was tried, so more --trials may find a plan")
+    }
+
     return Exit.unreachable.code
   }
 

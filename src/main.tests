@@ -98,6 +98,25 @@ test "a window that the torch can't reach is reported with the reason" with scen
   })
 }
 
+test "a refusal says so if there are orders that weren't tried" with scenarios {
+  // The second pass of a needs the heat of b, and its first needs untouched steel.
+  table = table_of([
+    "b,0,0,100,0,3,240,1.5,0,250",
+    "a,50,20,60,20,1,240,0.1,0,20",
+    "a,50,20,60,20,1,240,0.1,100,250",
+  ])
+  stderr = """
+    weldseq: seam "a", pass 1, can't reach 0 to 20 °C: it can't cool that far in air at 20 °C
+    weldseq: not every order was tried, so more --trials may find a plan
+
+    """
+  with_tool(() => {
+    expect run_command("-t 10 --torch 0 --trials 0", input: table)
+      == CommandResult { exit_code: 1, stderr }
+    expect run_command("-t 10 --torch 0", input: table).exit_code == 0
+  })
+}
+
 test "a mistake in the input or the options exits with 2" with scenarios {
   with_tool(() => {
     expect run_command("x -t 10") == refusal(2, `"x": no such file or folder`)

@@ -8,7 +8,14 @@ import ./step { Step }
 // A seam whose next pass can't be brought into its window, however long the welder waits.
 pub data Stuck { seam: Size, number: Size, obstacle: Obstacle }
 
-pub data Unreachable { seams: List<Stuck> }
+// If there are untried orders, one of them might get further.
+pub data Unreachable { seams: List<Stuck>, has_untried_orders: Bool }
+
+// An order that can go no further, and the seams that it's left with.
+data DeadEnd { schedule: Schedule, seams: List<Stuck> }
+
+// None of these seams can start in the time that was allowed.
+data HeldUp { seams: List<Stuck> }
 
 // `as_listed` is there to compare with, and is none if that order misses a window.
 pub data Plan { schedule: Schedule, as_listed: Schedule? }
@@ -74,7 +81,7 @@ fn unfinished_seams(schedule: Schedule) -> List<Size> {
 // none can start within `horizon` seconds.
 fn soonest_step(schedule: Schedule, seams: [Size], horizon: Int) -> Step {
   claim if succeeds { can_follow(schedule.job, schedule.steps, result) }
-  claim if fails Unreachable { seams: named } {
+  claim if fails HeldUp { seams: named } {
     all_are_held_up(schedule, named, horizon) and names_each(named, seams)
   }
 
@@ -96,51 +103,121 @@ fn soonest_step(schedule: Schedule, seams: [Size], horizon: Int) -> Step {
     }
   }
 
-  best else fail Unreachable { seams: stuck.sorted_by(each => each.seam) }
+  best else fail HeldUp { seams: stuck.sorted_by(each => each.seam) }
 }
 
 // Among many seams, one is usually ready at once or soon. Looking a short way ahead first saves
 // working out how long all the hot ones would take.
 fn next_step(schedule: Schedule, seams: [Size]) -> Step {
   claim if succeeds { can_follow(schedule.job, schedule.steps, result) }
-  claim if fails Unreachable { seams: named } {
+  claim if fails HeldUp { seams: named } {
     all_are_held_up(schedule, named, schedule.job.longest_delay()) and names_each(named, seams)
   }
 
   longest = schedule.job.longest_delay()
   for horizon in [0, 4, 32] {
-    return soonest_step(schedule, seams, min(horizon, longest)) catch Unreachable(_) { continue }
+    return soonest_step(schedule, seams, min(horizon, longest)) catch HeldUp(_) { continue }
   }
 
   soonest_step(schedule, seams, longest)
 }
 
-fn soonest_first(job: Job) -> Schedule {
-  claim if succeeds { result.completes(job) }
-  claim if fails Unreachable { seams: named } { is_dead_end(job, named) }
+// Carries on from these steps, and always takes the seam that can start soonest.
+fn soonest_first(take schedule: Schedule) -> Schedule {
+  claim if succeeds { result.completes(old schedule.job) }
+  claim if fails DeadEnd(dead_end) { dead_end.is_in(old schedule.job) }
 
-  var schedule = Schedule.new(job)
   loop {
     seams = unfinished_seams(schedule)
     if seams.is_empty() { return schedule }
-    schedule.add(next_step(schedule, seams))
+
+    step = next_step(schedule, seams) catch held_up {
+      fail DeadEnd { schedule, seams: held_up.seams }
+    }
+
+    schedule.add(step)
   }
 }
 
-// Returns the better of two simple orders. It fails only if neither reaches every window.
-fn first_schedule(job: Job, as_listed: Schedule?) -> Schedule {
+spec fn DeadEnd.is_in(self, job: Job) -> Bool {
+  identical(@schedule.job, job) and names_what_is_left(@schedule, @seams)
+}
+
+// No order gets further if all that's left are windows below the air's temperature.
+fn DeadEnd.is_hopeless(self) -> Bool {
+  job = @schedule.job
+  @seams.all(stuck => job.seams[stuck.seam].passes[stuck.number].window.max < job.plate.ambient)
+}
+
+// A way to leave an order: keep this many of its steps, and then take another seam.
+data Fork { kept: Size, seam: Size }
+
+// The ways to leave this order that keep at least `min_kept` steps. The likeliest come last: those
+// that give a stuck seam an earlier turn, and then those that keep the most.
+fn DeadEnd.forks(self, min_kept: Size) -> List<Fork> {
+  var forks = List<Fork>(), left = @schedule.job.seams.map(seam => seam.passes.size)
+  for kept, step in @schedule.steps {
+    for seam, passes in left {
+      if kept >= min_kept and passes > 0 and seam != step.seam { forks.push(Fork { kept, seam }) }
+    }
+
+    left[step.seam] -= 1
+  }
+
+  forks.sorted_by(fork => @schedule.passes_left(fork.seam) > 0)
+}
+
+// A dead end, and the ways to leave it that haven't been tried.
+data Lead { dead_end: DeadEnd, forks: List<Fork> }
+
+// Looks for an order that reaches every window, by backing out of the dead ends that got furthest.
+// No order is tried twice, so with enough trials none is missed.
+fn way_around(first: DeadEnd, trials: Size) -> Schedule {
+  proved require first.is_in(first.schedule.job)
+
+  claim if succeeds { result.completes(first.schedule.job) }
+  claim if fails Unreachable { seams: named, .. } { is_dead_end(first.schedule.job, named) }
+
+  job = first.schedule.job
+  var furthest = first, leads: List<Lead> = [Lead { dead_end: first, forks: first.forks(0) }]
+  for _ in 0..trials {
+    if furthest.is_hopeless() { break }
+
+    leads.retain(lead => not lead.forks.is_empty())
+    at = leads.find_min_by(lead => -lead.dead_end.schedule.steps.size) else break
+    fork = leads[at].forks.pop() else panic("the lead has a fork")
+    var schedule = leads[at].dead_end.schedule.first_steps(fork.kept)
+    :step(step) = schedule.offer(fork.seam, job.longest_delay()) else continue
+    schedule.add(step)
+    return soonest_first(schedule) catch dead_end {
+      if dead_end.schedule.steps.size > furthest.schedule.steps.size { furthest = dead_end }
+      leads.push(Lead { dead_end, forks: dead_end.forks(fork.kept + 1) })
+      continue
+    }
+  }
+
+  has_untried_orders = not furthest.is_hopeless() and leads.any(lead => not lead.forks.is_empty())
+  fail Unreachable { seams: furthest.seams, has_untried_orders }
+}
+
+// Returns the better of two simple orders, and only looks for another if both get stuck.
+fn first_schedule(job: Job, as_listed: Schedule?, trials: Size) -> Schedule {
   proved require if as_listed is some(listed) { listed.completes(job) }
 
   claim if succeeds { result.completes(job) }
-  claim if fails Unreachable { seams: named } { is_dead_end(job, named) }
+  claim if fails Unreachable { seams: named, .. } { is_dead_end(job, named) }
   claim if as_listed is some(listed) { succeeds and result.idle_seconds() <= listed.idle_seconds() }
 
-  listed = as_listed else return soonest_first(job)
-  soonest = soonest_first(job) catch Unreachable(_) { return listed }
+  soonest = soonest_first(Schedule.new(job)) catch dead_end {
+    return as_listed else way_around(dead_end, trials)
+  }
+
+  listed = as_listed else return soonest
   if listed.idle_seconds() < soonest.idle_seconds() { listed } else { soonest }
 }
 
-// `trials` is how many changes to the order are tried.
+// `trials` is how many other orders are tried to cut the idle time, and as many to get past a dead
+// end.
 pub fn plan(job: Job, trials: Size) -> Plan {
   claim if succeeds { result.schedule.completes(job) }
   claim if succeeds and result.as_listed is some(listed) {
@@ -149,9 +226,9 @@ pub fn plan(job: Job, trials: Size) -> Plan {
       and result.schedule.idle_seconds() <= listed.idle_seconds()
   }
 
-  claim if fails Unreachable { seams: named } { is_dead_end(job, named) }
+  claim if fails Unreachable { seams: named, .. } { is_dead_end(job, named) }
   claim if fails or result.as_listed is none { improver.listed_order_gets_stuck(job) }
 
   as_listed = improver.as_listed(job)
-  Plan { schedule: improver.improve(first_schedule(job, as_listed), trials), as_listed }
+  Plan { schedule: improver.improve(first_schedule(job, as_listed, trials), trials), as_listed }
 }

@@ -10,22 +10,24 @@ fn order(schedule: Schedule) -> Text {
   schedule.steps.map(step => "{schedule.job.seams[step.seam].name}{step.number + 1}").join(" ")
 }
 
+fn next_ready_for(job: Job) -> Schedule { soonest_first(Schedule.new(job)) }
+
 test "a seam cools while another is welded" {
   schedule =
-    soonest_first(job_of(["a,0,0,100,0,2,240,1.5,0,200", "b,0,500,100,500,2,240,1.5,0,200"]))
+    next_ready_for(job_of(["a,0,0,100,0,2,240,1.5,0,200", "b,0,500,100,500,2,240,1.5,0,200"]))
   expect order(schedule) == "a1 b1 a2 b2"
   expect schedule.steps.map(step => step.start.time) == [0, 45, 90, 135]
 }
 
 test "the seam with the most passes left goes first" {
   schedule =
-    soonest_first(job_of(["a,0,0,100,0,1,240,1.5,0,200", "b,0,500,100,500,2,240,1.5,0,200"]))
+    next_ready_for(job_of(["a,0,0,100,0,1,240,1.5,0,200", "b,0,500,100,500,2,240,1.5,0,200"]))
   expect order(schedule) == "b1 a1 b2"
   expect schedule.idle_seconds() == 0
 }
 
 test "a seam that a neighbour has heated is passed over" {
-  schedule = soonest_first(job_of([
+  schedule = next_ready_for(job_of([
     "a,0,0,100,0,1,240,1.5,0,100",
     "near,90,5,190,5,1,240,1.5,0,100",
     "far,0,500,100,500,1,240,1.5,0,100",
@@ -45,13 +47,14 @@ test "every seam that's stuck is reported, and no other" {
       Stuck { seam: 0, number: 0, obstacle: :too_hot },
       Stuck { seam: 2, number: 1, obstacle: :too_cold },
     ],
+    ..,
   }
 }
 
 test "the listed order is used if only it reaches every window" {
   // Nothing may warm the first seam's starting point before it's welded.
   job = job_of(["cold,0,0,100,0,1,240,1.5,0,20", "b,0,50,100,50,2,240,1.5,0,250"])
-  expect soonest_first(job) fails Unreachable { .. }
+  expect next_ready_for(job) fails DeadEnd { .. }
   expect order(plan(job, 100).schedule) == "cold1 b1 b2"
 }
 
@@ -216,7 +219,7 @@ test "a job is only refused if no order welds it, and by an order that gets furt
   all_endings = endings(Schedule.new(job))
   (most_welded, least_left) = all_endings.max_by(ending => ending.0) else panic("an order ends")
   found = plan(job, 90) catch unreachable {  // Three seams of two passes have 90 orders.
-    expect not least_left.is_empty()
+    expect not least_left.is_empty() and not unreachable.has_untried_orders
     named = unreachable.seams.map(stuck => (stuck.seam, stuck.number))
     expect all_endings.has((most_welded, named))
     return
@@ -259,7 +262,7 @@ test "a seam is named if and only if it has a hopeless window, and at the first 
   if hopeless.is_empty() {
     expect plan(job, 5) succeeds
   } else {
-    expect plan(job, 5) fails Unreachable { seams: hopeless }
+    expect plan(job, 5) fails Unreachable { seams: hopeless, .. }
   }
 }
 
@@ -272,6 +275,7 @@ test "a seam that another order gets past isn't named beside one that's hopeless
   ])
   expect plan(job, 10) fails Unreachable {
     seams: [Stuck { seam: 2, number: 0, obstacle: :too_hot }],
+    has_untried_orders: false,
   }
 }
 
