@@ -76,6 +76,26 @@ test "a torch can't heat past the point where the plate loses as much as it gain
   expect earliest(weak, [], short_pass(0.0, 100.0, 250.0), 0, 50_000) == :blocked(:too_cold)
 }
 
+type Hundredths = Int where 2 <= it <= 500
+
+test "a window that the torch can reach is met as soon as if it had no top" (
+  rise: u8,
+  width: Hundredths,
+  thickness: Few,
+  torch: Few,
+) {
+  job = Job {
+    ..no_torch,
+    plate: steel(F64(thickness * thickness)),
+    torch_watts: [3000.0, 10_000.0, 30_000.0][torch - 1],
+  }
+
+  min = 21.0 + F64(rise)
+  :ready(open) = earliest(job, [], short_pass(0.0, min, 1e6), 0, 5000) else panic("it's enough")
+  found = earliest(job, [], short_pass(0.0, min, min + F64(width) / 100.0), 0, 5000)
+  expect found is :ready(start) and start.time == open.time
+}
+
 const horizon = 300
 
 // The first second that's inside the window, with the fewest seconds of full flame that it needs.
