@@ -34,9 +34,9 @@
   with every pass as early as it can be. The seams that are named are those that the furthest of the
   next-ready order and these others is left with.
 - A pass starts at the first second that's inside its window, with the shortest reheat that's enough.
-  The flame is turned down only if a full one would overshoot, and then by whole percents. So a window
-  that's narrower than a hundredth of that reheat's rise, usually under 2 °C, is only hit by luck. It
-  may be hit late, or reported as too narrow though a longer and lower flame would reach it.
+  The flame is turned down only if a full one would overshoot, and then to a whole percent, or with up
+  to three decimals if the window needs them. So a window that's narrower than a 100,000th of that
+  reheat's rise, usually under 0.002 °C, is only hit by luck. `min_c` equal to `max_c` is such a one.
 - A warmed plate never quite returns to the air's temperature, so it can't reach a `max_c` equal to it.
 - The torch is played evenly over the whole seam and 75 mm past each end, in a band about 100 mm wide.
   Its heat counts as soaked through the thickness, and the arc is struck as it comes off.

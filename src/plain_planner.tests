@@ -14,7 +14,7 @@ fn start_at(job: Job, steps: [Step], pass: Pass, time: Int, full_lifts: [F64]) -
   seconds = try full_lifts.find_where(lift => unaided + lift >= low)
   lowest = if unaided + full_lifts[seconds] <= high { 100 } else { 1 }
   for percent in lowest..=100 {
-    reheat = Reheat { seconds, percent }
+    reheat = Reheat { seconds, percent: F64(percent) }
     celsius = unaided + reheat.lift(job, pass)
     if low <= celsius <= high { return Start { time, reheat, celsius } }
   }

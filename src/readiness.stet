@@ -16,6 +16,16 @@ fn is_enough(job: Job, pass: Pass, celsius: F64, seconds: Int) -> Bool {
   Reheat { seconds }.lift(job, pass) >= pass.window.min - celsius
 }
 
+// Rounds the percentage `least` up, with as few decimals as keep it within `most`, and at most
+// three.
+fn flame_setting(least: F64, most: F64) -> F64 {
+  settings = [1.0, 10.0, 100.0, 1000.0].map(scale => (least * scale).ceil() / scale)
+  settings.first_where(percent => percent <= most) else settings[3]
+}
+
+expect flame_setting(98.2, 99.5) == 99.0 and flame_setting(98.21, 98.9) == 98.3
+expect flame_setting(0.0123, 0.0135) == 0.013 and flame_setting(50.0001, 50.0001) == 50.001
+
 // Returns the shortest reheat that lifts the starting point from `celsius` to the bottom of the
 // window. The flame is turned down only if a full one would overshoot the top.
 fn shortest_reheat(job: Job, pass: Pass, celsius: F64, max_seconds: Int) -> Reheat? {
@@ -33,10 +43,9 @@ fn shortest_reheat(job: Job, pass: Pass, celsius: F64, max_seconds: Int) -> Rehe
   full_lift = Reheat { seconds }.lift(job, pass)
   if celsius + full_lift <= pass.window.max { return Reheat { seconds } }
 
-  needed = pass.window.min - celsius
-  percent =
-    (100.0 * (needed / full_lift)).ceil().to_int(0, 100) else panic("a full flame is enough")
-  Reheat { seconds, percent }
+  least = 100.0 * ((pass.window.min - celsius) / full_lift)
+  most = 100.0 * ((pass.window.max - celsius) / full_lift)
+  Reheat { seconds, percent: flame_setting(least, most) }
 }
 
 // Whether the pass can start `delay` seconds after `ready`, if the torch may use all of that time.
@@ -114,7 +123,8 @@ fn probe(job: Job, earlier: [Step], pass: Pass, ready: Int, delay: Int) -> Probe
     :blocked(:too_hot) => :skip(now.ticks_above(pass.window.max, ticks_per_second: 1))
     :blocked(:too_cold) =>
       :skip(1 + seconds_too_cold(job, earlier, pass, now.celsius, ready, delay))
-    // Such a window is only hit by luck, and there may be days' worth of seconds to try.
+    // A window with next to no width is only hit by luck, and there may be days' worth of seconds
+    // to try.
     :blocked(:too_narrow) => search.rough_skip(delay)
   }
 }

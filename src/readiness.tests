@@ -67,7 +67,8 @@ test "the flame is turned down if one second of it would jump over the window" {
   // A second of full flame gives 3000 / (0.0045 × 250 × 63) = 42 K, and 5 K are needed.
   thin = Job { ..with_torch, plate: steel(1.0) }
   expect earliest(thin, [], short_pass(0.0, 25.0, 30.0), 0, 5000)
-    is :ready(Start { time: 1, reheat: some(Reheat { seconds: 1, percent: 12 }), .. })
+      is :ready(Start { time: 1, reheat, .. })
+    and reheat == Reheat { seconds: 1, percent: 12.0 }
   expect earliest(thin, [], short_pass(0.0, 25.0, 25.0), 0, 5000) == :blocked(:too_narrow)
 }
 

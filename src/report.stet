@@ -18,7 +18,7 @@ fn range_text(window: Window) -> Text { "{window.min} to {window.max}" }
 
 fn reheat_text(reheat: Reheat?) -> Text {
   Reheat { seconds, percent } = reheat else return "-"
-  if percent == 100 { clock(seconds) } else { "{clock(seconds)} at {percent}%" }
+  if percent == 100.0 { clock(seconds) } else { "{clock(seconds)} at {percent}%" }
 }
 
 fn torch_text(job: Job) -> Text {

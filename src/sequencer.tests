@@ -116,8 +116,8 @@ fn expect_rules_hold(job: Job, steps: [Step]) {
     expect start >= free_at
     if step.start.reheat is some(reheat) {
       seconds = F64(reheat.seconds)
-      expect start - seconds >= free_at and 0 < reheat.percent <= 100
-      watts = job.torch_watts * F64(reheat.percent) / 100.0
+      expect start - seconds >= free_at and 0.0 < reheat.percent <= 100.0
+      watts = job.torch_watts * reheat.percent / 100.0
       line = pass.line.extended(75.0)
       sources.push(Source { tool: :torch, line, start: start - seconds, duration: seconds, watts })
     }

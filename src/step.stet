@@ -8,8 +8,10 @@ import ./job { Job, Pass }
 // middle would be heated twice as much as the starting point.
 const torch_overrun = 75.0
 
+pub type Percent = F64 where 0.0 <= it <= 100.0
+
 // Heating with the torch, at a percentage of its full flame, until just before the arc is struck.
-pub data Reheat { seconds: Int, percent: Int = 100 }
+pub data Reheat { seconds: Int, percent: Percent = 100.0 }
 
 fn Reheat.source(self, job: Job, pass: Pass, end: Int) -> Source {
   Source {
@@ -17,7 +19,7 @@ fn Reheat.source(self, job: Job, pass: Pass, end: Int) -> Source {
     line: pass.line.extended(torch_overrun),
     start: F64(end - @seconds),
     duration: F64(@seconds),
-    watts: job.torch_watts * F64(@percent) / 100.0,
+    watts: job.torch_watts * @percent / 100.0,
   }
 }
 
