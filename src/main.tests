@@ -179,6 +179,13 @@ test "a window that lies between two whole percents of the flame is reached" wit
   })
 }
 
+test "a temperature isn't rounded to outside its window" with scenarios {
+  rows = ["a,0,0,100,0,3,240,1.5,93.33,93.99"]
+  with_tool(() => {
+    _ = expect_welder_can_follow(job_of(rows), "-t 10", table_of(rows))
+  })
+}
+
 test "the printed t8/5 counts the heat of later passes" with scenarios {
   rows: List<Str> = each(
     ["a,0,0,100,0,1,300,3,0,1000", "b,40,25,140,25,1,300,3,0,1000"],     // It slows the cooling.
