@@ -27,6 +27,7 @@
 ## Other rules
 - Passes start on whole seconds, and an arc's time is rounded up to one.
 - Both ends of a window are inside it. No margin is added, so narrow the window to get one.
+- A starting temperature is printed to one decimal, or to more if that would put it outside its window.
 - A window can't be reached if no wait or reheat gets there before the plate has settled. Each stuck
   seam is reported once, at its first such pass.
 - A window that needs a neighbour's heat, or an untouched plate, may be reachable only in some orders.

@@ -16,6 +16,16 @@ expect [0, 59, 60, 3599, 3605].map(clock) == ["0:00", "0:59", "1:00", "59:59", "
 
 fn range_text(window: Window) -> Text { "{window.min} to {window.max}" }
 
+// To one decimal, or to more if that would round it out of its window.
+fn celsius_text(celsius: F64, window: Window) -> Text {
+  for places in 1..=6 {
+    rounded = celsius.round_to(places)
+    if window.has(rounded) { return rounded.to_fixed(places) }
+  }
+
+  "{celsius}"
+}
+
 fn reheat_text(reheat: Reheat?) -> Text {
   Reheat { seconds, percent } = reheat else return "-"
   if percent == 100.0 { clock(seconds) } else { "{clock(seconds)} at {percent}%" }
@@ -53,7 +63,7 @@ fn cell(job: Job, steps: [Step], position: Size, column: Column) -> Text {
     :wait => if step.wait() == 0 { "-" } else { clock(step.wait()) }
     :reheat => reheat_text(step.start.reheat)
     :start => clock(step.start.time)
-    :celsius => step.start.celsius.to_fixed(1)
+    :celsius => celsius_text(step.start.celsius, step.pass.window)
     :window => range_text(step.pass.window)
     :arc => clock(step.arc_seconds())
     :t85 => cooling.t85(job, steps, step)?.to_fixed(1) else "-"
