@@ -34,6 +34,11 @@ test "a spreadsheet's export may reorder, capitalize and add columns" {
   expect parse(exported) == parse(table_of(["a,0,0,100,0,1,100,1,0,250"]))
 }
 
+test "an empty row above the header is ignored" {
+  table = table_of(["a,0,0,100,0,1,100,1,0,250"])
+  expect parse("\u{feff},,,,,,,,,\r\n{table}") == parse(table)
+}
+
 test "a mistake is reported with its line" {
   expect complaint([]) == "the table has no seams"
   expect complaint([" ,0,0,1,0,1,100,1,0,250"]) == "line 2: the seam has no name"
