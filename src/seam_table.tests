@@ -39,6 +39,29 @@ test "an empty row above the header is ignored" {
   expect parse("\u{feff},,,,,,,,,\r\n{table}") == parse(table)
 }
 
+table EmptyRow | text: Str {
+  bare         | ""
+  spaces       | " \t "
+  few_cells    | ", ,"
+  every_cell   | ",,,,,,,,,"
+  more_cells   | ",,,,,,,,,,,"
+}
+
+test "empty rows change nothing but the line numbers, wherever they are" (
+  empty_rows: List<(u8, EmptyRow)>,
+  has_cr: Bool,
+) {
+  table = table_of(["a,0,0,100,0,1,100,1,0,250", "b,0,50,100,50,2,300,1,0,250"])
+  var lines = table.lines().map(line => "{line}")
+  for (place, row) in empty_rows { lines.insert(Int(place) % (lines.size + 1), "{row.text}") }
+
+  ending = if has_cr { "\r\n" } else { "\n" }
+  expect parse(lines.join(ending)) == parse(table)
+
+  lines.push(",0,0,1,0,1,100,1,0,250")
+  expect parse(lines.join(ending)) fails TableError.no_name(line) and line == lines.size
+}
+
 test "a mistake is reported with its line" {
   expect complaint([]) == "the table has no seams"
   expect complaint([" ,0,0,1,0,1,100,1,0,250"]) == "line 2: the seam has no name"
