@@ -44,7 +44,7 @@
 - A changeover comes between every two passes, even on one seam, and doesn't count as waiting.
 - t8/5 is `-` for a pass whose middle doesn't reach 800 °C.
 - Names that differ only in case or outer spaces are one seam. Columns may come in any order, and
-  extra columns and empty rows are ignored.
+  extra columns and empty rows are ignored. No two columns may have the same name, even extra ones.
 - Numbers have wide ranges, which an error message gives. A row holds up to 1,000 passes, and there's
   no limit on rows.
 - The same input always gives the same plan.

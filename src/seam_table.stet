@@ -58,12 +58,22 @@ fn Row.pass(self, line_number: Int) -> Pass {
   }
 }
 
+// The reader skips blank lines, even above the header, and still counts them. So this makes one of
+// each row that has only commas and spaces.
+fn with_empty_rows_blanked(text: Str) -> Text {
+  lines = text.trim_prefix("\u{feff}").lines()
+  lines
+    .map(line => if line.split(',').all(cell => cell.is_blank()) { "" } else { "{line}" })
+    .join("\n")
+}
+
 // Returns the seams in the order in which they're first named.
 pub fn parse(text: Str) -> List<Seam> {
-  var reader = csv.named_reader(text, ','), seams = Map<Text, Seam>()
+  table = with_empty_rows_blanked(text)
+  var reader = csv.named_reader(table, ','), seams = Map<Text, Seam>()
   reader.rename_columns(name => name.trim().lower_ascii())
   while reader.next() {
-    if reader.row.all(cell => cell.is_blank()) { continue }  // A spreadsheet's empty row.
+    if reader.row.all(cell => cell.is_blank()) { continue }  // Its empty cells are quoted.
     row = reader.decode<Row>(csv.RecordOptions { trim_cells: true })
     key = unicode.name_key(row.seam)
     if key.is_empty() { fail TableError.no_name(reader.line) }

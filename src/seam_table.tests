@@ -22,6 +22,7 @@ test "rows with one name make one seam, in the order of the rows" {
     "Web,0,0,100,0,1,100,1,0,250",
     "chord,0,50,100,50,1,300,1,0,250",
     ",,,,,,,,,",
+    `"","","","","","","","","",""`,
     " web ,100,0,0,0,2,200,1,0,250",
   ]))
   expect seams.map(seam => seam.name) == ["Web", "chord"]
