@@ -92,6 +92,7 @@ Proved, for every plan:
   a seam that's outside its window is reheated, and one second less of full flame wouldn't do.
 - It has no more idle time than the order that it's compared with. That order finishes the seams one
   by one, as listed, and keeps all the rules above. It's left out only if it gets stuck.
+- The exit code is only 0 if writing the plan succeeded.
 
 Proved, for every job that gets no plan:
 - The listed order gets stuck, and some order that keeps the rules ends with every unfinished seam

@@ -83,6 +83,12 @@ fn main() -> u8 {
     any sequencer.plan(_, _) returned found { text == report.plan_text(found).bytes }
   }
 
+  // A plan that's found is printed, and the exit code is only 0 if all of it was written.
+  claim after sequencer.plan(_, _) returned _ { io.write_stdout called }
+  claim if result == 0 {
+    after sequencer.plan(_, _) returned _ { io.write_stdout returned _ }
+  }
+
   claim never uses Stdout except [io.write_stdout, cli.read, cli.report]
   claim if sequencer.plan failed _ { result == 1 and not io.write_stdout called }
   claim after sequencer.plan(job, _) failed unreachable {
