@@ -3,14 +3,18 @@
 ## Open questions
 - **Is the starting point enough?** The spec holds only that point to the window, and so does the
   program. The rest of a seam may be hotter or colder, and the search will use such an order if it
-  saves time. A long t8/5 is the sign of a hot one.
+  saves time. On crowded joints, about one pass in four starts with its middle more than 25 °C above
+  `max_c`. A long t8/5 is the sign of that. Holding the middle to the window too would mean more waiting.
 - **What is a "reheat"?** It's taken to be torch heating of a seam that's below its window, including
   the preheat before its first pass. It could also mean the heat that later passes put into earlier
   ones. That heat is in every temperature, but has no column.
 - **Which "cooling times"?** Both usual ones are printed: t8/5, and the time until the starting point
   is back down to the top of its window.
 - **What is t8/5 if a later pass interrupts the cooling?** It runs from the first fall to 800 °C until
-  the first fall to 500 °C, even if the middle goes back above 800 °C between them.
+  the first fall to 500 °C, even if the middle goes back above 800 °C between them. That happens to
+  about one pass in 40 on crowded joints. It could run from the last fall to 800 °C instead.
+- **May a pass be put off, or heated more than it needs, to help another reach its window?** It never
+  is, so a job that only works that way is refused.
 - **Must it always take "the next ready seam"?** It starts that way, but may then pass over a ready
   seam if that means less waiting in all. `--trials 0` turns that search off, and gives the better of
   the next-ready order and the listed one.

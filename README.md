@@ -73,8 +73,9 @@ constant, and melting is left out. So a real joint runs hotter near a free edge,
 other members draw heat away.
 
 The program keeps taking the seam that can start soonest, and then tries moving single passes to cut
-the idle time further. The order is good, but not always the best possible. Up to 500 passes take a
-few seconds, and 1,000 about half a minute.
+the idle time further. The order is good, but not always the best possible. A hundred seams of five
+passes take a few seconds. The time grows quickly with the number of seams that need the torch, and
+500 of those, with a pass each, take about 40 s.
 
 A seam may need a neighbour's heat to reach its window. So if that first order gets stuck, and the
 listed one does too, the program backs up and tries others. If `--trials` runs out before the orders
@@ -111,7 +112,7 @@ Only tested:
   hasn't been compared with measured welds.
 - That no earlier start is overlooked, whether the pass then starts later or is called stuck. The search
   skips time by a limit on how fast the plate can cool. The limit is tested, and the search is compared
-  with one that tries every second. That doesn't cover the very narrow windows in NOTES.md.
+  with one that tries every second. That doesn't cover the windows with next to no width in NOTES.md.
 - That no order is overlooked unless the message says so, and that the seams are named by an order
   that gets furthest. Small drawn jobs are compared with a search of all their orders.
 - That the time allowed for the plate to settle is long enough, and how far a flame is turned down.
