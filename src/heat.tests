@@ -88,6 +88,14 @@ test "agrees with the plain version, while a source burns and after it" (
   expect plate.rise(source, point, seconds).is_near(expected, 0.001 + expected / 5000.0)
 }
 
+test "agrees with the plain version far beyond the end of a torch's line" {
+  line = Line { from: Point { x: -5.0, y: 3.0 }, to: Point { x: 1.0, y: -95.0 } }
+  source = Source { tool: :torch, line, start: 2.0, duration: 4.0, watts: 4000.0 }
+  point = Point { x: 0.0, y: 53.0 }
+  expected = plain_heat.rise(steel(1.0), source, point, 6.0, 200)
+  expect is_within(0.0002, steel(1.0).rise(source, point, 6.0), expected)
+}
+
 // The searches skip ahead on the strength of these two limits.
 test "a rise never cools faster than its limits say" (
   tool: Tool,

@@ -24,7 +24,7 @@ fn share_around(line: Line, done: F64, point: Point, variance: F64) -> F64 {
     * bell(line.from.y + (line.to.y - line.from.y) * done - point.y, variance)
 }
 
-const torch_spots = 100
+const torch_spots = 200
 
 pub fn rise(plate: Plate, source: Source, point: Point, time: F64, bursts: Int) -> F64 {
   burned = min(source.duration, time - source.start)
