@@ -22,6 +22,11 @@ fn cells_in(line: Str) -> List<Text> {
   line.split_text("  ").filter(cell => not cell.is_blank()).map(cell => "{cell.trim()}")
 }
 
+pub fn t85_column(printed: Str) -> List<Text> {
+  sequence = printed.split_text("\n\n").get(1) else panic("a sequence")
+  sequence.lines()[1..].map(line => cells_in(line)[9])
+}
+
 // A point's temperature in the plain model, from the time `origin` on.
 data Curve { plate: Plate, sources: [Source], point: Point, origin: F64 }
 
