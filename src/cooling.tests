@@ -1,8 +1,11 @@
 import math { pi, tau }
-import ./fixtures { is_within, job_of, steel }
+import ./fixtures { is_within, job_of, short_pass, steel }
+import ./geometry { Line }
 import ./heat { Plate }
+import ./job { Pass }
 import ./sequencer
 import ./sketches { Cell, Few, Sketches, sketched_job }
+import ./step { Start, temperature }
 
 fn steps_of(job: Job) -> List<Step> { sequencer.plan(job, 0).schedule.steps }
 
@@ -74,4 +77,81 @@ test "the search finds every dip in a pass's cooling" (
       expect samples[1..tick.ceil_div(50)].all(celsius => celsius > limit)
     }
   }
+}
+
+// The middle of the first pass, so many hundredths of a second after its arc was there.
+fn first_middle(job: Job, steps: [Step], tick: Int) -> F64 {
+  pass = steps[0].pass
+  temperature(job, steps, pass.line.middle(), pass.seconds / 2.0 + F64(tick) / 100.0)
+}
+
+// The first pass's t8/5 as README.md words it, from a look at every hundredth of a second.
+fn plain_t85(job: Job, steps: [Step]) -> F64? {
+  var tick = 0
+  while first_middle(job, steps[..1], tick + 1) > first_middle(job, steps[..1], tick) { tick += 1 }
+  if first_middle(job, steps[..1], tick) < 800.0 { return none }
+
+  var ticks_counted = 0
+  loop {
+    celsius = first_middle(job, steps, tick)
+    if celsius <= 500.0 { return F64(ticks_counted) / 100.0 }
+    ticks_counted = if celsius > 800.0 { 0 } else { ticks_counted + 1 }
+    tick += 1
+  }
+}
+
+fn bare_plate(thickness: F64) -> Job {
+  Job { plate: steel(thickness), seams: [], changeover: 0, torch_watts: 0.0 }
+}
+
+fn step_at(time: Int, line: Line, seconds: F64, watts: F64) -> Step {
+  pass = Pass { ..short_pass(0.0, 0.0, 1500.0), line, seconds, watts }
+  Step { seam: 0, number: 0, pass, ready: time, start: Start { time, reheat: none, celsius: 20.0 } }
+}
+
+// A drawn heat input would seldom just graze 800 °C, so it's chosen to lift the middle this far.
+table Lift    | celsius: F64 {
+  just_over   | 800.001
+  just_under  | 799.999
+  well_over   | 1500.0
+  little_over | 803.0
+  well_under  | 780.0
+}
+
+// A short pass towards the first one's middle, which is at the origin.
+data Visit { cooled: Cell, seconds: Few, short_by: Cell, lift: Lift }
+
+type Visits = List<Visit> where 1 <= it.size <= 3
+
+fn Visit.step(self, job: Job, earlier: [Step]) -> Step {
+  middle = earlier[0].pass.line.middle()
+  var time = earlier[earlier.size - 1].end() + 3
+  while temperature(job, earlier, middle, F64(time)) > [750.0, 650.0, 560.0, 505.0][@cooled] {
+    time += 1
+  }
+
+  to = Point { x: 0.0, y: 2.0 * F64(@short_by) }
+  line = Line { from: Point { x: 0.0, y: to.y + 12.0 }, to }
+  with_one_watt = step_at(time, line, F64(@seconds), 1.0)
+  watts_by_moment = List.filled_by(60, tenth => {
+    moment = F64(time) + F64(tenth + 1) / 10.0
+    (@lift.celsius - temperature(job, earlier, middle, moment))
+      / (temperature(job, [with_one_watt], middle, moment) - job.plate.ambient)
+  })
+
+  step_at(time, line, F64(@seconds), watts_by_moment.min() else panic("there are 60"))
+}
+
+test "t8/5 agrees with a look at every tick, however often and little the middle is lifted" (
+  visits: Visits,
+  thickness: Few,
+  length: Few,
+) {
+  job = bare_plate([4.0, 6.0, 9.0][thickness - 1])
+  half = 10.0 * F64(length)
+  line = Line { from: Point { x: -half, y: 0.0 }, to: Point { x: half, y: 0.0 } }
+  var steps: List<Step> = [step_at(0, line, 2.0 * F64(length), 2200.0 * job.plate.thickness)]
+  for visit in visits { steps.push(visit.step(job, steps)) }
+
+  expect t85(job, steps, steps[0]) == plain_t85(job, steps)
 }

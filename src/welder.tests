@@ -51,6 +51,12 @@ fn Curve.time_down_to(self, limit: F64, margin: F64, from: F64, tick: F64) -> (F
   (soonest, @first_down_to(limit - margin, soonest, tick))
 }
 
+// Whether it cools past `limit`, give or take `margin`, in the tick after `seconds`.
+fn Curve.falls_through(self, limit: F64, margin: F64, seconds: F64, tick: F64) -> Bool {
+  (before, after) = (@at(seconds), @at(seconds + tick))
+  before > after and before >= limit - margin and after <= limit + margin
+}
+
 fn expect_t85(printed: Str, middle: Curve) {
   var peak = 0.0
   while middle.at(peak + 0.05) > middle.at(peak) { peak += 0.05 }
@@ -60,11 +66,18 @@ fn expect_t85(printed: Str, middle: Curve) {
     return
   }
 
-  at_800 = middle.time_down_to(800.0, 0.5, peak, 0.01)
-  at_500 = middle.time_down_to(500.0, 0.5, at_800.0, 0.01)
+  at_500 = middle.time_down_to(500.0, 0.5, peak, 0.01)
 
   // It's printed to a tenth of a second, from two searches that each have ticks of a hundredth.
-  expect at_500.0 - at_800.1 - 0.07 <= number_in(printed) <= at_500.1 - at_800.0 + 0.07
+  var at_800 = at_500.0 - number_in(printed) - 0.07
+  while not middle.falls_through(800.0, 0.5, at_800, 0.01) {
+    at_800 += 0.01
+    expect at_800 <= at_500.1 - number_in(printed) + 0.07
+  }
+
+  for part in 1..40 {
+    expect middle.at(at_800 + 0.01 + (at_500.0 - at_800) * F64(part) / 40.0) <= 800.5
+  }
 }
 
 fn expect_cooling(printed: Str, start: Curve, pass: Pass) {
