@@ -10,9 +10,6 @@
   ones. That heat is in every temperature, but has no column.
 - **Which "cooling times"?** Both usual ones are printed: t8/5, and the time until the starting point
   is back down to the top of its window.
-- **What is t8/5 if a later pass interrupts the cooling?** It runs from the first fall to 800 °C until
-  the first fall to 500 °C, even if the middle goes back above 800 °C between them. That happens to
-  about one pass in 40 on crowded joints. It could run from the last fall to 800 °C instead.
 - **May a pass be put off, or heated more than it needs, to help another reach its window?** It never
   is, so a job that only works that way is refused.
 - **Must it always take "the next ready seam"?** It starts that way, but may then pass over a ready
@@ -27,6 +24,9 @@
 4. The welder does one thing at a time.
 5. A window that can't be reached is reported with the seam's name, and no plan is printed.
 6. Waits and reheats never take longer in all than if the seams were welded as listed.
+7. A printed t8/5 never takes in time during which the middle of the pass is above 800 °C.
+8. If the middle isn't lifted back above 800 °C before it falls to 500 °C, t8/5 is the whole time
+   from its first fall to 800 °C.
 
 ## Other rules
 - Passes start on whole seconds, and an arc's time is rounded up to one.
@@ -46,7 +46,7 @@
 - The torch is played evenly over the whole seam and 75 mm past each end, in a band about 100 mm wide.
   Its heat counts as soaked through the thickness, and the arc is struck as it comes off.
 - A changeover comes between every two passes, even on one seam, and doesn't count as waiting.
-- t8/5 is `-` for a pass whose middle doesn't reach 800 °C.
+- t8/5 goes by the middle's temperature at each hundredth of a second.
 - Names that differ only in case or outer spaces are one seam. Columns may come in any order, and
   extra columns and empty rows are ignored. No two columns may have the same name, even extra ones.
 - Numbers have wide ranges, which an error message gives. A row holds up to 1,000 passes, and there's

@@ -48,8 +48,14 @@ the same name adds passes to that seam, with their own line, speed, heat input a
 |-|-|
 | wait, reheat | After the changeover from the last pass, the welder waits, and then plays the torch over the seam. `0:04 at 60%` means a flame that's turned down. |
 | start, at °C | When the arc is struck, and the temperature of the starting point just then. |
-| t8/5 s | How long the middle of the pass takes to cool from 800 to 500 °C. |
+| t8/5 s | How long the middle of the pass takes to cool from 800 to 500 °C, as set out below. |
 | cools in | How long after the pass its starting point is down to `max_c`, if nothing else is welded. |
+
+t8/5 ends at the middle's first fall to 500 °C after the pass's own peak. It begins at the **last**
+fall to 800 °C before that, even if later heat lifted the middle only a little above 800 °C, or more
+than once. Later heat that slows the cooling, or lifts the middle without passing 800 °C, counts in
+the time. Heat that comes after the fall to 500 °C changes nothing. A pass that doesn't itself bring
+its middle to 800 °C prints `-`.
 
 Only `--thickness` is required. `--help` lists the other options, whose defaults are carbon steel in
 still air at 20 °C, 20 s between passes and a torch that puts in 3 kW. All of `heat_kj_mm` is taken

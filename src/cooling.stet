@@ -2,14 +2,14 @@
 import ./geometry { Point }
 import ./job { Job }
 import ./search
-import ./step { Reading, Step, reading }
+import ./step { Reading, Step, reading, seconds_not_above }
 
 // A point's temperature under these steps, in ticks from `origin`, which is a time in seconds.
 data Curve { job: read Job, steps: [Step], point: Point, origin: F64, ticks_per_second: Int }
 
-fn Curve.at(self, tick: Int) -> Reading {
-  reading(@job, @steps, @point, @origin + F64(tick) / F64(@ticks_per_second))
-}
+fn Curve.time_of(self, tick: Int) -> F64 { @origin + F64(tick) / F64(@ticks_per_second) }
+
+fn Curve.at(self, tick: Int) -> Reading { reading(@job, @steps, @point, @time_of(tick)) }
 
 // The first tick that's no hotter than `limit`, even if other heat arrives just after it.
 fn Curve.first_down_to(self, limit: F64, from: Int, last: Int) -> Int? {
@@ -19,6 +19,18 @@ fn Curve.first_down_to(self, limit: F64, from: Int, last: Int) -> Int? {
   })
 }
 
+// The tick from which it stays no hotter than `limit` until `last`, or `from` if it always is. This
+// works back from `last`, and skips only the time in which it can't have been hotter.
+fn Curve.last_down_to(self, limit: F64, from: Int, last: Int) -> Int {
+  ticks_back = search.first_found(0, last - from, back => {
+    seconds =
+      seconds_not_above(@job, @steps, @point, @time_of(last - back), limit) else return :found
+    :skip((seconds * F64(@ticks_per_second)).ceil().to_int_clamped(1))
+  }) else return from
+
+  last - ticks_back + 1
+}
+
 // The middle of this pass, from when the arc is there.
 fn middle_of(job: Job, steps: [Step], step: Step) -> Curve {
   origin = F64(step.start.time) + step.pass.seconds / 2.0
@@ -26,19 +38,23 @@ fn middle_of(job: Job, steps: [Step], step: Step) -> Curve {
 }
 
 // The seconds that the middle of this pass takes to cool from 800 to 500 °C, with the heat of all
-// the steps, even later ones. It's none if the middle doesn't pass through that range.
+// the steps, even later ones. They end at its first fall to 500 °C, and begin at its last fall to
+// 800 °C before that. It's none if the middle doesn't pass through that range.
 pub fn t85(job: Job, steps: [Step], step: Step) -> F64? {
   middle = middle_of(job, steps, step)
   finish = (try steps.last()).end()
   last_tick = (finish - step.start.time + job.longest_delay()) * middle.ticks_per_second
-  peak = try search.first_tick(0, last_tick, tick => {
-    middle.at(tick + 1).celsius <= middle.at(tick).celsius
+
+  // This is when it gets to 800 °C, or else its peak.
+  hot = try search.first_tick(0, last_tick, tick => {
+    celsius = middle.at(tick).celsius
+    celsius >= 800.0 or middle.at(tick + 1).celsius <= celsius
   })
 
-  if middle.at(peak).celsius < 800.0 { return none }
+  if middle.at(hot).celsius < 800.0 { return none }
 
-  at_800 = try middle.first_down_to(800.0, peak, last_tick)
-  at_500 = try middle.first_down_to(500.0, at_800, last_tick)
+  at_500 = try middle.first_down_to(500.0, hot, last_tick)
+  at_800 = middle.last_down_to(800.0, hot, at_500)
   F64(at_500 - at_800) / F64(middle.ticks_per_second)
 }
 

@@ -79,6 +79,29 @@ test "the search finds every dip in a pass's cooling" (
   }
 }
 
+test "the search back finds every hump in a pass's cooling" (
+  sketches: Sketches,
+  thickness: Few,
+  changeover: Cell,
+  position: u8,
+) {
+  job = sketched_job(sketches, thickness, changeover)
+  steps = steps_of(job)
+  if steps.is_empty() { return }
+
+  middle = middle_of(job, steps, steps[Int(position) % steps.size])
+  samples = List.filled_by(400, at => middle.at(50 * at).celsius)
+  for at in 1..samples.size - 1 {
+    limit = samples[at] - 1e-6
+    if samples[at + 1] <= limit and (samples[at - 1] < samples[at] or at % 100 == 0) {
+      last = samples.find_last_where(celsius => celsius <= limit) else panic("the next one is")
+      tick = middle.last_down_to(limit, 0, 50 * last)
+      expect middle.at(tick - 1).celsius > limit and middle.at(tick).celsius <= limit
+      expect samples[tick.ceil_div(50)..last + 1].all(celsius => celsius <= limit)
+    }
+  }
+}
+
 // The middle of the first pass, so many hundredths of a second after its arc was there.
 fn first_middle(job: Job, steps: [Step], tick: Int) -> F64 {
   pass = steps[0].pass

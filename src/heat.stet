@@ -64,6 +64,13 @@ pub fn Plate.most_shrinkage(self, age: F64, seconds: F64) -> F64 {
   spread * spread.sqrt() * (@loss_rate() * seconds).exp()
 }
 
+// The most that a rise can have lost in the last `seconds`, if it's at least `age` old and has this
+// `fastest_fall` now. The share of itself that it lost is at most `seconds` times its fastest
+// cooling now, and it can't have been larger than its shrinkage allows.
+pub fn Plate.most_lost(self, fastest_fall: F64, age: F64, seconds: F64) -> F64 {
+  seconds * fastest_fall * @most_shrinkage(max(age - seconds, 0.0), seconds)
+}
+
 // How much hotter the top face is than the mean through the thickness, as a ratio. The heat
 // reflects between the faces, and each of the two series for that needs few terms on its side of 1.
 fn Plate.surface_factor(self, variance: F64) -> F64 {

@@ -96,7 +96,7 @@ test "agrees with the plain version far beyond the end of a torch's line" {
   expect is_within(0.0002, steel(1.0).rise(source, point, 6.0), expected)
 }
 
-// The searches skip ahead on the strength of these two limits.
+// The searches skip ahead on the strength of these three limits.
 test "a rise never cools faster than its limits say" (
   tool: Tool,
   thickness: (Small, Small),
@@ -112,9 +112,14 @@ test "a rise never cools faster than its limits say" (
       now = plate.effect(source, point, source.duration + age)
       for seconds in [0.01, 1.0, 30.0, 1000.0] {
         // The limits are exact for the integral, and the model's slices may be off by this much.
-        later = plate.rise(source, point, source.duration + age + seconds) + 0.001
+        after = plate.effect(source, point, source.duration + age + seconds)
+        later = after.rise + 0.001
         expect later >= now.rise - seconds * now.fastest_fall
         expect later >= now.rise / plate.most_shrinkage(max(age, 0.0), seconds)
+
+        // The model leaves out heat that has all but gone, so its fall needs an allowance too.
+        fall = after.fastest_fall + 1e-6
+        expect later >= now.rise - plate.most_lost(fall, age + seconds, seconds)
       }
     }
   }

@@ -99,6 +99,27 @@ pub fn temperature(job: Job, steps: [Step], point: Point, time: F64) -> F64 {
   reading(job, steps, point, time).celsius
 }
 
+// A number of seconds before `time` for which the point is sure not to have been above `limit`.
+// It's none if the point is above that at `time`.
+pub fn seconds_not_above(job: Job, steps: [Step], point: Point, time: F64, limit: F64) -> F64? {
+  var celsius = job.plate.ambient, falls = List<(F64, F64)>()
+  for step in steps {
+    effect = step.effect(job, point, time)
+    celsius += effect.rise
+    if effect.fastest_fall > 0.0 { falls.push((effect.fastest_fall, time - F64(step.end()))) }
+  }
+
+  if celsius > limit { return none }
+
+  // Heat fell faster when it was younger, so the time at its present rates is too long.
+  var seconds = min((limit - celsius) / falls.sum(((fall, _)) => fall), time)
+  while celsius + falls.sum(((fall, age)) => job.plate.most_lost(fall, age, seconds)) > limit {
+    seconds *= 0.7
+  }
+
+  seconds
+}
+
 // A temperature that the point doesn't exceed between two times, which are after the last step. If
 // it were any hotter, it couldn't cool to what it is at `to`.
 pub fn temperature_ceiling(job: Job, steps: [Step], point: Point, from: Int, to: Int) -> F64 {
