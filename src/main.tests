@@ -246,6 +246,14 @@ test "t8/5 runs from the last fall to 800 °C before the first to 500 °C" with 
   })
 }
 
+test "a tack gets no t8/5 from a pass that follows it without a break" with scenarios {
+  rows = ["tack,0,0,2,0,1,120,0.1,0,200", "seam,5,0,100,0,1,300,2,0,250"]
+  with_tool(() => {
+    expect printed_t85("-t 6", rows[..1]) == "-"
+    expect printed_t85("-t 6 --changeover 0", rows) == "- 41.2"
+  })
+}
+
 test "t8/5 is printed as soon as a pass's middle reaches 800 °C" with scenarios {
   rows = List.filled_by(12, at => "s{at},0,{at}000,100,{at}000,1,240,0.{10 + at},0,200").join("\n")
   with_tool(() => {
