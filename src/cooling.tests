@@ -1,5 +1,5 @@
 import math { pi, tau }
-import ./fixtures { is_within, job_of, short_pass, steel }
+import ./fixtures { is_within, job_of, level_line, short_pass, steel }
 import ./geometry { Line }
 import ./heat { Plate }
 import ./job { Pass }
@@ -177,4 +177,19 @@ test "t8/5 agrees with a look at every tick, however often and little the middle
   for visit in visits { steps.push(visit.step(job, steps)) }
 
   expect t85(job, steps, steps[0]) == plain_t85(job, steps)
+}
+
+test "a later pass never decides whether an earlier one has a t8/5" (
+  length: Few,
+  seconds: Few,
+  power: Cell,
+  gap: Cell,
+  changeover: Cell,
+) {
+  job = bare_plate(6.0)
+  watts = [10.0, 200.0, 600.0, 3000.0][power]
+  tack = step_at(0, level_line(0.0, F64(length)), F64(seconds), watts)
+  steps = [tack, step_at(seconds + changeover, level_line(2.0 * F64(gap), 20.0), 4.0, 10_000.0)]
+  expect (t85(job, steps, tack) is none) == (t85(job, [tack], tack) is none)
+  expect t85(job, steps, tack) == plain_t85(job, steps)
 }

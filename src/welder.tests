@@ -58,10 +58,12 @@ fn Curve.falls_through(self, limit: F64, margin: F64, seconds: F64, tick: F64) -
 }
 
 fn expect_t85(printed: Str, middle: Curve) {
+  so_far = middle.sources.filter(source => source.start < middle.origin)
+  own = Curve { ..middle, sources: so_far }
   var peak = 0.0
-  while middle.at(peak + 0.05) > middle.at(peak) { peak += 0.05 }
-  if middle.at(peak).is_near(800.0, 5.0) { return }  // It's too close to call.
-  if middle.at(peak) < 800.0 {
+  while own.at(peak + 0.05) > own.at(peak) { peak += 0.05 }
+  if own.at(peak).is_near(800.0, 5.0) { return }  // It's too close to call.
+  if own.at(peak) < 800.0 {
     expect printed == "-"
     return
   }
