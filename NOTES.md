@@ -46,7 +46,8 @@
 - The torch is played evenly over the whole seam and 75 mm past each end, in a band about 100 mm wide.
   Its heat counts as soaked through the thickness, and the arc is struck as it comes off.
 - A changeover comes between every two passes, even on one seam, and doesn't count as waiting.
-- t8/5 goes by the middle's temperature at each hundredth of a second.
+- t8/5 goes by the middle's temperature at each hundredth of a second. A pass's own peak counts the
+  heat that was already in the plate, and none from later passes.
 - Names that differ only in case or outer spaces are one seam. Columns may come in any order, and
   extra columns and empty rows are ignored. No two columns may have the same name, even extra ones.
 - Numbers have wide ranges, which an error message gives. A row holds up to 1,000 passes, and there's

@@ -39,19 +39,21 @@ fn middle_of(job: Job, steps: [Step], step: Step) -> Curve {
 
 // The seconds that the middle of this pass takes to cool from 800 to 500 °C, with the heat of all
 // the steps, even later ones. They end at its first fall to 500 °C, and begin at its last fall to
-// 800 °C before that. It's none if the middle doesn't pass through that range.
+// 800 °C before that. It's none if the pass doesn't itself bring the middle to 800 °C.
 pub fn t85(job: Job, steps: [Step], step: Step) -> F64? {
   middle = middle_of(job, steps, step)
   finish = (try steps.last()).end()
   last_tick = (finish - step.start.time + job.longest_delay()) * middle.ticks_per_second
 
-  // This is when it gets to 800 °C, or else its peak.
+  // The pass has to get there without later heat. `hot` is when it does, or else its own peak.
+  so_far = steps.partition_point(other => other.start.time <= step.start.time)
+  own = middle_of(job, steps[..so_far], step)
   hot = try search.first_tick(0, last_tick, tick => {
-    celsius = middle.at(tick).celsius
-    celsius >= 800.0 or middle.at(tick + 1).celsius <= celsius
+    celsius = own.at(tick).celsius
+    celsius >= 800.0 or own.at(tick + 1).celsius <= celsius
   })
 
-  if middle.at(hot).celsius < 800.0 { return none }
+  if own.at(hot).celsius < 800.0 { return none }
 
   at_500 = try middle.first_down_to(500.0, hot, last_tick)
   at_800 = middle.last_down_to(800.0, hot, at_500)
