@@ -117,6 +117,48 @@ test "a refusal says so if there are orders that weren't tried" with scenarios {
   })
 }
 
+test "the default trials are enough to back up to a plan for seven seams" with scenarios {
+  table = table_of([
+    "long,0,0,1500,0,3,260,1.6,150,200",
+    "a,-140,130,-40,130,2,260,1.6,150,200",
+    "b,60,270,60,370,1,260,1.6,150,200",
+    "c,-40,-40,60,-40,1,260,1.6,150,200",
+    "d,-220,-100,-220,-200,3,260,1.6,150,200",
+    "e,-20,-40,-20,60,1,260,1.6,150,200",
+    "f,-100,100,-200,100,2,260,1.6,150,200",
+  ])
+  plan = """
+    13 passes on a 30 mm plate, in air at 20 °C, with a 3 kW torch
+
+    step  seam  pass  wait  reheat  start  at °C   window °C   arc  t8/5 s  cools in
+       1  d      1/3     -    2:47   2:47  150.2  150 to 200  0:24     7.6      0:25
+       2  d      2/3  0:05       -   3:36  199.5  150 to 200  0:24    11.3      0:58
+       3  a      1/2     -    2:45   7:05  150.4  150 to 200  0:24     7.6      0:26
+       4  d      3/3     -    0:29   8:18  150.6  150 to 200  0:24     8.1      0:34
+       5  f      1/2     -       -   9:02  156.5  150 to 200  0:24     7.0      0:39
+       6  c      1/1     -    2:11  11:57  150.2  150 to 200  0:24     7.4      0:30
+       7  long   1/3     -       -  12:41  156.2  150 to 200  5:47     5.0      0:00
+       8  a      2/2     -    1:10  19:58  150.7  150 to 200  0:24     7.8      0:33
+       9  e      1/1     -    0:38  21:20  150.7  150 to 200  0:24     8.0      0:39
+      10  f      2/2     -       -  22:04  180.9  150 to 200  0:24     7.7      1:39
+      11  long   2/3  0:24       -  23:12  199.7  150 to 200  5:47     5.7      0:00
+      12  long   3/3     -    0:07  29:26  150.0  150 to 200  5:47     6.7      0:00
+      13  b      1/1     -    1:57  37:30  150.3  150 to 200  0:24     7.3      0:29
+
+    Welding      21:21
+    Changeovers   4:00
+    Waiting       0:29
+    Reheating    12:04
+    Total        37:54
+
+    Seam by seam, as listed, a window can't be reached.
+
+    """
+  with_tool(() => {
+    expect run_command("-t 30", input: table) == CommandResult { stdout: plan }
+  })
+}
+
 test "a mistake in the input or the options exits with 2" with scenarios {
   with_tool(() => {
     expect run_command("x -t 10") == refusal(2, `"x": no such file or folder`)

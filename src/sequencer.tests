@@ -78,6 +78,31 @@ test "a job that both simple orders get stuck on is welded in another" {
   expect_rules_hold(job, found.schedule.steps)
 }
 
+// These have far more orders than trials, so it matters which dead end is backed out of first.
+test "a job with too many orders to try still gets its plan" {
+  rows: List<Str> = each(
+    [
+      "long,0,0,1200,0,3,260,1.6,150,200",
+      "a,-160,0,-60,0,3,260,1.6,150,200",
+      "b,-200,260,-200,360,1,260,1.6,150,200",
+      "c,60,260,160,260,3,260,1.6,150,200",
+      "d,-80,180,-80,280,3,260,1.6,150,200",
+      "e,0,40,100,40,1,260,1.6,150,200",
+    ],
+    [
+      "long,0,0,1500,0,2,260,1.6,150,200",
+      "a,-140,-80,-140,20,1,260,1.6,150,200",
+      "b,-100,120,0,120,3,260,1.6,150,200",
+      "c,-100,120,0,120,3,260,1.6,150,200",
+      "d,0,80,-100,80,2,260,1.6,150,200",
+      "e,-120,-180,-120,-80,3,260,1.6,150,200",
+    ],
+  )
+  job = Job { ..job_of(rows), plate: steel(30.0) }
+  expect plan(job, 0) fails Unreachable { has_untried_orders: true, .. }
+  expect_rules_hold(job, plan(job, improver.default_trials(job)).schedule.steps)
+}
+
 // Tries every order.
 fn least_idle_seconds(schedule: Schedule) -> Int {
   idle_by_seam = unfinished_seams(schedule).map(seam => {
