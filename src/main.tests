@@ -221,6 +221,28 @@ test "a window that lies between two whole percents of the flame is reached" wit
   })
 }
 
+test "a flame is printed with all the decimals that its window needs" with scenarios {
+  plan = """
+    1 pass on a 10 mm plate, in air at 20 °C, with a 3 kW torch
+
+    step  seam  pass  wait          reheat  start  at °C      window °C   arc  t8/5 s  cools in
+       1  a      1/1     -  0:39 at 98.44%   0:39  150.0  150 to 150.02  0:25    28.6      3:04
+
+    Welding      0:25
+    Changeovers  0:00
+    Waiting      0:00
+    Reheating    0:39
+    Total        1:04
+
+    Seam by seam, as listed, the total would be 1:04.
+
+    """
+  with_tool(() => {
+    expect run_command("-t 10", input: table_of(["a,0,0,100,0,1,240,1.5,150,150.02"]))
+      == CommandResult { stdout: plan }
+  })
+}
+
 test "a temperature isn't rounded to outside its window" with scenarios {
   rows = ["a,0,0,100,0,3,240,1.5,93.33,93.99"]
   with_tool(() => {

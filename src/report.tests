@@ -1,5 +1,8 @@
 import ./fixtures { job_of }
 import ./sequencer
+import ./sketches { Few }
+import ./step { temperature }
+import ./welder
 
 type Thousandths = Int where -100_000 <= it <= 400_000
 type Margin = Int where 0 <= it <= 100
@@ -18,4 +21,25 @@ test "a printed temperature is inside the printed window, and near the true one"
   printed = cell(job, steps, 0, :celsius).to_float() else panic("a number")
   expect cell(job, steps, 0, :window) == "{min} to {max}"
   expect min <= printed <= max and printed.is_near(job.plate.ambient, 0.0501)
+}
+
+// The plain heat model is too coarse to judge windows this narrow, so this uses the program's own,
+// and allows no margin.
+test "the printed flame brings the starting point into its window, however narrow" (
+  rise: u8,
+  width: Few,
+  torch: Few,
+) {
+  min = 21.0 + F64(rise)
+  for scale in [0.003, 0.03, 0.3, 3.0] {
+    max = min + scale * F64(width)
+    var job = job_of(["a,0,0,100,0,1,240,1.5,{min},{max}", "b,0,150,100,150,1,240,1.5,{min},{max}"])
+    job.torch_watts = [3000.0, 10_000.0, 30_000.0][torch - 1]
+    steps = sequencer.plan(job, 0).schedule.steps
+    for at, step in steps {
+      (seconds, percent) = welder.reheat_in(cell(job, steps, at, :reheat))
+      unaided = temperature(job, steps[..at], step.pass.line.from, F64(step.start.time))
+      expect min <= unaided + Reheat { seconds, percent }.lift(job, step.pass) <= max
+    }
+  }
 }

@@ -97,12 +97,16 @@ data Welder {
   welding: Int = 0,
 }
 
-fn Welder.reheat(edit self, job: Job, pass: Pass, printed: Str) {
+// The seconds and the percentage in a printed reheat.
+pub fn reheat_in(printed: Str) -> (Int, F64) {
   (clock, flame) = printed.cut_text(" at ")
-  seconds = seconds_in(clock)
+  (seconds_in(clock), number_in((flame else "100%").strip_suffix("%") else panic("a percentage")))
+}
+
+fn Welder.reheat(edit self, job: Job, pass: Pass, printed: Str) {
+  (seconds, percent) = reheat_in(printed)
   if seconds == 0 { return }
 
-  percent = number_in((flame else "100%").strip_suffix("%") else panic("a percentage"))
   expect 0.0 < percent <= 100.0
   @sources.push(Source {
     tool: :torch,
