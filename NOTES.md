@@ -1,20 +1,7 @@
 # Notes
 
 ## Open questions
-- **Is the starting point enough?** The spec holds only that point to the window, and so does the
-  program. The rest of a seam may be hotter or colder, and the search will use such an order if it
-  saves time. On crowded joints, about one pass in four starts with its middle more than 25 °C above
-  `max_c`. A long t8/5 is the sign of that. Holding the middle to the window too would mean more waiting.
-- **What is a "reheat"?** It's taken to be torch heating of a seam that's below its window, including
-  the preheat before its first pass. It could also mean the heat that later passes put into earlier
-  ones. That heat is in every temperature, but has no column.
-- **Which "cooling times"?** Both usual ones are printed: t8/5, and the time until the starting point
-  is back down to the top of its window.
-- **May a pass be put off, or heated more than it needs, to help another reach its window?** It never
-  is, so a job that only works that way is refused.
-- **Must it always take "the next ready seam"?** It starts that way, but may then pass over a ready
-  seam if that means less waiting in all. `--trials 0` turns that search off, and gives the better of
-  the next-ready order and the listed one.
+None.
 
 ## Rules that must always hold
 1. Every pass is scheduled exactly once.
@@ -42,7 +29,13 @@
   The flame is turned down only if a full one would overshoot, and then to a whole percent, or with up
   to three decimals if the window needs them. So a window that's narrower than a 100,000th of that
   reheat's rise, usually under 0.002 °C, is only hit by luck. `min_c` equal to `max_c` is such a one.
+- No pass is put off, or heated more than it needs, to help another reach its window. A job that only
+  works that way is refused.
+- A ready seam may be passed over if that means less waiting in all. `--trials 0` turns that search
+  off, and gives the better of the next-ready order and the listed one.
 - A warmed plate never quite returns to the air's temperature, so it can't reach a `max_c` equal to it.
+- A reheat is heating with the torch, including the preheat before a seam's first pass. The heat that
+  passes put into each other is in every temperature, but has no column.
 - The torch is played evenly over the whole seam and 75 mm past each end, in a band about 100 mm wide.
   Its heat counts as soaked through the thickness, and the arc is struck as it comes off.
 - A changeover comes between every two passes, even on one seam, and doesn't count as waiting.

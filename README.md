@@ -6,6 +6,10 @@ the welder waits little. It prints the sequence with its waits, torch reheats an
 The temperatures are estimates from an ideal plate. They're for planning, and the welder still has
 to measure before each pass.
 
+Only a pass's starting point is held to its window. The rest of the seam may be well outside it,
+hotter or colder. On crowded joints, about one pass in four starts with its middle more than 25 °C
+above `max_c`.
+
 ## Running it
 Build it with `stet build`, which writes tmp/main. The input is CSV, from a file or standard input:
 
@@ -120,9 +124,13 @@ Only tested:
   skips time by a limit on how fast the plate can cool. The limit is tested, and the search is compared
   with one that tries every second. That doesn't cover the windows with next to no width in NOTES.md.
 - That no order is overlooked unless the message says so, and that the seams are named by an order
-  that gets furthest. Small drawn jobs are compared with a search of all their orders.
+  that gets furthest. Small drawn jobs are compared with a search of all their orders. A few larger
+  ones have to get their plan within the default `--trials`.
 - That the time allowed for the plate to settle is long enough, and how far a flame is turned down.
 - That the first order tried takes the seam that's ready soonest, and that moving passes helps.
 - The printed plan, and both cooling times. A test reads the text for drawn jobs, does what it says in
-  the plain heat model, and checks every column and total.
+  the plain heat model, and checks every column and total. Another holds the printed flame to narrow
+  windows in the program's own model, with no margin.
+- That t8/5 takes in no time above 800 °C. Its search skips time by a tested limit too, and is compared
+  with a look at every hundredth of a second, for passes that lift the middle only just past 800 °C.
 - Reading the table and the options, each pass's duration, and writing out the messages.
