@@ -14,6 +14,9 @@ None.
 7. A printed t8/5 never takes in time during which the middle of the pass is above 800 °C.
 8. If the middle isn't lifted back above 800 °C before it falls to 500 °C, t8/5 is the whole time
    from its first fall to 800 °C.
+9. No checked pass starts while any of its check points is outside its window, counting all earlier
+   heat and its own reheat as printed.
+10. A job with no checked pass gets the same answer, to the byte, as before passes could be checked.
 
 ## Other rules
 - Passes start on whole seconds, and an arc's time is rounded up to one.
@@ -29,6 +32,12 @@ None.
   The flame is turned down only if a full one would overshoot, and then to a whole percent, or with up
   to three decimals if the window needs them. So a window that's narrower than a 100,000th of that
   reheat's rise, usually under 0.002 °C, is only hit by luck. `min_c` equal to `max_c` is such a one.
+- For a checked pass, that goes for all its check points together, however short the spell. If no
+  setting of the shortest full flame fits them all, the welder waits. Longer, gentler ones aren't tried.
+- A stuck checked pass's reason goes by the settled plate: a point that's too hot, or else one that
+  stays too cold, or else that it can't be warmed evenly enough, even if its window has no width.
+- A spacing of check points is 0, or from 10 to 10,000 mm. A part of the line may be 0.001 mm longer
+  than the spacing. A checked pass that's shorter than its spacing is checked at both ends.
 - No pass is put off, or heated more than it needs, to help another reach its window. A job that only
   works that way is refused.
 - A ready seam may be passed over if that means less waiting in all. `--trials 0` turns that search
