@@ -16,6 +16,11 @@ pub fn Line.middle(self) -> Point {
   Point { x: (@from.x + @to.x) / 2.0, y: (@from.y + @to.y) / 2.0 }
 }
 
+// The point that's this share of the way along the line.
+pub fn Line.point_at(self, share: F64) -> Point {
+  Point { x: @from.x + share * (@to.x - @from.x), y: @from.y + share * (@to.y - @from.y) }
+}
+
 // The line must have a length.
 pub fn Line.offset_of(self, point: Point) -> Offset {
   (run, rise) = (@to.x - @from.x, @to.y - @from.y)
