@@ -1,38 +1,46 @@
 // What can hold a pass up, in the terms that claims use. These rules are kept apart from the search
 // in readiness.stet, and share only its temperatures, so that one slip can't change both.
 import ./job { Job, Pass }
-import ./step { Reheat, Start, Step, temperature }
+import ./step { Reading, Reheat, Start, Step, survey }
 
-// A window is too narrow if the smallest change of the torch's flame jumps over it.
+// A window is too narrow if no setting of the torch's flame puts all the check points inside it:
+// they differ too much, or the smallest change of the flame jumps over it.
 pub type Obstacle = too_hot | too_cold | too_narrow
 
 spec fn is_inside(pass: Pass, celsius: F64) -> Bool {
   pass.window.min <= celsius <= pass.window.max
 }
 
-// So many seconds of full flame lift the starting point from `celsius` to the window.
-pub spec fn would_reach(job: Job, pass: Pass, celsius: F64, seconds: Int) -> Bool {
-  Reheat { seconds }.lift(job, pass) >= pass.window.min - celsius
+spec fn are_inside(pass: Pass, unaided: [Reading]) -> Bool {
+  every spot in unaided { is_inside(pass, spot.celsius) }
+}
+
+// So many seconds of full flame lift every point that's below the window up to it.
+pub spec fn would_reach(job: Job, pass: Pass, unaided: [Reading], seconds: Int) -> Bool {
+  every spot in unaided {
+    spot.celsius >= pass.window.min
+      or Reheat { seconds }.lift(job, pass, spot.point) >= pass.window.min - spot.celsius
+  }
 }
 
 // That many seconds are enough, and one fewer isn't.
-pub spec fn is_just_enough(job: Job, pass: Pass, celsius: F64, seconds: Int) -> Bool {
+pub spec fn is_just_enough(job: Job, pass: Pass, unaided: [Reading], seconds: Int) -> Bool {
   seconds >= 1
-    and would_reach(job, pass, celsius, seconds)
-    and (seconds == 1 or not would_reach(job, pass, celsius, seconds - 1))
+    and would_reach(job, pass, unaided, seconds)
+    and (seconds == 1 or not would_reach(job, pass, unaided, seconds - 1))
 }
 
-// The obstacle is a true reason why a point at `unaided` °C isn't in the window, even with up to
+// The obstacle is a true reason why the `unaided` points aren't all in the window, even with up to
 // `seconds` of the torch. The window is too narrow only if the shortest full flame misses it.
 pub spec fn is_in_the_way(
   job: Job,
   pass: Pass,
-  unaided: F64,
+  unaided: [Reading],
   seconds: Int,
   obstacle: Obstacle,
 ) -> Bool {
-  is_hot = unaided > pass.window.max
-  not is_inside(pass, unaided) and match obstacle {
+  is_hot = any spot in unaided { spot.celsius > pass.window.max }
+  not are_inside(pass, unaided) and match obstacle {
     :too_hot => is_hot
     :too_cold => not is_hot and (seconds < 1 or not would_reach(job, pass, unaided, seconds))
     :too_narrow => not is_hot
@@ -40,10 +48,11 @@ pub spec fn is_in_the_way(
   }
 }
 
-// The shortest full flame that's enough is this long, and it doesn't end inside the window.
-pub spec fn misses(job: Job, pass: Pass, unaided: F64, seconds: Int) -> Bool {
-  is_just_enough(job, pass, unaided, seconds)
-    and not is_inside(pass, unaided + Reheat { seconds }.lift(job, pass))
+// The shortest full flame that's enough is this long, and it leaves a point outside the window.
+pub spec fn misses(job: Job, pass: Pass, unaided: [Reading], seconds: Int) -> Bool {
+  is_just_enough(job, pass, unaided, seconds) and any spot in unaided {
+    not is_inside(pass, spot.celsius + Reheat { seconds }.lift(job, pass, spot.point))
+  }
 }
 
 // The obstacle really is in the way of a start that's `delay` seconds after `ready`.
@@ -57,15 +66,15 @@ pub spec fn is_blocked(
 ) -> Bool {
   opaque
 
-  unaided = temperature(job, earlier, pass.line.from, F64(ready + delay))
+  unaided = survey(job, earlier, pass, ready + delay)
   0 <= delay <= Int.max_value() and is_in_the_way(job, pass, unaided, delay, obstacle)
 }
 
 // Any reheat is needed, and couldn't be a second shorter.
 pub spec fn has_least_reheat(job: Job, earlier: [Step], pass: Pass, start: Start) -> Bool {
-  unaided = temperature(job, earlier, pass.line.from, F64(start.time))
+  unaided = survey(job, earlier, pass, start.time)
   if start.reheat is some(reheat) {
-    not is_inside(pass, unaided) and is_just_enough(job, pass, unaided, reheat.seconds)
+    not are_inside(pass, unaided) and is_just_enough(job, pass, unaided, reheat.seconds)
   }
 }
 

@@ -1,25 +1,71 @@
 // A slow, plain version of the two simple orders. It tries every second and every flame, and shares
 // only the temperatures with the real one.
-import ./job { Job, Pass }
+import ./geometry { Line, Point }
+import ./job { Job, Pass, Window }
 import ./step { Reheat, Start, Step, temperature }
 
-// The torch is only used on a seam that's too cold, for the fewest seconds that are enough. Its
-// flame is full unless that overshoots, and is then the lowest that's enough.
-fn start_at(job: Job, steps: [Step], pass: Pass, time: Int, full_lifts: [F64]) -> Start? {
-  (low, high) = (pass.window.min, pass.window.max)
-  unaided = temperature(job, steps, pass.line.from, F64(time))
-  if unaided > high { return none }
-  if unaided >= low { return Start { time, reheat: none, celsius: unaided } }
+pub fn check_points(pass: Pass) -> List<Point> {
+  Line { from, to } = pass.line
+  if pass.spacing == 0.0 { return [from] }
 
-  seconds = try full_lifts.find_where(lift => unaided + lift >= low)
-  lowest = if unaided + full_lifts[seconds] <= high { 100 } else { 1 }
-  for percent in lowest..=100 {
-    reheat = Reheat { seconds, percent: F64(percent) }
-    celsius = unaided + reheat.lift(job, pass)
-    if low <= celsius <= high { return Start { time, reheat, celsius } }
+  var parts = 1
+  while pass.line.length() / F64(parts) > pass.spacing + 0.001 { parts += 1 }
+  List.filled_by(parts + 1, cut => {
+    done = F64(cut) / F64(parts)
+    Point { x: (1.0 - done) * from.x + done * to.x, y: (1.0 - done) * from.y + done * to.y }
+  })
+}
+
+// What so many seconds of full flame add to each check point.
+pub fn full_lifts(job: Job, pass: Pass, seconds: Int) -> List<F64> {
+  check_points(pass).map(point => Reheat { seconds }.lift(job, pass, point))
+}
+
+// The coldest and the hottest of these temperatures, with a percentage of their lifts added.
+pub fn extremes(unaided: [F64], lifts: [F64], percent: F64) -> (F64, F64) {
+  var coldest = F64.infinity(), hottest = -F64.infinity()
+  for at, celsius in unaided {
+    coldest = min(coldest, celsius + lifts[at] * (percent / 100.0))
+    hottest = max(hottest, celsius + lifts[at] * (percent / 100.0))
   }
 
-  none
+  (coldest, hottest)
+}
+
+// The flames that may be used, best first: a full one, and then the lowest that's enough with no
+// decimals, one, two and three.
+pub fn flames(unaided: [F64], lifts: [F64], low: F64) -> List<F64> {
+  var thousandths = 100_000, percents: List<F64> = [100.0]
+  for notch in [1000, 100, 10, 1] {
+    while thousandths > notch
+        and extremes(unaided, lifts, F64(thousandths - notch) / 1000.0).0 >= low {
+      thousandths -= notch
+    }
+
+    percents.push(F64(thousandths) / 1000.0)
+  }
+
+  percents
+}
+
+// The reheat that puts all these temperatures in the window, if there is one. It lasts the fewest
+// seconds that are enough, which may be 0. `lifts` has a row for each number that there's time for.
+pub fn reheat_for(unaided: [F64], lifts: [List<F64>], window: Window) -> Reheat? {
+  if unaided.any(celsius => celsius > window.max) { return none }
+
+  seconds = try lifts.find_where(row => extremes(unaided, row, 100.0).0 >= window.min)
+  percents = flames(unaided, lifts[seconds], window.min)
+  percent =
+    try percents.first_where(flame => extremes(unaided, lifts[seconds], flame).1 <= window.max)
+  Reheat { seconds, percent }
+}
+
+fn start_at(job: Job, steps: [Step], pass: Pass, time: Int, lifts: [List<F64>]) -> Start? {
+  unaided = check_points(pass).map(point => temperature(job, steps, point, F64(time)))
+  reheat = try reheat_for(unaided, lifts, pass.window)
+  if reheat.seconds == 0 { return Start { time, reheat: none, celsius: unaided[0] } }
+
+  Start { time, reheat, celsius: unaided[0] + reheat.lift(job, pass, pass.line.from) }
 }
 
 // The steps so far, for a welder who gives up on a pass after `patience` seconds.
@@ -39,10 +85,10 @@ pub fn Attempt.unfinished(self) -> List<(Size, Size)> {
 fn Attempt.next_step(self, seam: Size, number: Size) -> Step? {
   pass = @job.seams[seam].passes[number]
   ready = @steps.last().map(last => last.end() + @job.changeover) else 0
-  var full_lifts = List<F64>()
+  var lifts = List<List<F64>>()
   for delay in 0..=@patience {
-    full_lifts.push(Reheat { seconds: delay }.lift(@job, pass))
-    start = start_at(@job, @steps, pass, ready + delay, full_lifts) else continue
+    lifts.push(full_lifts(@job, pass, delay))
+    start = start_at(@job, @steps, pass, ready + delay, lifts) else continue
     return Step { seam, number, pass, ready, start }
   }
 

@@ -5,15 +5,14 @@ import ./obstacle {
   misses, would_reach,
 }
 import ./search { Probe }
-import ./step {
-  Reheat, Start, Step, is_after, is_in_window, reading, temperature, temperature_ceiling,
-}
+import ./step { Reading, Reheat, Start, Step, is_after, is_in_window, survey, temperature_ceiling }
 
 pub type Readiness = ready(Start) | blocked(Obstacle)
 
-// Whether so many seconds of full flame lift the starting point from `celsius` to the window.
-fn is_enough(job: Job, pass: Pass, celsius: F64, seconds: Int) -> Bool {
-  Reheat { seconds }.lift(job, pass) >= pass.window.min - celsius
+// Whether this point is up to the window after so many seconds of full flame.
+fn is_enough(job: Job, pass: Pass, spot: Reading, seconds: Int) -> Bool {
+  spot.celsius >= pass.window.min
+    or Reheat { seconds }.lift(job, pass, spot.point) >= pass.window.min - spot.celsius
 }
 
 // Rounds the percentage `least` up, with as few decimals as keep it within `most`, and at most
@@ -26,48 +25,66 @@ fn flame_setting(least: F64, most: F64) -> F64 {
 expect flame_setting(98.2, 99.5) == 99.0 and flame_setting(98.21, 98.9) == 98.3
 expect flame_setting(0.0123, 0.0135) == 0.013 and flame_setting(50.0001, 50.0001) == 50.001
 
-// Returns the shortest reheat that lifts the starting point from `celsius` to the bottom of the
-// window. The flame is turned down only if a full one would overshoot the top.
-fn shortest_reheat(job: Job, pass: Pass, celsius: F64, max_seconds: Int) -> Reheat? {
+// The least percentage of so many seconds of flame that lifts all these points to the window, and
+// the most that lifts none above it.
+fn flame_limits(job: Job, pass: Pass, unaided: [Reading], seconds: Int) -> (F64, F64) {
+  var least = 0.0, most = 100.0
+  for spot in unaided {
+    full_lift = Reheat { seconds }.lift(job, pass, spot.point)
+    least = max(least, 100.0 * ((pass.window.min - spot.celsius) / full_lift))
+    most = min(most, 100.0 * ((pass.window.max - spot.celsius) / full_lift))
+  }
+
+  (least, most)
+}
+
+fn celsius_after(job: Job, pass: Pass, spot: Reading, reheat: Reheat) -> F64 {
+  spot.celsius + reheat.lift(job, pass, spot.point)
+}
+
+// Returns the shortest reheat that lifts all these points to the bottom of the window. The flame is
+// turned down only if a full one would take one of them past the top.
+fn shortest_reheat(job: Job, pass: Pass, unaided: [Reading], max_seconds: Int) -> Reheat? {
   claim if result is some(reheat) {
-    reheat.seconds <= max_seconds and is_just_enough(job, pass, celsius, reheat.seconds)
+    reheat.seconds <= max_seconds and is_just_enough(job, pass, unaided, reheat.seconds)
   }
 
   claim if result is none {
-    max_seconds < 1 or not would_reach(job, pass, celsius, max_seconds)
+    max_seconds < 1 or not would_reach(job, pass, unaided, max_seconds)
   }
 
-  if not is_enough(job, pass, celsius, max_seconds) { return none }
+  if not unaided.all(spot => is_enough(job, pass, spot, max_seconds)) { return none }
 
-  seconds = try search.first_tick(1, max_seconds, tried => is_enough(job, pass, celsius, tried))
-  full_lift = Reheat { seconds }.lift(job, pass)
-  if celsius + full_lift <= pass.window.max { return Reheat { seconds } }
+  seconds = try search.first_tick(1, max_seconds, tried => {
+    unaided.all(spot => is_enough(job, pass, spot, tried))
+  })
 
-  least = 100.0 * ((pass.window.min - celsius) / full_lift)
-  most = 100.0 * ((pass.window.max - celsius) / full_lift)
+  full = Reheat { seconds }
+  if unaided.all(spot => celsius_after(job, pass, spot, full) <= pass.window.max) { return full }
+
+  (least, most) = flame_limits(job, pass, unaided, seconds)
   Reheat { seconds, percent: flame_setting(least, most) }
 }
 
 // Whether the pass can start `delay` seconds after `ready`, if the torch may use all of that time.
-// Without the torch, its starting point would then be at `unaided` °C.
-fn readiness_from(job: Job, pass: Pass, unaided: F64, ready: Int, delay: Int) -> Readiness {
+// `unaided` is how its check points would be then without the torch.
+fn readiness_from(job: Job, pass: Pass, unaided: [Reading], ready: Int, delay: Int) -> Readiness {
   claim if result is :blocked(obstacle) { is_in_the_way(job, pass, unaided, delay, obstacle) }
 
   time = ready + delay
-  if pass.window.has(unaided) {
-    return :ready(Start { time, reheat: none, celsius: unaided })
+  if unaided.all(spot => pass.window.has(spot.celsius)) {
+    return :ready(Start { time, reheat: none, celsius: unaided[0].celsius })
   }
 
-  if unaided > pass.window.max { return :blocked(:too_hot) }
+  if unaided.any(spot => spot.celsius > pass.window.max) { return :blocked(:too_hot) }
 
   reheat = shortest_reheat(job, pass, unaided, delay) else return :blocked(:too_cold)
-  celsius = unaided + reheat.lift(job, pass)
-  if not pass.window.has(celsius) {
+  if not unaided.all(spot => pass.window.has(celsius_after(job, pass, spot, reheat))) {
     prove misses(job, pass, unaided, reheat.seconds)
     return :blocked(:too_narrow)
   }
 
-  :ready(Start { time, reheat, celsius })
+  :ready(Start { time, reheat, celsius: celsius_after(job, pass, unaided[0], reheat) })
 }
 
 fn readiness_at(job: Job, earlier: [Step], pass: Pass, ready: Int, delay: Int) -> Readiness {
@@ -82,25 +99,25 @@ fn readiness_at(job: Job, earlier: [Step], pass: Pass, ready: Int, delay: Int) -
 
   claim if result is :blocked(obstacle) { is_blocked(job, earlier, pass, ready, delay, obstacle) }
 
-  unaided = temperature(job, earlier, pass.line.from, F64(ready + delay))
-  readiness_from(job, pass, unaided, ready, delay)
+  readiness_from(job, pass, survey(job, earlier, pass, ready + delay), ready, delay)
 }
 
-// For how many more seconds a pass that's too cold after `delay` is sure to stay so, even with the
+// For how many more seconds a point that's too cold after `delay` is sure to stay so, even with the
 // torch on it. Its temperature now, `unaided`, only serves to drop hopeless spans cheaply.
 fn seconds_too_cold(
   job: Job,
   earlier: [Step],
   pass: Pass,
-  unaided: F64,
+  unaided: Reading,
   ready: Int,
   delay: Int,
 ) -> Int {
   var span = 4 + 2 * delay
   while span > 0 {
-    enough = pass.window.min - Reheat { seconds: delay + span }.lift(job, pass)
+    enough = pass.window.min - Reheat { seconds: delay + span }.lift(job, pass, unaided.point)
     (from, to) = (ready + delay + 1, ready + delay + span)
-    if unaided < enough and temperature_ceiling(job, earlier, pass.line.from, from, to) < enough {
+    if unaided.celsius < enough
+        and temperature_ceiling(job, earlier, unaided.point, from, to) < enough {
       break
     }
 
@@ -117,12 +134,15 @@ fn probe(job: Job, earlier: [Step], pass: Pass, ready: Int, delay: Int) -> Probe
 
   claim if result is :skip(_) { is_unready(job, earlier, pass, ready, delay) }
 
-  now = reading(job, earlier, pass.line.from, F64(ready + delay))
-  match readiness_from(job, pass, now.celsius, ready, delay) {
+  now = survey(job, earlier, pass, ready + delay)
+  match readiness_from(job, pass, now, ready, delay) {
     :ready(_) => :found
-    :blocked(:too_hot) => :skip(now.ticks_above(pass.window.max, ticks_per_second: 1))
-    :blocked(:too_cold) =>
-      :skip(1 + seconds_too_cold(job, earlier, pass, now.celsius, ready, delay))
+    :blocked(:too_hot) =>
+      search.longest_skip(now.map(spot => spot.ticks_above(pass.window.max, ticks_per_second: 1)))
+    :blocked(:too_cold) => search.longest_skip(now.map(spot => {
+      1 + seconds_too_cold(job, earlier, pass, spot, ready, delay)
+    }))
+    :blocked(:too_narrow) if pass.is_checked() => :skip(1)
     // A window with next to no width is only hit by luck, and there may be days' worth of seconds
     // to try.
     :blocked(:too_narrow) => search.rough_skip(delay)

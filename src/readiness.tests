@@ -1,8 +1,10 @@
-import ./fixtures { short_pass, steel }
+import ./fixtures { level_line, short_pass, steel }
 import ./geometry { Line, Point }
 import ./job { Window }
+import ./plain_planner { extremes }
 import ./sequencer
 import ./sketches { Cell, Few, Sketches, sketched_job }
+import ./step { temperature }
 
 const no_torch = Job { plate: steel(10.0), seams: [], changeover: 0, torch_watts: 0.0 }
 const with_torch = Job { ..no_torch, torch_watts: 3000.0 }
@@ -55,7 +57,7 @@ test "a cold seam gets the shortest reheat that's enough, with no wait" {
   seconds = start.time - 60
   expect start.reheat == Reheat { seconds }
   expect 100.0 <= start.celsius < 105.0
-  expect 20.0 + Reheat { seconds: seconds - 1 }.lift(with_torch, pass) < 100.0
+  expect 20.0 + Reheat { seconds: seconds - 1 }.lift(with_torch, pass, pass.line.from) < 100.0
 }
 
 test "a seam that only has to cool isn't reheated" {
@@ -137,7 +139,7 @@ test "no wait or reheat is longer than needed, even if the window is only grazed
   ready = welded.ready()
   unaided =
     List.filled_by(horizon + 1, delay => temperature(job, welded.steps, from, F64(ready + delay)))
-  lifts = List.filled_by(horizon + 1, seconds => Reheat { seconds }.lift(job, pass))
+  lifts = List.filled_by(horizon + 1, seconds => Reheat { seconds }.lift(job, pass, from))
   aided = List.filled_by(horizon + 1, delay => unaided[delay] + lifts[delay])
   for edge in turning_values(unaided) + turning_values(aided) {
     for window in [
@@ -153,4 +155,89 @@ test "no wait or reheat is longer than needed, even if the window is only grazed
       expect found == plain_start(unaided, lifts, window)
     }
   }
+}
+
+test "a point that's too hot is told before one that's too cold, wherever it is on the line" {
+  // Just after the earlier pass, its end is molten, and the steel 500 mm away is cold.
+  (hot, cold) = (Point { x: 100.0, y: 0.0 }, Point { x: 100.0, y: 500.0 })
+  line = each(Line { from: hot, to: cold }, Line { from: cold, to: hot })
+  pass = Pass { ..short_pass(0.0, 75.0, 200.0), line, spacing: 100.0 }
+  expect after_one_pass(pass, max_delay: 5) == :blocked(:too_hot)
+  expect after_one_pass(pass) == :blocked(:too_cold)
+}
+
+test "a seam is stuck if the torch overheats its middle before its ends are warm" {
+  thick = Job { ..with_torch, plate: steel(30.0) }
+  ends_only = Pass { ..short_pass(0.0, 150.0, 175.0), line: level_line(0.0, 1000.0), spacing: 1e3 }
+  expect earliest(thick, [], ends_only, 0, 50_000) is :ready(_)
+  expect earliest(thick, [], Pass { ..ends_only, spacing: 500.0 }, 0, 50_000)
+    == :blocked(:too_narrow)
+}
+
+// The lowest top that a window with this bottom can have, if these temperatures are to fit in it.
+fn lowest_top(unaided: [F64], lifts: [List<F64>], bottom: F64) -> F64? {
+  row = try lifts.first_where(each => extremes(unaided, each, 100.0).0 >= bottom)
+  extremes(unaided, row, try plain_planner.flames(unaided, row, bottom).last()).1
+}
+
+// Each window's bottom is only just reached, or needs the torch. Its top only just fits at times.
+test "a checked pass starts at the first second that suits all its points, however short the spell" (
+  sketches: Sketches,
+  thickness: Few,
+  changeover: Cell,
+  place: (Cell, Cell),
+  run: Few,
+  torch: Cell,
+  choice: u8,
+) {
+  welded = sequencer.plan(sketched_job(sketches, thickness, changeover), 0).schedule
+  job = Job { ..welded.job, torch_watts: [5000.0, 40_000.0, 300.0, 0.0][torch] }
+  from = Point { x: 45.0 * F64(place.0), y: 45.0 * F64(place.1) - 30.0 }
+  line = Line { from, to: Point { x: 70.0 * F64(run), y: 0.0 } }
+  pass = Pass { ..short_pass(0.0, 0.0, 0.0), line, spacing: 60.0 }
+
+  (ready, points) = (welded.ready(), plain_planner.check_points(pass))
+  lifts = List.filled_by(horizon + 1, seconds => plain_planner.full_lifts(job, pass, seconds))
+  unaided = List.filled_by(horizon + 1, delay => {
+    points.map(point => temperature(job, welded.steps, point, F64(ready + delay)))
+  })
+
+  bottoms = [100.0, 30.0, 0.0].flat_map(percent => {
+    turning_values(List.filled_by(horizon + 1, at => extremes(unaided[at], lifts[at], percent).0))
+  })
+
+  bottom = bottoms[Int(choice) % bottoms.size] - 1e-6
+  tops =
+    List.filled_by(horizon + 1, delay => lowest_top(unaided[delay], lifts[..delay + 1], bottom))
+  for top in record_lows(tops.filter_map(each => each)) {
+    for window in [
+      Window { min: bottom, max: top + 1e-7 },
+      Window { min: bottom, max: top - 1e-7 },
+    ] {
+      found = match earliest(job, welded.steps, Pass { ..pass, window }, ready, horizon) {
+        :ready(start) => some((start.time - ready, start.reheat else Reheat { seconds: 0 }))
+        :blocked(_) => none
+      }
+
+      expect found == plain_checked_start(unaided, lifts, window)
+    }
+  }
+}
+
+// Some of the values that are lower than all before them, among them the lowest.
+fn record_lows(curve: [F64]) -> List<F64> {
+  var lows = List<F64>()
+  for value in curve {
+    if value < (lows.last() else F64.infinity()) { lows.push(value) }
+  }
+
+  lows.reversed().chunks(1 + lows.size / 4).map(chunk => chunk[0])
+}
+
+fn plain_checked_start(unaided: [List<F64>], lifts: [List<F64>], window: Window) -> (Int, Reheat)? {
+  for delay, row in unaided {
+    return (delay, plain_planner.reheat_for(row, lifts[..delay + 1], window) else continue)
+  }
+
+  none
 }

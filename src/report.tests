@@ -39,7 +39,9 @@ test "the printed flame brings the starting point into its window, however narro
     for at, step in steps {
       (seconds, percent) = welder.reheat_in(cell(job, steps, at, :reheat))
       unaided = temperature(job, steps[..at], step.pass.line.from, F64(step.start.time))
-      expect min <= unaided + Reheat { seconds, percent }.lift(job, step.pass) <= max
+      expect min
+        <= unaided + Reheat { seconds, percent }.lift(job, step.pass, step.pass.line.from)
+        <= max
     }
   }
 }

@@ -39,6 +39,9 @@ pub fn first_found(from: Int, last: Int, probe: fn(Int) -> Probe) -> Int? {
 // step over a spell that's shorter than that.
 pub fn rough_skip(tick: Int) -> Probe { :skip(1 + tick / 8) }
 
+// Several things have to be right at once, and each of them takes at least so many ticks.
+pub fn longest_skip(ticks: [Int]) -> Probe { :skip(ticks.max() else panic("there's at least one")) }
+
 // Returns the first tick from `from` to `last` at which `holds` becomes true, if it then stays so.
 pub fn first_tick(from: Int, last: Int, holds: fn(Int) -> Bool) -> Int? {
   claim if result is some(tick) {

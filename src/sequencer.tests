@@ -4,7 +4,7 @@ import ./job { Window }
 import ./plain_heat
 import ./plain_planner
 import ./seam_table
-import ./sketches { Cell, Few, Sketch, Sketches, sketched_job }
+import ./sketches { Cell, Few, Sketch, Sketches, sketched_job, with_checks }
 
 fn order(schedule: Schedule) -> Text {
   schedule.steps.map(step => "{schedule.job.seams[step.seam].name}{step.number + 1}").join(" ")
@@ -147,12 +147,14 @@ fn expect_rules_hold(job: Job, steps: [Step]) {
       sources.push(Source { tool: :torch, line, start: start - seconds, duration: seconds, watts })
     }
 
-    celsius = job.plate.ambient + sources.sum(source => {
-      bursts = if source.tool is :arc { 500 } else { 50 }
-      plain_heat.rise(job.plate, source, pass.line.from, start, bursts)
+    measured = plain_planner.check_points(pass).map(point => {
+      job.plate.ambient + sources.sum(source => {
+        plain_heat.rise(job.plate, source, point, start, if source.tool is :arc { 500 } else { 50 })
+      })
     })
 
-    expect step.start.celsius.is_near(celsius, 0.1)
+    expect measured.all(celsius => pass.window.min - 0.1 <= celsius <= pass.window.max + 0.1)
+    expect step.start.celsius.is_near(measured[0], 0.1)
     expect pass.window.min <= step.start.celsius <= pass.window.max
 
     sources.push(Source {
@@ -182,14 +184,8 @@ test "any job whose windows can be reached gets a plan that keeps the rules" (
 }
 
 // Without a torch, or with a weak one, the order decides which windows can be reached.
-test "the two simple orders, and the seams that are named, agree with the plain planner" (
-  sketches: Sketches,
-  thickness: Few,
-  changeover: Cell,
-  torch: Cell,
-) {
+fn expect_plain_planner_agrees(sketched: Job, torch: Cell) {
   // The air takes a fortieth of the heat each second, so that the plate has settled after 600.
-  sketched = sketched_job(sketches, thickness, changeover)
   plate = Plate { ..sketched.plate, surface_loss: 0.0045 * sketched.plate.thickness / 80.0 }
   job = Job { ..sketched, plate, torch_watts: [0.0, 1000.0, 8000.0, 40_000.0][torch] }
 
@@ -205,6 +201,38 @@ test "the two simple orders, and the seams that are named, agree with the plain 
   best = finished.min_by(attempt => attempt.steps.last()?.end() else 0)
   expect found.schedule.steps == best?.steps
   expect found.as_listed?.steps == if listed.unfinished().is_empty() { listed.steps } else { none }
+}
+
+test "the two simple orders, and the seams that are named, agree with the plain planner" (
+  sketches: Sketches,
+  thickness: Few,
+  changeover: Cell,
+  torch: Cell,
+) {
+  expect_plain_planner_agrees(sketched_job(sketches, thickness, changeover), torch)
+}
+
+test "they agree with it for checked passes too" (
+  sketches: Sketches,
+  thickness: Few,
+  changeover: Cell,
+  torch: Cell,
+  checks: [Cell; 3],
+) {
+  job = with_checks(sketched_job(sketches.first_items(3), thickness, changeover), checks)
+  expect_plain_planner_agrees(job, torch)
+}
+
+test "a plan holds every check point to its window, whatever order it takes" (
+  sketches: Sketches,
+  thickness: Few,
+  changeover: Cell,
+  checks: [Cell; 3],
+) {
+  job = with_checks(sketched_job(sketches.first_items(3), thickness, changeover), checks)
+  Plan { schedule, as_listed } = plan(job, 10)
+  expect_rules_hold(job, schedule.steps)
+  expect_rules_hold(job, as_listed?.steps else panic("every window can be reached in any order"))
 }
 
 // What every order is left with when it can go no further: each unfinished seam, with the position

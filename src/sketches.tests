@@ -41,3 +41,14 @@ pub fn sketched_job(sketches: [Sketch], thickness: Few, changeover: Cell) -> Job
     torch_watts: 5000.0,
   }
 }
+
+pub const spacings = [45.0, 500.0, 0.0, 70.0]
+
+// The same job with most of its passes checked. They take these spacings in turn.
+pub fn with_checks(take job: Job, choices: [Cell; 3]) -> Job {
+  for at, edit seam in job.seams {
+    for number, edit pass in seam.passes { pass.spacing = spacings[choices[(at + number) % 3]] }
+  }
+
+  job
+}

@@ -23,9 +23,9 @@ fn Reheat.source(self, job: Job, pass: Pass, end: Int) -> Source {
   }
 }
 
-// How much this has raised the pass's starting point by the time that it ends.
-pub fn Reheat.lift(self, job: Job, pass: Pass) -> F64 {
-  job.plate.rise(@source(job, pass, 0), pass.line.from, 0.0)
+// How much this has raised a point by the time that it ends.
+pub fn Reheat.lift(self, job: Job, pass: Pass, point: Point) -> F64 {
+  job.plate.rise(@source(job, pass, 0), point, 0.0)
 }
 
 // When the arc is struck, and the temperature of the starting point just then.
@@ -75,8 +75,8 @@ fn Step.effect(self, job: Job, point: Point, time: F64) -> Effect {
   }
 }
 
-// A temperature in °C, and the most K/s by which it can fall from there, whatever is welded next.
-pub data Reading { celsius: F64, fastest_fall: F64 }
+// A point's temperature in °C, and the most K/s by which it can fall, whatever is welded next.
+pub data Reading { point: Point, celsius: F64, fastest_fall: F64 }
 
 // The temperature can't be down to `limit` in fewer ticks than this.
 pub fn Reading.ticks_above(self, limit: F64, ticks_per_second: Int) -> Int {
@@ -85,7 +85,7 @@ pub fn Reading.ticks_above(self, limit: F64, ticks_per_second: Int) -> Int {
 
 // The top face's temperature, with the heat of all these steps.
 pub fn reading(job: Job, steps: [Step], point: Point, time: F64) -> Reading {
-  var total = Reading { celsius: job.plate.ambient, fastest_fall: 0.0 }
+  var total = Reading { point, celsius: job.plate.ambient, fastest_fall: 0.0 }
   for step in steps {
     effect = step.effect(job, point, time)
     total.celsius += effect.rise
@@ -93,6 +93,11 @@ pub fn reading(job: Job, steps: [Step], point: Point, time: F64) -> Reading {
   }
 
   total
+}
+
+// A reading at each of the pass's check points. The first is of its starting point.
+pub fn survey(job: Job, steps: [Step], pass: Pass, time: Int) -> List<Reading> {
+  pass.check_points().map(point => reading(job, steps, point, F64(time)))
 }
 
 pub fn temperature(job: Job, steps: [Step], point: Point, time: F64) -> F64 {
@@ -134,17 +139,21 @@ pub fn temperature_ceiling(job: Job, steps: [Step], point: Point, from: Int, to:
   total
 }
 
-// The starting point's temperature as the arc is struck: the heat of every earlier step, and of the
-// pass's own reheat.
-pub spec fn starting_temperature(job: Job, earlier: [Step], pass: Pass, start: Start) -> F64 {
-  unaided = temperature(job, earlier, pass.line.from, F64(start.time))
-  if start.reheat is some(reheat) { unaided + reheat.lift(job, pass) } else { unaided }
+// A point's temperature as the arc is struck: the heat of every earlier step, and of the pass's own
+// reheat.
+pub fn Start.temperature_at(self, job: Job, earlier: [Step], pass: Pass, point: Point) -> F64 {
+  unaided = temperature(job, earlier, point, F64(@time))
+  if @reheat is some(reheat) { unaided + reheat.lift(job, pass, point) } else { unaided }
 }
 
-// The start records its true temperature, which is inside the pass's window.
+// The start records the starting point's true temperature. That's inside the pass's window, and so
+// is every check point's.
 pub spec fn is_in_window(job: Job, earlier: [Step], pass: Pass, start: Start) -> Bool {
-  identical(start.celsius, starting_temperature(job, earlier, pass, start))
+  identical(start.celsius, start.temperature_at(job, earlier, pass, pass.line.from))
     and pass.window.min <= start.celsius <= pass.window.max
+    and every point in pass.check_points() {
+      pass.window.min <= start.temperature_at(job, earlier, pass, point) <= pass.window.max
+    }
 }
 
 // Neither the torch nor the arc is lit before `ready`.
