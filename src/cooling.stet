@@ -2,7 +2,7 @@
 import ./geometry { Point }
 import ./job { Job }
 import ./search
-import ./step { Reading, Step, reading, seconds_not_above }
+import ./step { Reading, Step, reading, seconds_not_above, survey }
 
 // A point's temperature under these steps, in ticks from `origin`, which is a time in seconds.
 data Curve { job: read Job, steps: [Step], point: Point, origin: F64, ticks_per_second: Int }
@@ -60,19 +60,16 @@ pub fn t85(job: Job, steps: [Step], step: Step) -> F64? {
   F64(at_500 - at_800) / F64(middle.ticks_per_second)
 }
 
-// The seconds from the end of the last of these steps until its starting point is no hotter than
+// The seconds from the end of the last of these steps until none of its check points is above
 // the top of its window, if nothing more is welded. It's none if that never happens.
 pub fn seconds_to_window(job: Job, steps: [Step]) -> Int? {
   require not steps.is_empty()
 
   step = steps[steps.size - 1]
-  start = Curve {
-    job,
-    steps,
-    point: step.pass.line.from,
-    origin: F64(step.end()),
-    ticks_per_second: 1,
-  }
-
-  start.first_down_to(step.pass.window.max, 0, job.longest_delay())
+  limit = step.pass.window.max
+  search.first_found(0, job.longest_delay(), seconds => {
+    now = survey(job, steps, step.pass, step.end() + seconds)
+    if now.all(spot => spot.celsius <= limit) { return :found }
+    search.longest_skip(now.map(spot => spot.ticks_above(limit, ticks_per_second: 1)))
+  })
 }

@@ -3,6 +3,7 @@ import ./fixtures { is_within, job_of, level_line, short_pass, steel }
 import ./geometry { Line }
 import ./heat { Plate }
 import ./job { Pass }
+import ./plain_planner
 import ./sequencer
 import ./sketches { Cell, Few, Sketches, sketched_job }
 import ./step { Start, temperature }
@@ -192,4 +193,28 @@ test "a later pass never decides whether an earlier one has a t8/5" (
   steps = [tack, step_at(seconds + changeover, level_line(2.0 * F64(gap), 20.0), 4.0, 10_000.0)]
   expect (t85(job, steps, tack) is none) == (t85(job, [tack], tack) is none)
   expect t85(job, steps, tack) == plain_t85(job, steps)
+}
+
+test "a checked pass has cooled at the first second when all its points have, together" (
+  sketches: Sketches,
+  thickness: Few,
+  changeover: Cell,
+) {
+  job = sketched_job(sketches, thickness, changeover)
+  var steps = steps_of(job)
+  if steps.is_empty() { return }
+
+  last = steps.size - 1
+  steps[last].pass.spacing = 45.0
+  points = plain_planner.check_points(steps[last].pass)
+  hottest = List.filled_by(300, seconds => {
+    time = F64(steps[last].end() + seconds)
+    points.map(point => temperature(job, steps, point, time)).max() else panic("it has points")
+  })
+
+  for seconds in [0, 3, 40, 299] {
+    limit = hottest[seconds] + 1e-6
+    steps[last].pass.window.max = limit
+    expect seconds_to_window(job, steps) == hottest.find_where(celsius => celsius <= limit)
+  }
 }

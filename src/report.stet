@@ -26,6 +26,16 @@ fn celsius_text(celsius: F64, window: Window) -> Text {
   "{celsius}"
 }
 
+// The coldest and the hottest of the pass's check points, as its arc is struck.
+fn extremes_text(job: Job, earlier: [Step], step: Step) -> Text {
+  pass = step.pass
+  if not pass.is_checked() { return "-" }
+
+  rising =
+    pass.check_points().map(point => step.start.temperature_at(job, earlier, pass, point)).sorted()
+  "{celsius_text(rising[0], pass.window)} to {celsius_text(rising[rising.size - 1], pass.window)}"
+}
+
 fn reheat_text(reheat: Reheat?) -> Text {
   Reheat { seconds, percent } = reheat else return "-"
   if percent == 100.0 { clock(seconds) } else { "{clock(seconds)} at {percent}%" }
@@ -47,6 +57,7 @@ table Column | heading: Str | align: unicode.Align {
   reheat     | "reheat"     | :right
   start      | "start"      | :right
   celsius    | "at °C"      | :right
+  extremes   | "seam °C"    | :right
   window     | "window °C"  | :right
   arc        | "arc"        | :right
   t85        | "t8/5 s"     | :right
@@ -64,6 +75,7 @@ fn cell(job: Job, steps: [Step], position: Size, column: Column) -> Text {
     :reheat => reheat_text(step.start.reheat)
     :start => clock(step.start.time)
     :celsius => celsius_text(step.start.celsius, step.pass.window)
+    :extremes => extremes_text(job, steps[..position], step)
     :window => range_text(step.pass.window)
     :arc => clock(step.arc_seconds())
     :t85 => cooling.t85(job, steps, step)?.to_fixed(1) else "-"
@@ -72,12 +84,14 @@ fn cell(job: Job, steps: [Step], position: Size, column: Column) -> Text {
 }
 
 fn sequence_table(schedule: Schedule) -> Text {
-  var rows: List<List<Text>> = [Column.all.map(column => "{column.heading}")]
+  has_checks = schedule.steps.any(step => step.pass.is_checked())
+  columns = Column.all.filter(column => has_checks or column != :extremes)
+  var rows: List<List<Text>> = [columns.map(column => "{column.heading}")]
   for position in 0..schedule.steps.size {
-    rows.push(Column.all.map(column => cell(schedule.job, schedule.steps, position, column)))
+    rows.push(columns.map(column => cell(schedule.job, schedule.steps, position, column)))
   }
 
-  unicode.format_table(rows, Column.all.map(column => column.align))
+  unicode.format_table(rows, columns.map(column => column.align))
 }
 
 fn total_seconds(schedule: Schedule) -> Int {
@@ -115,10 +129,12 @@ pub fn stuck_text(job: Job, stuck: Stuck) -> Text {
   claim result.starts_with("seam \"{job.seams[stuck.seam].name}\", pass {stuck.number + 1},")
 
   seam = job.seams[stuck.seam]
-  window = range_text(seam.passes[stuck.number].window)
+  pass = seam.passes[stuck.number]
+  window = range_text(pass.window)
   reason = match stuck.obstacle {
     :too_hot => "it can't cool that far in air at {job.plate.ambient} °C"
     :too_cold => "it stays too cold with {torch_text(job)}"
+    :too_narrow if pass.is_checked() => "it can't be warmed evenly enough with {torch_text(job)}"
     :too_narrow => "the window is too narrow to hit with {torch_text(job)}"
   }
 

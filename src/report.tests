@@ -1,6 +1,7 @@
 import ./fixtures { job_of }
+import ./plain_planner
 import ./sequencer
-import ./sketches { Few }
+import ./sketches { Cell, Few, Sketch, sketched_job, with_checks }
 import ./step { temperature }
 import ./welder
 
@@ -44,4 +45,40 @@ test "the printed flame brings the starting point into its window, however narro
         <= max
     }
   }
+}
+
+test "the printed reheat brings every check point into its window, with no margin" (
+  rise: u8,
+  width: Few,
+  torch: Few,
+) {
+  min = 21.0 + F64(rise)
+  for scale in [0.02, 0.1] {
+    max = min + scale * F64(width) * (min - 20.0)
+    var job = job_of(["a,0,0,100,0,2,240,1.5,{min},{max}", "b,0,50,0,150,1,240,1.5,{min},{max}"])
+    job = Job { ..with_checks(job, [0, 1, 3]), torch_watts: 20_000.0 * F64(torch) }
+    steps = sequencer.plan(job, 0).schedule.steps
+    for at, step in steps {
+      (seconds, percent) = welder.reheat_in(cell(job, steps, at, :reheat))
+      for point in plain_planner.check_points(step.pass) {
+        unaided = temperature(job, steps[..at], point, F64(step.start.time))
+        expect min <= unaided + Reheat { seconds, percent }.lift(job, step.pass, point) <= max
+      }
+
+      for printed in cell(job, steps, at, :extremes).split_text(" to ") {
+        expect printed.to_float() is some(celsius) and min <= celsius <= max
+      }
+    }
+  }
+}
+
+test "a welder who measures at every check point finds the printed plan true" (
+  sketches: (Sketch, Sketch),
+  thickness: Few,
+  changeover: Cell,
+  checks: [Cell; 3],
+) {
+  var job = with_checks(sketched_job([sketches.0, sketches.1], thickness, changeover), checks)
+  job.seams[1].name = "other"
+  _ = welder.follow_plan(job, plan_text(sequencer.plan(job, 5)))
 }

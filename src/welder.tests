@@ -4,6 +4,7 @@ import ./geometry { Point }
 import ./heat { Plate, Source }
 import ./job { Job, Pass }
 import ./plain_heat
+import ./plain_planner { check_points }
 
 // The printed seconds in m:ss or h:mm:ss. A dash is no time.
 fn seconds_in(clock: Str) -> Int {
@@ -22,9 +23,18 @@ fn cells_in(line: Str) -> List<Text> {
   line.split_text("  ").filter(cell => not cell.is_blank()).map(cell => "{cell.trim()}")
 }
 
+// The cells of each step. A plan with no column for the whole seam is read as if it had dashes.
+fn rows_in(sequence: Str) -> List<List<Text>> {
+  var rows = sequence.lines()[1..].map(cells_in)
+  if not sequence.contains("seam °C") {
+    for edit row in rows { row.insert(7, "-") }
+  }
+
+  rows
+}
+
 pub fn t85_column(printed: Str) -> List<Text> {
-  sequence = printed.split_text("\n\n").get(1) else panic("a sequence")
-  sequence.lines()[1..].map(line => cells_in(line)[9])
+  rows_in(printed.split_text("\n\n").get(1) else panic("a sequence")).map(row => row[10])
 }
 
 // A point's temperature in the plain model, from the time `origin` on.
@@ -82,9 +92,25 @@ fn expect_t85(printed: Str, middle: Curve) {
   }
 }
 
-fn expect_cooling(printed: Str, start: Curve, pass: Pass) {
-  (soonest, latest) = start.time_down_to(pass.window.max, 0.1, 0.0, 1.0)
-  expect soonest <= F64(seconds_in(printed)) <= latest
+// The first whole second at which all these points are down to `limit` together.
+fn all_down_to(points: [Curve], limit: F64, from: F64) -> F64 {
+  var seconds = from
+  while points.first_where(point => point.at(seconds) > limit) is some(hot) {
+    seconds = hot.first_down_to(limit, seconds, 1.0)
+  }
+
+  seconds
+}
+
+fn expect_cooling(printed: Str, points: [Curve], pass: Pass) {
+  soonest = all_down_to(points, pass.window.max + 0.1, 0.0)
+  expect soonest <= F64(seconds_in(printed)) <= all_down_to(points, pass.window.max - 0.1, soonest)
+}
+
+fn expect_celsius(printed: Str, measured: F64, pass: Pass) {
+  expect pass.window.min - 0.1 <= measured <= pass.window.max + 0.1
+  expect pass.window.min <= number_in(printed) <= pass.window.max
+  expect number_in(printed).is_near(measured, 0.15)
 }
 
 // What has been done so far. Times are in seconds.
@@ -122,7 +148,8 @@ fn Welder.reheat(edit self, job: Job, pass: Pass, printed: Str) {
 
 // Does what one row of the plan says.
 fn Welder.follow(edit self, job: Job, row: [Text]) -> Pass {
-  [_, name, number, wait, reheat, start, celsius, window, arc, _, _] = row else panic("11 columns")
+  [_, name, number, wait, reheat, start, celsius, extremes, window, arc, _, _] =
+    row else panic("12 columns")
   seam = job.seams.find_where(each => each.name == name) else panic("the seam is in the job")
   pass = job.seams[seam].passes[@welded[seam]]
   @welded[seam] += 1
@@ -134,10 +161,16 @@ fn Welder.follow(edit self, job: Job, row: [Text]) -> Pass {
   @reheat(job, pass, reheat)
   expect seconds_in(start) == @clock
 
-  measured = plain_heat.temperature(job.plate, @sources, pass.line.from, F64(@clock))
-  expect pass.window.min - 0.1 <= measured <= pass.window.max + 0.1
-  expect pass.window.min <= number_in(celsius) <= pass.window.max
-  expect number_in(celsius).is_near(measured, 0.15)
+  measured =
+    check_points(pass).map(point => plain_heat.temperature(job.plate, @sources, point, F64(@clock)))
+  expect_celsius(celsius, measured[0], pass)
+  if pass.spacing == 0.0 {
+    expect extremes == "-"
+  } else {
+    (coldest, some(hottest)) = extremes.cut_text(" to ") else panic("a range")
+    expect_celsius(coldest, measured.sorted()[0], pass)
+    expect_celsius(hottest, measured.sorted()[measured.size - 1], pass)
+  }
 
   expect F64(seconds_in(arc)) == pass.seconds.ceil()
   @sources.push(Source {
@@ -156,7 +189,9 @@ fn Welder.follow(edit self, job: Job, row: [Text]) -> Pass {
 // Checks the sequence and its totals, and returns the total that's given for the listed order.
 pub fn follow_plan(job: Job, printed: Str) -> Int {
   [heading, sequence, totals, comparison] = printed.split_text("\n\n").list() else panic("4 parts")
-  rows = sequence.lines()[1..].map(cells_in)
+  rows = rows_in(sequence)
+  has_checks = job.seams.any(seam => seam.passes.any(pass => pass.spacing != 0.0))
+  expect sequence.contains("seam °C") == has_checks
   expect heading.starts_with("{rows.size} pass")
 
   var welder = Welder { welded: List.filled(job.seams.size, 0) }
@@ -165,14 +200,15 @@ pub fn follow_plan(job: Job, printed: Str) -> Int {
     if at > 0 { welder.clock += job.changeover }
     pass = welder.follow(job, row)
     origin = F64(welder.clock)
-    start = Curve { plate: job.plate, sources: welder.sources, point: pass.line.from, origin }
-    expect_cooling(row[10], start, pass)
+    points = check_points(pass)
+      .map(point => Curve { plate: job.plate, sources: welder.sources, point, origin })
+    expect_cooling(row[11], points, pass)
   }
 
   expect welder.welded == job.seams.map(seam => seam.passes.size)
   for at, arc in welder.sources.filter(source => source.tool is :arc) {
     (point, origin) = (arc.line.middle(), arc.start + arc.duration / 2.0)
-    expect_t85(rows[at][9], Curve { plate: job.plate, sources: welder.sources, point, origin })
+    expect_t85(rows[at][10], Curve { plate: job.plate, sources: welder.sources, point, origin })
   }
 
   expect totals.lines().map(cells_in).map(cells => (cells[0], seconds_in(cells[1]))) == [
