@@ -15,6 +15,23 @@ fn is_enough(job: Job, pass: Pass, spot: Reading, seconds: Int) -> Bool {
     or Reheat { seconds }.lift(job, pass, spot.point) >= pass.window.min - spot.celsius
 }
 
+// The fewest seconds of full flame that lift all these points to the window.
+fn flame_seconds(job: Job, pass: Pass, unaided: [Reading], max_seconds: Int) -> Int? {
+  claim if result is some(seconds) {
+    seconds <= max_seconds and is_just_enough(job, pass, unaided, seconds)
+  }
+
+  claim if result is none {
+    max_seconds < 1 or not would_reach(job, pass, unaided, max_seconds)
+  }
+
+  if not unaided.all(spot => is_enough(job, pass, spot, max_seconds)) { return none }
+
+  search.first_found(1, max_seconds, tried => {
+    if unaided.all(spot => is_enough(job, pass, spot, tried)) { :found } else { :skip(tried) }
+  })
+}
+
 // Rounds the percentage `least` up, with as few decimals as keep it within `most`, and at most
 // three.
 fn flame_setting(least: F64, most: F64) -> F64 {
@@ -53,12 +70,7 @@ fn shortest_reheat(job: Job, pass: Pass, unaided: [Reading], max_seconds: Int) -
     max_seconds < 1 or not would_reach(job, pass, unaided, max_seconds)
   }
 
-  if not unaided.all(spot => is_enough(job, pass, spot, max_seconds)) { return none }
-
-  seconds = try search.first_tick(1, max_seconds, tried => {
-    unaided.all(spot => is_enough(job, pass, spot, tried))
-  })
-
+  seconds = try flame_seconds(job, pass, unaided, max_seconds)
   full = Reheat { seconds }
   if unaided.all(spot => celsius_after(job, pass, spot, full) <= pass.window.max) { return full }
 
@@ -127,8 +139,61 @@ fn seconds_too_cold(
   span
 }
 
+// Whether some reheat might suit the points, if each is anywhere between its floor and its ceiling.
+// The cold ones get the benefit of the longest flame that could be used, and the hot ones that of
+// the shortest.
+fn might_fit(
+  job: Job,
+  pass: Pass,
+  floors: [Reading],
+  ceilings: [Reading],
+  max_seconds: Int,
+) -> Bool {
+  shortest = flame_seconds(job, pass, ceilings, max_seconds) else return false
+  longest = flame_seconds(job, pass, floors, max_seconds) else max_seconds
+  (least, _) = flame_limits(job, pass, ceilings, longest)
+  (_, most) = flame_limits(job, pass, floors, shortest)
+  flame_setting(least, most) <= most
+}
+
+// For how many more seconds no flame can suit a pass whose points are too uneven `now`, after
+// `delay`.
+fn seconds_too_uneven(
+  job: Job,
+  earlier: [Step],
+  pass: Pass,
+  now: [Reading],
+  ready: Int,
+  delay: Int,
+) -> Int {
+  // No span can be ruled out if the overheated points could lose their excess in it.
+  reheat = shortest_reheat(job, pass, now, delay) else panic("the pass isn't too cold")
+  var span = 0
+  for spot in now {
+    heated = Reading { ..spot, celsius: celsius_after(job, pass, spot, reheat) }
+    span = max(span, heated.ticks_above(pass.window.max, ticks_per_second: 1) / 2)
+  }
+
+  span = min(span, 4 + 2 * delay)
+  while span > 0 {
+    (from, to) = (ready + delay + 1, ready + delay + span)
+    floors =
+      now.map(spot => Reading { ..spot, celsius: spot.celsius - F64(span) * spot.fastest_fall })
+    ceilings = now.map(spot => Reading {
+      ..spot,
+      celsius: temperature_ceiling(job, earlier, spot.point, from, to),
+    })
+
+    if not might_fit(job, pass, floors, ceilings, delay + span) { break }
+
+    span /= 2
+  }
+
+  span
+}
+
 // A neighbour's heat can take a seam in and out of its window within seconds, so this skips only
-// the time in which it's sure to stay too hot or too cold.
+// the time in which it's sure to stay too hot, too cold or too uneven.
 fn probe(job: Job, earlier: [Step], pass: Pass, ready: Int, delay: Int) -> Probe {
   require delay >= 0
 
@@ -142,7 +207,8 @@ fn probe(job: Job, earlier: [Step], pass: Pass, ready: Int, delay: Int) -> Probe
     :blocked(:too_cold) => search.longest_skip(now.map(spot => {
       1 + seconds_too_cold(job, earlier, pass, spot, ready, delay)
     }))
-    :blocked(:too_narrow) if pass.is_checked() => :skip(1)
+    :blocked(:too_narrow) if pass.is_checked() =>
+      :skip(1 + seconds_too_uneven(job, earlier, pass, now, ready, delay))
     // A window with next to no width is only hit by luck, and there may be days' worth of seconds
     // to try.
     :blocked(:too_narrow) => search.rough_skip(delay)

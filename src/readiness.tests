@@ -1,5 +1,6 @@
 import ./fixtures { level_line, short_pass, steel }
 import ./geometry { Line, Point }
+import ./heat { Plate }
 import ./job { Window }
 import ./plain_planner { extremes }
 import ./sequencer
@@ -172,6 +173,12 @@ test "a seam is stuck if the torch overheats its middle before its ends are warm
   expect earliest(thick, [], ends_only, 0, 50_000) is :ready(_)
   expect earliest(thick, [], Pass { ..ends_only, spacing: 500.0 }, 0, 50_000)
     == :blocked(:too_narrow)
+}
+
+test "an uneven seam is given up on in time, even if the plate takes years to settle" {
+  slab = Job { ..with_torch, plate: Plate { ..steel(1000.0), surface_loss: 1e-6 } }
+  pass = Pass { ..short_pass(0.0, 30.0, 30.1), line: level_line(0.0, 1000.0), spacing: 500.0 }
+  expect earliest(slab, earlier, pass, 25, slab.longest_delay()) == :blocked(:too_narrow)
 }
 
 // The lowest top that a window with this bottom can have, if these temperatures are to fit in it.
