@@ -4,7 +4,7 @@ import io
 import system
 import ./heat { Plate }
 import ./improver
-import ./job { Changeover, Job, Seam }
+import ./job { Changeover, Job, Seam, Spacing }
 import ./report
 import ./seam_table
 import ./sequencer { Unreachable }
@@ -21,9 +21,11 @@ type Efficiency = F64 where 0.0 < it <= 1.0, "must be above 0 and at most 1"
 // Orders weld passes so that each starts inside its temperature window, with little waiting.
 // FILE, or standard input, is CSV with these columns:
 // seam,x1_mm,y1_mm,x2_mm,y2_mm,passes,speed_mm_min,heat_kj_mm,min_c,max_c
+// An optional column, check_mm, overrides --check-every for its row, unless it's blank.
 data Options {
   file: cli.FileOrDash?,
   thickness: Thickness,  // of the plate
+  check_every: Spacing = 0.0,  // hold points this far apart (10 to 10000), or 0 for just the start
   ambient: Ambient = 20.0,  // of the air, and of the plate at first
   changeover: Changeover = 20,  // the welder's time between passes
   torch: TorchPower = 3.0,  // what the torch puts into the plate, or 0 for none
@@ -37,6 +39,7 @@ data Options {
 Options is cli.Cli {
   file as "FILE"
   thickness as "-t --thickness MM"
+  check_every as "--check-every MM"
   ambient as "--ambient CELSIUS"
   changeover as "--changeover SECONDS"
   torch as "--torch KW"
@@ -101,7 +104,7 @@ fn main() -> u8 {
   }
 
   text = input.utf8() else return complain(:bad_input, "the table isn't UTF-8 text")
-  seams = seam_table.parse(text) catch e { return complain(:bad_input, "{e}") }
+  seams = seam_table.parse(text, options.check_every) catch e { return complain(:bad_input, "{e}") }
 
   job = options.job(seams)
   plan = sequencer.plan(job, options.trials else improver.default_trials(job)) catch unreachable {

@@ -4,7 +4,7 @@ import csv
 import system
 import unicode
 import ./geometry { Line, Point }
-import ./job { Pass, Seam, Window }
+import ./job { Pass, Seam, Spacing, Window }
 
 // These ranges are far wider than any real weld needs. They keep the arithmetic finite.
 type Coordinate = F64 where -1e6 <= it <= 1e6, "must be from -1000000 to 1000000"
@@ -24,6 +24,7 @@ data Row {
   heat_kj_mm: HeatInput,
   min_c: Celsius,
   max_c: Celsius,
+  check_mm: Spacing?,
 }
 
 Row is csv.Csv
@@ -45,7 +46,7 @@ pub TableError is Shown {
   }
 }
 
-fn Row.pass(self, line_number: Int) -> Pass {
+fn Row.pass(self, line_number: Int, default_spacing: Spacing) -> Pass {
   line = Line { from: Point { x: @x1_mm, y: @y1_mm }, to: Point { x: @x2_mm, y: @y2_mm } }
   if line.length() == 0.0 { fail TableError.no_length(line_number, @seam) }
   if @min_c > @max_c { fail TableError.backward_window(line_number, @seam) }
@@ -55,6 +56,7 @@ fn Row.pass(self, line_number: Int) -> Pass {
     seconds: 60.0 * line.length() / @speed_mm_min,
     watts: 1000.0 * @heat_kj_mm * @speed_mm_min / 60.0,
     window: Window { min: @min_c, max: @max_c },
+    spacing: @check_mm else default_spacing,
   }
 }
 
@@ -67,18 +69,19 @@ fn with_empty_rows_blanked(text: Str) -> Text {
     .join("\n")
 }
 
-// Returns the seams in the order in which they're first named.
-pub fn parse(text: Str) -> List<Seam> {
+// Returns the seams in the order in which they're first named. `default_spacing` is for the rows
+// that give no check_mm.
+pub fn parse(text: Str, default_spacing: Spacing = 0.0) -> List<Seam> {
   table = with_empty_rows_blanked(text)
   var reader = csv.named_reader(table, ','), seams = Map<Text, Seam>()
   reader.rename_columns(name => name.trim().lower_ascii())
   while reader.next() {
     if reader.row.all(cell => cell.is_blank()) { continue }  // Its empty cells are quoted.
-    row = reader.decode<Row>(csv.RecordOptions { trim_cells: true })
+    row = reader.decode<Row>(csv.RecordOptions { trim_cells: true, allow_missing: ["check_mm"] })
     key = unicode.name_key(row.seam)
     if key.is_empty() { fail TableError.no_name(reader.line) }
 
-    pass = row.pass(reader.line)
+    pass = row.pass(reader.line, default_spacing)
     edit seam = seams.get_or_insert(key, Seam { name: row.seam, passes: [] })
     seam.passes.grow_by(row.passes, pass)
   }

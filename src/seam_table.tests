@@ -1,4 +1,4 @@
-import ./fixtures { table_of }
+import ./fixtures { checked_table_of, table_of }
 
 fn complaint(rows: [Str]) -> Text {
   _ = parse(table_of(rows)) catch e { return "{e}" }
@@ -85,4 +85,12 @@ test "a number that's out of range is refused, by its column" {
   )
   expect parse(table_of([row])) fails csv.RecordError { line: 2, .. }
   expect complaint([row]).contains(column)
+}
+
+test "check_mm overrides the default spacing, unless it's blank or missing" {
+  row = "a,0,0,100,0,1,100,1,0,250"
+  (cell, spacing) =
+    each(("0", 0.0), ("10", 10.0), (" 12.5 ", 12.5), ("10000", 1e4), ("", 80.0), ("  ", 80.0))
+  expect parse(checked_table_of(["{row},{cell}"]), 80.0)[0].passes[0].spacing == spacing
+  expect parse(table_of([row]), 80.0)[0].passes[0].spacing == 80.0
 }
