@@ -5,7 +5,9 @@ import ./obstacle {
   misses, would_reach,
 }
 import ./search { Probe }
-import ./step { Reading, Reheat, Start, Step, is_after, is_in_window, survey, temperature_ceiling }
+import ./step {
+  Reading, Reheat, Start, Step, is_after, is_in_window, reading, survey, temperature_ceiling,
+}
 
 pub type Readiness = ready(Start) | blocked(Obstacle)
 
@@ -57,6 +59,11 @@ fn flame_limits(job: Job, pass: Pass, unaided: [Reading], seconds: Int) -> (F64,
 
 fn celsius_after(job: Job, pass: Pass, spot: Reading, reheat: Reheat) -> F64 {
   spot.celsius + reheat.lift(job, pass, spot.point)
+}
+
+// The point that this reheat leaves coldest, as it is without it.
+fn coldest_after(job: Job, pass: Pass, unaided: [Reading], reheat: Reheat) -> Reading {
+  unaided.min_by(spot => celsius_after(job, pass, spot, reheat)) else panic("a pass has a point")
 }
 
 // Returns the shortest reheat that lifts all these points to the bottom of the window. The flame is
@@ -139,9 +146,9 @@ fn seconds_too_cold(
   span
 }
 
-// Whether some reheat might suit the points, if each is anywhere between its floor and its ceiling.
-// The cold ones get the benefit of the longest flame that could be used, and the hot ones that of
-// the shortest.
+// Whether some reheat might suit the points, if none is below its floor or above any ceiling it
+// has. The cold ones get the benefit of the longest flame that could be used, and the hot ones that
+// of the shortest.
 fn might_fit(
   job: Job,
   pass: Pass,
@@ -174,17 +181,18 @@ fn seconds_too_uneven(
     span = max(span, heated.ticks_above(pass.window.max, ticks_per_second: 1) / 2)
   }
 
+  coldest = coldest_after(job, pass, now, reheat)
   span = min(span, 4 + 2 * delay)
   while span > 0 {
     (from, to) = (ready + delay + 1, ready + delay + span)
     floors =
       now.map(spot => Reading { ..spot, celsius: spot.celsius - F64(span) * spot.fastest_fall })
-    ceilings = now.map(spot => Reading {
-      ..spot,
-      celsius: temperature_ceiling(job, earlier, spot.point, from, to),
-    })
+    ceiling = Reading {
+      ..coldest,
+      celsius: temperature_ceiling(job, earlier, coldest.point, from, to),
+    }
 
-    if not might_fit(job, pass, floors, ceilings, delay + span) { break }
+    if not might_fit(job, pass, floors, [ceiling], delay + span) { break }
 
     span /= 2
   }
@@ -204,9 +212,10 @@ fn probe(job: Job, earlier: [Step], pass: Pass, ready: Int, delay: Int) -> Probe
     :ready(_) => :found
     :blocked(:too_hot) =>
       search.longest_skip(now.map(spot => spot.ticks_above(pass.window.max, ticks_per_second: 1)))
-    :blocked(:too_cold) => search.longest_skip(now.map(spot => {
-      1 + seconds_too_cold(job, earlier, pass, spot, ready, delay)
-    }))
+    :blocked(:too_cold) => {
+      coldest = coldest_after(job, pass, now, Reheat { seconds: delay })
+      :skip(1 + seconds_too_cold(job, earlier, pass, coldest, ready, delay))
+    }
     :blocked(:too_narrow) if pass.is_checked() =>
       :skip(1 + seconds_too_uneven(job, earlier, pass, now, ready, delay))
     // A window with next to no width is only hit by luck, and there may be days' worth of seconds
@@ -239,4 +248,27 @@ pub fn earliest(job: Job, earlier: [Step], pass: Pass, ready: Int, max_delay: In
 
   :ready(start) = readiness_at(job, earlier, pass, ready, delay) else panic("the probe found it")
   :ready(start)
+}
+
+// Most of the passes in a race need the torch, and their starting point alone shows that.
+fn quick_probe(job: Job, earlier: [Step], pass: Pass, ready: Int, delay: Int) -> Probe {
+  start = reading(job, earlier, pass.line.from, F64(ready + delay))
+  if is_enough(job, pass, start, delay) { return probe(job, earlier, pass, ready, delay) }
+
+  :skip(1 + seconds_too_cold(job, earlier, pass, start, ready, delay))
+}
+
+// Returns the position of the pass that can start soonest, or in a tie the first, and its delay.
+// This always looks at the pass that's been ruled out for the least time, so it follows none past
+// the winner's start.
+pub fn race(job: Job, earlier: [Step], passes: [Pass], ready: Int) -> (Size, Int)? {
+  longest = job.longest_delay()
+  var delays = List.filled(passes.size, 0)
+  while delays.find_min_by(delay => delay) is some(at) and delays[at] <= longest {
+    :skip(seconds) =
+      quick_probe(job, earlier, passes[at], ready, delays[at]) else return (at, delays[at])
+    delays[at] += min(seconds, longest + 1)
+  }
+
+  none
 }

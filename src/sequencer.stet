@@ -2,6 +2,7 @@
 import ./improver
 import ./job { Job }
 import ./obstacle { Obstacle }
+import ./readiness
 import ./schedule { Schedule, can_follow, turns }
 import ./step { Step }
 
@@ -106,6 +107,21 @@ fn soonest_step(schedule: Schedule, seams: [Size], horizon: Int) -> Step {
   best else fail HeldUp { seams: stuck.sorted_by(each => each.seam) }
 }
 
+// Finds the same step as `soonest_step`, with far fewer looks at the seams that come later.
+fn raced_step(schedule: Schedule, seams: [Size]) -> Step? {
+  claim if result is some(step) { can_follow(schedule.job, schedule.steps, step) }
+
+  passes = seams.map(seam => schedule.job.seams[seam].passes[schedule.welded[seam]])
+
+  // A race tries other seconds of a window that's only hit by luck, and so could change the answer
+  // for a job with no checked pass.
+  if not passes.any(pass => pass.is_checked()) { return none }
+
+  (at, delay) = try readiness.race(schedule.job, schedule.steps, passes, schedule.ready())
+  :step(step) = schedule.offer(seams[at], delay) else panic("the winner can start")
+  step
+}
+
 // Among many seams, one is usually ready at once or soon. Looking a short way ahead first saves
 // working out how long all the hot ones would take.
 fn next_step(schedule: Schedule, seams: [Size]) -> Step {
@@ -113,6 +129,8 @@ fn next_step(schedule: Schedule, seams: [Size]) -> Step {
   claim if fails HeldUp { seams: named } {
     all_are_held_up(schedule, named, schedule.job.longest_delay()) and names_each(named, seams)
   }
+
+  if raced_step(schedule, seams) is some(step) { return step }
 
   longest = schedule.job.longest_delay()
   for horizon in [0, 4, 32] {

@@ -235,6 +235,21 @@ test "a plan holds every check point to its window, whatever order it takes" (
   expect_rules_hold(job, as_listed?.steps else panic("every window can be reached in any order"))
 }
 
+test "a race gives the step that a search of each seam would, ties included" (
+  sketches: Sketches,
+  thickness: Few,
+  changeover: Cell,
+  checks: [Cell; 3],
+) {
+  job = with_checks(sketched_job(sketches, thickness, changeover), checks)
+  var schedule = Schedule.new(job)
+  while not unfinished_seams(schedule).is_empty() {
+    step = soonest_step(schedule, unfinished_seams(schedule), job.longest_delay())
+    expect next_step(schedule, unfinished_seams(schedule)) == step
+    schedule.add(step)
+  }
+}
+
 // What every order is left with when it can go no further: each unfinished seam, with the position
 // of its next pass. Each comes with the number of passes that were welded.
 fn endings(schedule: Schedule) -> List<(Size, List<(Size, Size)>)> {

@@ -1,5 +1,6 @@
 #!/bin/sh
-# Plans 100 seams of 5 passes each with the built program, and checks the printed plan.
+# Plans 100 seams of 5 passes each with the built program, unchecked and then checked, and reads
+# the printed plans.
 set -eu
 
 awk 'BEGIN {
@@ -21,3 +22,17 @@ END {
   if (steps != 500) { print steps " steps"; failed = 1 }
   exit failed
 }' plan
+
+timeout 60 "$PROGRAM" seams.csv --thickness 15 --check-every 50 > checked
+
+awk '$2 ~ /^s[0-9]+$/ {
+  steps++
+  if ($3 != ++welded[$2] "/5") { print "out of order: " $0; failed = 1 }
+  if (!(75 <= $8 && $8 <= $7 && $7 <= $10 && $10 <= 200 && $12 == "to")) {
+    print "outside the window: " $0; failed = 1
+  }
+}
+END {
+  if (steps != 500) { print steps " checked steps"; failed = 1 }
+  exit failed
+}' checked
