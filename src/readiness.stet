@@ -6,7 +6,8 @@ import ./obstacle {
 }
 import ./search { Probe }
 import ./step {
-  Reading, Reheat, Start, Step, is_after, is_in_window, reading, survey, temperature_ceiling,
+  Reading, Reheat, Start, Step, is_after, is_in_window, reading, survey, temperature,
+  temperature_ceiling,
 }
 
 pub type Readiness = ready(Start) | blocked(Obstacle)
@@ -61,9 +62,9 @@ fn celsius_after(job: Job, pass: Pass, spot: Reading, reheat: Reheat) -> F64 {
   spot.celsius + reheat.lift(job, pass, spot.point)
 }
 
-// The point that this reheat leaves coldest, as it is without it.
-fn coldest_after(job: Job, pass: Pass, unaided: [Reading], reheat: Reheat) -> Reading {
-  unaided.min_by(spot => celsius_after(job, pass, spot, reheat)) else panic("a pass has a point")
+// These readings, in the order of the temperatures that the reheat would bring them to.
+fn coldest_first(job: Job, pass: Pass, unaided: [Reading], reheat: Reheat) -> List<Reading> {
+  unaided.sorted_by(spot => celsius_after(job, pass, spot, reheat))
 }
 
 // Returns the shortest reheat that lifts all these points to the bottom of the window. The flame is
@@ -146,21 +147,37 @@ fn seconds_too_cold(
   span
 }
 
-// Whether some reheat might suit the points, if none is below its floor or above any ceiling it
-// has. The cold ones get the benefit of the longest flame that could be used, and the hot ones that
-// of the shortest.
-fn might_fit(
+// Two points that no flame suits: one that's enough for `cold` takes `hot` past the window.
+data Clash { cold: Reading, hot: Reading }
+
+// Whether the clash is sure to last for `span` seconds after `time`, when the pass's points read
+// `now`. By then there's time for `max_seconds` of flame.
+fn Clash.lasts(
+  self,
   job: Job,
+  earlier: [Step],
   pass: Pass,
-  floors: [Reading],
-  ceilings: [Reading],
+  now: [Reading],
+  time: Int,
+  span: Int,
   max_seconds: Int,
 ) -> Bool {
-  shortest = flame_seconds(job, pass, ceilings, max_seconds) else return false
-  longest = flame_seconds(job, pass, floors, max_seconds) else max_seconds
-  (least, _) = flame_limits(job, pass, ceilings, longest)
-  (_, most) = flame_limits(job, pass, floors, shortest)
-  flame_setting(least, most) <= most
+  ceiling = temperature_ceiling(job, earlier, @cold.point, time + 1, time + span)
+  shortest =
+    flame_seconds(job, pass, [Reading { ..@cold, celsius: ceiling }], max_seconds) else return true
+  longest =
+    flame_seconds(job, pass, now.map(spot => spot.coldest_in(span)), max_seconds) else max_seconds
+
+  // For each kelvin that any of those flames gives the cold point, the hot one gets at least this.
+  ratio = Reheat { seconds: longest }.coverage(job, pass, @hot.point)
+    / Reheat { seconds: shortest }.coverage(job, pass, @cold.point)
+
+  // The cold point stays under a straight line from its ceiling to its last temperature, and the
+  // hot one stays above another. So if those clash at both ends of the span, they do throughout.
+  last = temperature(job, earlier, @cold.point, F64(time + span))
+  [(1, ceiling), (span, last)].all(((seconds, cold)) => {
+    @hot.coldest_in(seconds).celsius + ratio * (pass.window.min - cold) > pass.window.max
+  })
 }
 
 // For how many more seconds no flame can suit a pass whose points are too uneven `now`, after
@@ -173,32 +190,22 @@ fn seconds_too_uneven(
   ready: Int,
   delay: Int,
 ) -> Int {
-  // No span can be ruled out if the overheated points could lose their excess in it.
   reheat = shortest_reheat(job, pass, now, delay) else panic("the pass isn't too cold")
-  var span = 0
-  for spot in now {
-    heated = Reading { ..spot, celsius: celsius_after(job, pass, spot, reheat) }
-    span = max(span, heated.ticks_above(pass.window.max, ticks_per_second: 1) / 2)
-  }
+  rising = coldest_first(job, pass, now, reheat)
+  clash = Clash { cold: rising[0], hot: rising[rising.size - 1] }
 
-  coldest = coldest_after(job, pass, now, reheat)
-  span = min(span, 4 + 2 * delay)
-  while span > 0 {
-    (from, to) = (ready + delay + 1, ready + delay + span)
-    floors =
-      now.map(spot => Reading { ..spot, celsius: spot.celsius - F64(span) * spot.fastest_fall })
-    ceiling = Reading {
-      ..coldest,
-      celsius: temperature_ceiling(job, earlier, coldest.point, from, to),
-    }
-
-    if not might_fit(job, pass, floors, [ceiling], delay + span) { break }
-
+  // The first guess goes by how soon the hot point could lose its excess.
+  overheated = Reading { ..clash.hot, celsius: celsius_after(job, pass, clash.hot, reheat) }
+  var span = 2 * min(overheated.ticks_above(pass.window.max, ticks_per_second: 1) - 1, 2 + delay)
+  while span > 0 and not clash.lasts(job, earlier, pass, now, ready + delay, span, delay + span) {
     span /= 2
   }
 
   span
 }
+
+// If no flame suits this pass, it's not for want of an even seam.
+fn needs_luck(pass: Pass) -> Bool { not pass.is_checked() or pass.window.min == pass.window.max }
 
 // A neighbour's heat can take a seam in and out of its window within seconds, so this skips only
 // the time in which it's sure to stay too hot, too cold or too uneven.
@@ -213,14 +220,13 @@ fn probe(job: Job, earlier: [Step], pass: Pass, ready: Int, delay: Int) -> Probe
     :blocked(:too_hot) =>
       search.longest_skip(now.map(spot => spot.ticks_above(pass.window.max, ticks_per_second: 1)))
     :blocked(:too_cold) => {
-      coldest = coldest_after(job, pass, now, Reheat { seconds: delay })
+      coldest = coldest_first(job, pass, now, Reheat { seconds: delay })[0]
       :skip(1 + seconds_too_cold(job, earlier, pass, coldest, ready, delay))
     }
-    :blocked(:too_narrow) if pass.is_checked() =>
-      :skip(1 + seconds_too_uneven(job, earlier, pass, now, ready, delay))
     // A window with next to no width is only hit by luck, and there may be days' worth of seconds
-    // to try.
-    :blocked(:too_narrow) => search.rough_skip(delay)
+    // to try. On an untouched plate, they're all alike.
+    :blocked(:too_narrow) if needs_luck(pass) or earlier.is_empty() => search.rough_skip(delay)
+    :blocked(:too_narrow) => :skip(1 + seconds_too_uneven(job, earlier, pass, now, ready, delay))
   }
 }
 

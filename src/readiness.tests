@@ -5,7 +5,6 @@ import ./job { Window }
 import ./plain_planner { extremes }
 import ./sequencer
 import ./sketches { Cell, Few, Sketches, sketched_job }
-import ./step { temperature }
 
 const no_torch = Job { plate: steel(10.0), seams: [], changeover: 0, torch_watts: 0.0 }
 const with_torch = Job { ..no_torch, torch_watts: 3000.0 }
@@ -179,6 +178,22 @@ test "an uneven seam is given up on in time, even if the plate takes years to se
   slab = Job { ..with_torch, plate: Plate { ..steel(1000.0), surface_loss: 1e-6 } }
   pass = Pass { ..short_pass(0.0, 30.0, 30.1), line: level_line(0.0, 1000.0), spacing: 500.0 }
   expect earliest(slab, earlier, pass, 25, slab.longest_delay()) == :blocked(:too_narrow)
+}
+
+// The search skips an uneven seam's seconds on the strength of this.
+test "a longer reheat never covers a point of its line better" (
+  thickness: u8,
+  length: u16,
+  place: Cell,
+  seconds: (u16, u8),
+) {
+  job = Job { ..with_torch, plate: steel(1.0 + F64(thickness)) }
+  pass = Pass { ..short_pass(0.0, 75.0, 200.0), line: level_line(0.0, 1.0 + F64(length)) }
+  point = pass.line.point_at([0.0, 0.1, 0.5, 0.8][place])
+  shorter = Reheat { seconds: 1 + Int(seconds.0) }
+  longer = Reheat { seconds: shorter.seconds + 1 + Int(seconds.1) }
+  expect 0.0 < longer.coverage(job, pass, point) <= shorter.coverage(job, pass, point) + 1e-12
+  expect shorter.coverage(job, pass, point) <= 1.0 + 1e-12
 }
 
 // The lowest top that a window with this bottom can have, if these temperatures are to fit in it.

@@ -28,6 +28,15 @@ pub fn Reheat.lift(self, job: Job, pass: Pass, point: Point) -> F64 {
   job.plate.rise(@source(job, pass, 0), point, 0.0)
 }
 
+// A point's lift, as a share of what it would be if the heated band had no ends. Heat drains from
+// the ends as time goes on, so on the pass's line this only falls as the reheat gets longer.
+pub fn Reheat.coverage(self, job: Job, pass: Pass, point: Point) -> F64 {
+  band = @source(job, pass, 0)
+  line = band.line.extended(1e9)
+  endless = Source { ..band, line, watts: band.watts * line.length() / band.line.length() }
+  @lift(job, pass, point) / job.plate.rise(endless, point, 0.0)
+}
+
 // When the arc is struck, and the temperature of the starting point just then.
 pub data Start { time: Int, reheat: Reheat?, celsius: F64 }
 
@@ -81,6 +90,11 @@ pub data Reading { point: Point, celsius: F64, fastest_fall: F64 }
 // The temperature can't be down to `limit` in fewer ticks than this.
 pub fn Reading.ticks_above(self, limit: F64, ticks_per_second: Int) -> Int {
   (F64(ticks_per_second) * (@celsius - limit) / @fastest_fall).ceil().to_int_clamped(1)
+}
+
+// The lowest that this can read within so many seconds.
+pub fn Reading.coldest_in(self, seconds: Int) -> Reading {
+  Reading { ..self, celsius: @celsius - F64(seconds) * @fastest_fall }
 }
 
 // The top face's temperature, with the heat of all these steps.
