@@ -11,12 +11,14 @@ spec fn is_inside(pass: Pass, celsius: F64) -> Bool {
   pass.window.min <= celsius <= pass.window.max
 }
 
-spec fn are_inside(pass: Pass, unaided: [Reading]) -> Bool {
+pub spec fn are_inside(pass: Pass, unaided: [Reading]) -> Bool {
   every spot in unaided { is_inside(pass, spot.celsius) }
 }
 
 // So many seconds of full flame lift every point that's below the window up to it.
 pub spec fn would_reach(job: Job, pass: Pass, unaided: [Reading], seconds: Int) -> Bool {
+  opaque
+
   every spot in unaided {
     spot.celsius >= pass.window.min
       or Reheat { seconds }.lift(job, pass, spot.point) >= pass.window.min - spot.celsius
@@ -39,6 +41,8 @@ pub spec fn is_in_the_way(
   seconds: Int,
   obstacle: Obstacle,
 ) -> Bool {
+  opaque
+
   is_hot = any spot in unaided { spot.celsius > pass.window.max }
   not are_inside(pass, unaided) and match obstacle {
     :too_hot => is_hot
@@ -66,13 +70,13 @@ pub spec fn is_blocked(
 ) -> Bool {
   opaque
 
-  unaided = survey(job, earlier, pass, ready + delay)
-  0 <= delay <= Int.max_value() and is_in_the_way(job, pass, unaided, delay, obstacle)
+  0 <= delay <= Int.max_value()
+    and is_in_the_way(job, pass, survey(job, earlier, pass, F64(ready + delay)), delay, obstacle)
 }
 
 // Any reheat is needed, and couldn't be a second shorter.
 pub spec fn has_least_reheat(job: Job, earlier: [Step], pass: Pass, start: Start) -> Bool {
-  unaided = survey(job, earlier, pass, start.time)
+  unaided = survey(job, earlier, pass, F64(start.time))
   if start.reheat is some(reheat) {
     not are_inside(pass, unaided) and is_just_enough(job, pass, unaided, reheat.seconds)
   }

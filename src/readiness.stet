@@ -1,8 +1,8 @@
 // Finds the earliest second at which a pass can start inside its window, with a reheat if need be.
 import ./job { Job, Pass }
 import ./obstacle {
-  Obstacle, has_least_reheat, is_blocked, is_in_the_way, is_just_enough, is_prompt, is_unready,
-  misses, would_reach,
+  Obstacle, are_inside, has_least_reheat, is_blocked, is_in_the_way, is_just_enough, is_prompt,
+  is_unready, misses, would_reach,
 }
 import ./search { Probe }
 import ./step {
@@ -18,6 +18,12 @@ fn is_enough(job: Job, pass: Pass, spot: Reading, seconds: Int) -> Bool {
     or Reheat { seconds }.lift(job, pass, spot.point) >= pass.window.min - spot.celsius
 }
 
+fn is_enough_for_all(job: Job, pass: Pass, unaided: [Reading], seconds: Int) -> Bool {
+  claim result == would_reach(job, pass, unaided, seconds)
+
+  unaided.all(spot => is_enough(job, pass, spot, seconds))
+}
+
 // The fewest seconds of full flame that lift all these points to the window.
 fn flame_seconds(job: Job, pass: Pass, unaided: [Reading], max_seconds: Int) -> Int? {
   claim if result is some(seconds) {
@@ -28,11 +34,18 @@ fn flame_seconds(job: Job, pass: Pass, unaided: [Reading], max_seconds: Int) -> 
     max_seconds < 1 or not would_reach(job, pass, unaided, max_seconds)
   }
 
-  if not unaided.all(spot => is_enough(job, pass, spot, max_seconds)) { return none }
+  if max_seconds < 1 or not is_enough_for_all(job, pass, unaided, max_seconds) { return none }
 
-  search.first_found(1, max_seconds, tried => {
-    if unaided.all(spot => is_enough(job, pass, spot, tried)) { :found } else { :skip(tried) }
-  })
+  var too_few = 0, enough = max_seconds
+  while enough - too_few > 1 {
+    invariant would_reach(job, pass, unaided, enough)
+    invariant too_few == 0 or not would_reach(job, pass, unaided, too_few)
+
+    middle = too_few + (enough - too_few) / 2
+    if is_enough_for_all(job, pass, unaided, middle) { enough = middle } else { too_few = middle }
+  }
+
+  enough
 }
 
 // Rounds the percentage `least` up, with as few decimals as keep it within `most`, and at most
@@ -86,9 +99,29 @@ fn shortest_reheat(job: Job, pass: Pass, unaided: [Reading], max_seconds: Int) -
   Reheat { seconds, percent: flame_setting(least, most) }
 }
 
+// This start has all the points in the window, by the least reheat, and records the first one's
+// temperature.
+spec fn suits(job: Job, pass: Pass, unaided: [Reading], start: Start) -> Bool {
+  not unaided.is_empty()
+    and if start.reheat is some(reheat) {
+      not are_inside(pass, unaided)
+        and is_just_enough(job, pass, unaided, reheat.seconds)
+        and identical(start.celsius, celsius_after(job, pass, unaided[0], reheat))
+        and every spot in unaided { pass.window.has(celsius_after(job, pass, spot, reheat)) }
+    } else {
+      are_inside(pass, unaided) and identical(start.celsius, unaided[0].celsius)
+    }
+}
+
 // Whether the pass can start `delay` seconds after `ready`, if the torch may use all of that time.
 // `unaided` is how its check points would be then without the torch.
 fn readiness_from(job: Job, pass: Pass, unaided: [Reading], ready: Int, delay: Int) -> Readiness {
+  require delay >= 0
+
+  claim if result is :ready(start) {
+    start.time == ready + delay and is_after(start, ready) and suits(job, pass, unaided, start)
+  }
+
   claim if result is :blocked(obstacle) { is_in_the_way(job, pass, unaided, delay, obstacle) }
 
   time = ready + delay
@@ -119,7 +152,7 @@ fn readiness_at(job: Job, earlier: [Step], pass: Pass, ready: Int, delay: Int) -
 
   claim if result is :blocked(obstacle) { is_blocked(job, earlier, pass, ready, delay, obstacle) }
 
-  readiness_from(job, pass, survey(job, earlier, pass, ready + delay), ready, delay)
+  readiness_from(job, pass, survey(job, earlier, pass, F64(ready + delay)), ready, delay)
 }
 
 // For how many more seconds a point that's too cold after `delay` is sure to stay so, even with the
@@ -214,7 +247,7 @@ fn probe(job: Job, earlier: [Step], pass: Pass, ready: Int, delay: Int) -> Probe
 
   claim if result is :skip(_) { is_unready(job, earlier, pass, ready, delay) }
 
-  now = survey(job, earlier, pass, ready + delay)
+  now = survey(job, earlier, pass, F64(ready + delay))
   match readiness_from(job, pass, now, ready, delay) {
     :ready(_) => :found
     :blocked(:too_hot) =>

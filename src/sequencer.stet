@@ -104,6 +104,11 @@ fn soonest_step(schedule: Schedule, seams: [Size], horizon: Int) -> Step {
     }
   }
 
+  prove if best is none { all_are_held_up(schedule, stuck, horizon) }
+  prove if best is none {
+    all_are_held_up(schedule, stuck.sorted_by(each => each.seam), horizon)
+  }
+
   best else fail HeldUp { seams: stuck.sorted_by(each => each.seam) }
 }
 

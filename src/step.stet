@@ -99,6 +99,8 @@ pub fn Reading.coldest_in(self, seconds: Int) -> Reading {
 
 // The top face's temperature, with the heat of all these steps.
 pub fn reading(job: Job, steps: [Step], point: Point, time: F64) -> Reading {
+  claim identical(result.point, point)
+
   var total = Reading { point, celsius: job.plate.ambient, fastest_fall: 0.0 }
   for step in steps {
     effect = step.effect(job, point, time)
@@ -110,8 +112,14 @@ pub fn reading(job: Job, steps: [Step], point: Point, time: F64) -> Reading {
 }
 
 // A reading at each of the pass's check points. The first is of its starting point.
-pub fn survey(job: Job, steps: [Step], pass: Pass, time: Int) -> List<Reading> {
-  pass.check_points().map(point => reading(job, steps, point, F64(time)))
+pub fn survey(job: Job, steps: [Step], pass: Pass, time: F64) -> List<Reading> {
+  claim result.size == pass.check_points().size
+  claim every at, point in pass.check_points() {
+    identical(result[at].point, point)
+      and identical(result[at].celsius, temperature(job, steps, point, time))
+  }
+
+  pass.check_points().map(point => reading(job, steps, point, time))
 }
 
 pub fn temperature(job: Job, steps: [Step], point: Point, time: F64) -> F64 {
@@ -163,6 +171,8 @@ pub fn Start.temperature_at(self, job: Job, earlier: [Step], pass: Pass, point: 
 // The start records the starting point's true temperature. That's inside the pass's window, and so
 // is every check point's.
 pub spec fn is_in_window(job: Job, earlier: [Step], pass: Pass, start: Start) -> Bool {
+  opaque
+
   identical(start.celsius, start.temperature_at(job, earlier, pass, pass.line.from))
     and pass.window.min <= start.celsius <= pass.window.max
     and every point in pass.check_points() {
