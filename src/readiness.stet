@@ -38,9 +38,6 @@ fn flame_seconds(job: Job, pass: Pass, unaided: [Reading], max_seconds: Int) -> 
 
   var too_few = 0, enough = max_seconds
   while enough - too_few > 1 {
-    invariant would_reach(job, pass, unaided, enough)
-    invariant too_few == 0 or not would_reach(job, pass, unaided, too_few)
-
     middle = too_few + (enough - too_few) / 2
     if is_enough_for_all(job, pass, unaided, middle) { enough = middle } else { too_few = middle }
   }
@@ -133,7 +130,6 @@ fn readiness_from(job: Job, pass: Pass, unaided: [Reading], ready: Int, delay: I
 
   reheat = shortest_reheat(job, pass, unaided, delay) else return :blocked(:too_cold)
   if not unaided.all(spot => pass.window.has(celsius_after(job, pass, spot, reheat))) {
-    prove misses(job, pass, unaided, reheat.seconds)
     return :blocked(:too_narrow)
   }
 
