@@ -93,11 +93,19 @@ pub fn improve(take first: Schedule, trials: Size) -> Schedule {
   // Ties are followed, since they may lead to a gain, but they don't reshuffle the answer.
   var best = first, current = best
   var rng = random.new(1)  // The seed is fixed, so that a job always gets the same plan.
+
+  // A small job has far fewer moves than trials, and each is costly if it has many check points.
+  var tried = Set<(Int, Int)>()
   for _ in 0..trials {
     if best.idle_seconds() == 0 { break }
 
     (from, to) = (rng.below(current.steps.size), rng.below(current.steps.size))
-    current = with_turn_moved(current, from, to) else continue
+    if tried.has((from, to)) { continue }
+
+    tried.add((from, to))
+    moved = with_turn_moved(current, from, to) else continue
+    if moved.steps != current.steps { tried.clear() }
+    current = moved
     if current.idle_seconds() < best.idle_seconds() { best = current }
   }
 

@@ -36,3 +36,8 @@ END {
   if (steps != 500) { print steps " checked steps"; failed = 1 }
   exit failed
 }' checked
+
+# One long seam has few orders to try, but many check points.
+{ head -n 1 seams.csv; echo girder,0,0,6000,0,4,260,1.6,75,200; } > girder.csv
+timeout 60 "$PROGRAM" girder.csv --thickness 15 --torch 30 --check-every 20 > girder
+grep -q 'girder   4/4' girder
