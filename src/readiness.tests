@@ -263,3 +263,34 @@ fn plain_checked_start(unaided: [List<F64>], lifts: [List<F64>], window: Window)
 
   none
 }
+
+// The search backs up from a skip that lands in a long spell, so the tests above seldom notice one
+// that goes too far. This looks at the skip from every second.
+fn expect_safe_skips(job: Job, pass: Pass) {
+  points = plain_planner.check_points(pass)
+  lifts = List.filled_by(horizon + 1, seconds => plain_planner.full_lifts(job, pass, seconds))
+  var next_start = Int.max_value()
+  for delay in reverse 0..horizon + 1 {
+    unaided = points.map(point => temperature(job, earlier, point, F64(25 + delay)))
+    found = quick_probe(job, earlier, pass, 25, delay)
+    if plain_planner.reheat_for(unaided, lifts[..delay + 1], pass.window) is none {
+      expect found is :skip(seconds) and seconds <= next_start - delay
+    } else {
+      expect found is :found
+      next_start = delay
+    }
+  }
+}
+
+test "no skip passes over a second that suits a checked pass" {
+  (x1, y1, x2, y2) = each(
+    (0.0, 0.0, 100.0, 0.0),       // It all cools together.
+    (100.0, 0.0, 100.0, 60.0),    // Its far end is being warmed.
+    (100.0, 0.0, 100.0, 600.0),   // Its far end stays cold.
+    (90.0, -200.0, 90.0, 200.0),  // The torch does most for its hot middle.
+  )
+  line = Line { from: Point { x: x1, y: y1 }, to: Point { x: x2, y: y2 } }
+  job = Job { ..no_torch, plate: steel(each(6.0, 20.0, 100.0)), torch_watts: 30_000.0 }
+  (min, width) = (each(25.0, 120.0), each(3.0, 12.0, 80.0))
+  expect_safe_skips(job, Pass { ..short_pass(0.0, min, min + width), line, spacing: 200.0 })
+}
