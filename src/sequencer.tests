@@ -359,3 +359,32 @@ test "the example's plan keeps the rules" {
 
   expect_rules_hold(job, plan(job, 200).schedule.steps)
 }
+
+test "the example's plan keeps them at every check point" {
+  seams = seam_table.parse(gusset, 50.0)
+  job = Job { plate: steel(12.0), seams, changeover: 20, torch_watts: 3000.0 }
+  expect_rules_hold(job, plan(job, 20).schedule.steps)
+}
+
+fn start_times(job: Job, trials: Size) -> List<Int> {
+  plan(job, trials).schedule.steps.map(step => step.start.time)
+}
+
+test "the unchecked example gets the plan that it did before passes could be checked" {
+  seams = seam_table.parse(gusset)
+  job = Job { plate: steel(12.0), seams, changeover: 20, torch_watts: 3000.0 }
+  expect start_times(job, 2000) == [25, 89, 152, 216, 480, 546, 851, 915, 1055, 1250]
+}
+
+test "so does an unchecked job with a window that's only hit by luck" {
+  var job = job_of([
+    "c,-47,22,38.9,73.2,1,260,1.6,20,170",
+    "c,16,-76,337.1,162.5,1,150,0.3,20,70",
+    "b,-32,66,-379.7,-131.8,2,150,0.3,20,20.05",
+    "b,-67,47,27.1,-129.5,1,260,2.5,20,45",
+    "c,-52,-12,131.6,67.3,2,600,1,100,100.0005",
+  ])
+  job.changeover = 0
+  job.plate.surface_loss = 200e-6
+  expect start_times(job, 0) == [0, 24, 216, 299, 1104, 1759, 1920]
+}
