@@ -6,9 +6,10 @@ the welder waits little. It prints the sequence with its waits, torch reheats an
 The temperatures are estimates from an ideal plate. They're for planning, and the welder still has
 to measure before each pass.
 
-Only a pass's starting point is held to its window. The rest of the seam may be well outside it,
-hotter or colder. On crowded joints, about one pass in four starts with its middle more than 25 °C
-above `max_c`.
+**Use `--check-every`,** for example with 50 mm, so that points all along each seam are held to its
+window. Steel between those check points may still be outside the window. Without it, only a pass's
+starting point is held, and the rest of the seam may be far hotter or colder. Unchecked, the gusset
+below takes 22:23, but the chord's last pass starts while part of it is at 460 °C.
 
 ## Running it
 Build it with `stet build`, which writes tmp/main. The input is CSV, from a file or standard input:
@@ -21,39 +22,47 @@ chord,-200,0,200,0,2,260,1.6,75,200
 post,0,30,0,220,3,260,1.6,75,200
 left-brace,-50,40,-180,170,2,260,1.6,75,200
 right-brace,50,40,180,170,2,260,1.6,75,200
-$ tmp/main examples/gusset.csv --thickness 12
+$ tmp/main examples/gusset.csv --thickness 12 --check-every 50
 10 passes on a 12 mm plate, in air at 20 °C, with a 3 kW torch
 
-step  seam         pass  wait  reheat  start  at °C  window °C   arc  t8/5 s  cools in
-   1  post          1/3     -    0:25   0:25   75.7  75 to 200  0:44    23.3      0:35
-   2  left-brace    1/2     -       -   1:29  101.4  75 to 200  0:43    20.6      2:01
-   3  post          2/3     -       -   2:32  182.0  75 to 200  0:44    58.9      3:28
-   4  right-brace   1/2     -       -   3:36  173.7  75 to 200  0:43    24.4      4:45
-   5  left-brace    2/2  3:21       -   8:00  200.0  75 to 200  0:43    42.2      4:38
-   6  right-brace   2/2  0:03       -   9:06  199.9  75 to 200  0:43    44.9      5:19
-   7  post          3/3  4:02       -  14:11  199.9  75 to 200  0:44    56.8      5:06
-   8  chord         1/3     -       -  15:15   75.6  75 to 200  2:00    23.6      0:00
-   9  chord         2/3     -       -  17:35  142.0  75 to 200  1:33    86.3      1:42
-  10  chord         3/3  1:22       -  20:50  199.9  75 to 200  1:33   125.2      3:47
+step  seam         pass  wait           reheat  start  at °C         seam °C  window °C   arc  t8/5 s  cools in
+   1  post          1/3     -             0:25   0:25   75.7    75.7 to 75.9  75 to 200  0:44    23.3      2:51
+   2  left-brace    1/2     -             0:25   1:54  167.3   76.7 to 167.3  75 to 200  0:43    25.7      3:54
+   3  right-brace   1/2     -             0:24   3:21  170.1   75.6 to 170.1  75 to 200  0:43    27.6      4:06
+   4  chord         1/3  0:24  0:39 at 98.561%   5:27   86.1   75.0 to 200.0  75 to 200  2:00    18.6      4:35
+   5  chord         2/3  4:15                -  12:02  100.2  100.2 to 199.8  75 to 200  1:33    46.5      7:25
+   6  post          2/3  7:07                -  21:02  199.9   82.4 to 199.9  75 to 200  0:44    36.9      5:50
+   7  post          3/3  5:30                -  27:36  184.1  131.3 to 199.7  75 to 200  0:44    45.2      6:08
+   8  left-brace    2/2  3:02      0:01 at 79%  31:43  200.0   75.0 to 200.0  75 to 200  0:43    36.7      5:48
+   9  right-brace   2/2     -                -  32:46  185.3   75.1 to 185.3  75 to 200  0:43    35.9      5:58
+  10  chord         3/3     -             0:01  33:50   75.8   75.3 to 199.1  75 to 200  1:33    52.8      9:19
 
 Welding      10:10
 Changeovers   3:00
-Waiting       8:48
-Reheating     0:25
-Total        22:23
+Waiting      20:18
+Reheating     1:55
+Total        35:23
 
-Seam by seam, as listed, the total would be 42:37.
+Seam by seam, as listed, the total would be 50:28.
 ```
 
 A row is a run of equal passes, welded in a straight line from (x1, y1) to (x2, y2). A later row with
 the same name adds passes to that seam, with their own line, speed, heat input and window.
 
+`--check-every MM` is 0 by default, or from 10 to 10000. An optional column `check_mm` overrides it
+for that row's passes, unless the cell is blank. A pass whose spacing isn't 0 is *checked*: its line
+is cut into the fewest equal parts that are at most 0.001 mm longer than the spacing, and both ends
+and every cut are its check points. It starts at the first second at which they're all inside its
+window. Temperatures aren't held while the arc travels. The torch heats the hot points as well as the
+cold ones, so if no setting of the flame suits them all, the welder waits for the seam to even out.
+
 | Column | Meaning |
 |-|-|
 | wait, reheat | After the changeover from the last pass, the welder waits, and then plays the torch over the seam. `0:04 at 60%` means a flame that's turned down. |
 | start, at °C | When the arc is struck, and the temperature of the starting point just then. |
+| seam °C | The coldest and hottest check points just then, or `-` for an unchecked pass. It's left out if no pass is checked. |
 | t8/5 s | How long the middle of the pass takes to cool from 800 to 500 °C, as set out below. |
-| cools in | How long after the pass its starting point is down to `max_c`, if nothing else is welded. |
+| cools in | How long after the pass its starting point is down to `max_c`, if nothing else is welded. For a checked pass, all its check points have to be. |
 
 t8/5 ends at the middle's first fall to 500 °C after the pass's own peak. It begins at the **last**
 fall to 800 °C before that, even if later heat lifted the middle only a little above 800 °C, or more
@@ -87,6 +96,11 @@ the idle time further. The order is good, but not always the best possible. A hu
 passes take a few seconds. The time grows quickly with the number of seams that need the torch, and
 500 of those, with a pass each, take about 40 s.
 
+Checking takes longer. A hundred 200 mm seams of five passes, checked every 50 mm, usually take 3 to
+45 s, and took 85 s with a window only 10 °C wide on 30 mm plate. Jobs with few seams spend most of
+their time trying other orders. That can take minutes if the seams are metres long, or a window is a
+small fraction of a degree wide, and fewer `--trials` then cut it.
+
 A seam may need a neighbour's heat to reach its window. So if that first order gets stuck, and the
 listed one does too, the program backs up and tries others. If `--trials` runs out before the orders
 do, a last message says so. The job may then still have a plan.
@@ -97,10 +111,11 @@ start from the job once it has been read, and stop at the plan before it's put i
 
 Proved, for every plan:
 - Every pass of the job is in it exactly once, and each seam's passes are in order.
-- Each pass starts inside its window, by the heat model's sum of all earlier steps and its own reheat.
+- Each pass starts with its starting point and all its check points inside its window, by the heat
+  model's sum of all earlier steps and its own reheat. A checked pass's points include both its ends.
 - Neither torch nor arc is lit until the previous arc is out and the changeover has passed.
 - Each pass starts as soon as the welder is ready, or something was in its way a second before. Only
-  a seam that's outside its window is reheated, and one second less of full flame wouldn't do.
+  a seam with a point outside its window is reheated, and one second less of full flame wouldn't do.
 - It has no more idle time than the order that it's compared with. That order finishes the seams one
   by one, as listed, and keeps all the rules above. It's left out only if it gets stuck.
 - The exit code is only 0 if writing the plan succeeded.
@@ -112,17 +127,21 @@ Proved, for every job that gets no plan:
 - No plan is printed, and the exit code is 1.
 
 "Stuck" there means that something is in the pass's way when the welder is ready, and that the reported
-obstacle is in its way once the plate has settled. The obstacle is that it's too hot, that it's too cold
-even with the torch on all that time, or that the shortest full flame that's enough misses the window.
+obstacle is in its way once the plate has settled. The obstacle is that a point is too hot, or if none
+is, that one is too cold even with the torch on all that time, or that the shortest full flame that's
+enough for them all leaves one outside the window.
 
 Checked at run time: that a pass really can start at the second that the search found.
 
 Only tested:
 - The heat model, against Rosenthal's formulas, an energy balance and a slow, plain version. It
   hasn't been compared with measured welds.
+- Where the check points between a line's ends are, and how many.
 - That no earlier start is overlooked, whether the pass then starts later or is called stuck. The search
-  skips time by a limit on how fast the plate can cool. The limit is tested, and the search is compared
-  with one that tries every second. That doesn't cover the windows with next to no width in NOTES.md.
+  skips time by limits on how fast the plate can cool, and on how evenly the torch heats. The limits are
+  tested, and the search is compared with one that tries every second. That doesn't cover `min_c` equal
+  to `max_c`, or for an unchecked pass, the other windows with next to no width in NOTES.md.
+- That a job with no checked pass gets the answer that it did before passes could be checked.
 - That no order is overlooked unless the message says so, and that the seams are named by an order
   that gets furthest. Small drawn jobs are compared with a search of all their orders. A few larger
   ones have to get their plan within the default `--trials`.
@@ -130,7 +149,7 @@ Only tested:
 - That the first order tried takes the seam that's ready soonest, and that moving passes helps.
 - The printed plan, and both cooling times. A test reads the text for drawn jobs, does what it says in
   the plain heat model, and checks every column and total. Another holds the printed flame to narrow
-  windows in the program's own model, with no margin.
+  windows at every check point, in the program's own model, with no margin.
 - That t8/5 takes in no time above 800 °C. Its search skips time by a tested limit too, and is compared
   with a look at every hundredth of a second, for passes that lift the middle only just past 800 °C.
 - Reading the table and the options, each pass's duration, and writing out the messages.
