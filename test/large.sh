@@ -28,6 +28,7 @@ timeout 60 "$PROGRAM" seams.csv --thickness 15 --check-every 50 > checked
 awk '$2 ~ /^s[0-9]+$/ {
   steps++
   if ($3 != ++welded[$2] "/5") { print "out of order: " $0; failed = 1 }
+  sub(/ at [0-9.]+%/, "")  # A lowered flame would shift the fields.
   if (!(75 <= $8 && $8 <= $7 && $7 <= $10 && $10 <= 200 && $12 == "to")) {
     print "outside the window: " $0; failed = 1
   }
