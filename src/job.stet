@@ -22,7 +22,11 @@ pub fn Pass.is_checked(self) -> Bool { @spacing > 0.0 }
 // The points that have to be inside the window when the pass starts.
 pub fn Pass.check_points(self) -> List<Point> {
   claim not result.is_empty() and identical(result[0], @line.from)
-  claim if @is_checked() { identical(result[result.size - 1], @line.to) } else { result.size == 1 }
+  claim if @spacing != 0.0 {
+    identical(result[result.size - 1], @line.to)
+  } else {
+    result.size == 1
+  }
 
   if not @is_checked() { return [@line.from] }
 
