@@ -1,7 +1,8 @@
 # Notes
 
 ## Open questions
-None.
+- Should a refusal say when the notches are to blame? The reasons were left as they are, so a checked
+  pass that a finer flame would suit is still told that it "can't be warmed evenly enough".
 
 ## Rules that must always hold
 1. Every pass is scheduled exactly once.
@@ -16,7 +17,11 @@ None.
    from its first fall to 800 °C.
 9. No checked pass starts while any of its check points is outside its window, counting all earlier
    heat and its own reheat as printed.
-10. A job with no checked pass gets the same answer, to the byte, as before passes could be checked.
+10. A job with no checked pass and no flame step gets the same answer, to the byte, as before passes
+    could be checked.
+11. With a flame step above 0, every flame in the plan is on a notch: a multiple of the step that's
+    below 100%, or the full flame.
+12. With no flame step, or one of 0, a job gets the same answer as before flames had notches.
 
 ## Other rules
 - Passes start on whole seconds, and an arc's time is rounded up to one.
@@ -29,9 +34,13 @@ None.
   with every pass as early as it can be. The seams that are named are those that the furthest of the
   next-ready order and these others is left with.
 - A pass starts at the first second that's inside its window, with the shortest reheat that's enough.
-  The flame is turned down only if a full one would overshoot, and then to a whole percent, or with up
-  to three decimals if the window needs them. So a window that's narrower than a 100,000th of that
-  reheat's rise, usually under 0.002 °C, is only hit by luck. `min_c` equal to `max_c` is such a one.
+  The flame is turned down only if a full one would overshoot.
+- With no flame step, it's turned down to a whole percent, or with up to three decimals if the window
+  needs them. So a window that's narrower than a 100,000th of that reheat's rise, usually under
+  0.002 °C, is only hit by luck. `min_c` equal to `max_c` is such a one, with a step or without.
+- With a step, the least flame that's enough is rounded up to a notch, in every order that's tried. If
+  that notch overshoots, the pass waits for the first second at which one fits, and is stuck if none
+  comes. The reheat isn't made longer to suit a lower notch.
 - For a checked pass, that goes for all its check points together, however short the spell. If no
   setting of the shortest full flame fits them all, the welder waits. Longer, gentler ones aren't tried.
 - A stuck checked pass's reason goes by the settled plate: a point that's too hot, or else one that
