@@ -43,11 +43,15 @@ pub data Seam { name: Text, passes: List<Pass> }
 
 pub type Changeover = Int where 0 <= it <= 86_400
 
+// The percent between the notches of the torch's valve, or 0 if it can be set to any flame.
+pub type FlameStep = Int where 0 <= it <= 100, "must be a whole number from 0 to 100"
+
 pub data Job {
   plate: Plate,
   seams: List<Seam>,
   changeover: Changeover,  // The seconds that it takes to clean a pass and move on.
   torch_watts: F64,        // What a full flame puts into the plate, or 0 if there's no torch.
+  flame_step: FlameStep = 0,
 }
 
 // Waiting or reheating for longer than this many seconds changes nothing more.

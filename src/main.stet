@@ -4,7 +4,7 @@ import io
 import system
 import ./heat { Plate }
 import ./improver
-import ./job { Changeover, Job, Seam, Spacing }
+import ./job { Changeover, FlameStep, Job, Seam, Spacing }
 import ./report
 import ./seam_table
 import ./sequencer { Unreachable }
@@ -29,6 +29,7 @@ data Options {
   ambient: Ambient = 20.0,  // of the air, and of the plate at first
   changeover: Changeover = 20,  // the welder's time between passes
   torch: TorchPower = 3.0,  // what the torch puts into the plate, or 0 for none
+  flame_step: FlameStep = 0,  // between the torch's notches (1 to 100), or 0 for any flame
   efficiency: Efficiency = 1.0,  // the share of heat_kj_mm that enters the plate
   conductivity: Conductivity = 41.0,  // in W/(m K)
   heat_capacity: HeatCapacity = 4.5,  // in MJ/(m³ K)
@@ -43,6 +44,7 @@ Options is cli.Cli {
   ambient as "--ambient CELSIUS"
   changeover as "--changeover SECONDS"
   torch as "--torch KW"
+  flame_step as "--flame-step PERCENT"
   efficiency as "--efficiency SHARE"
 }
 
@@ -69,7 +71,7 @@ fn Options.job(self, take seams: List<Seam>) -> Job {
     ambient: @ambient,
   }
 
-  Job { plate, seams, changeover: @changeover, torch_watts: @torch * 1e3 }
+  Job { plate, seams, changeover: @changeover, torch_watts: @torch * 1e3, flame_step: @flame_step }
 }
 
 fn name_stuck_seams(job: Job, unreachable: Unreachable) {

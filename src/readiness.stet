@@ -1,5 +1,5 @@
 // Finds the earliest second at which a pass can start inside its window, with a reheat if need be.
-import ./job { Job, Pass }
+import ./job { FlameStep, Job, Pass }
 import ./obstacle {
   Obstacle, are_inside, has_least_reheat, is_blocked, is_in_the_way, is_just_enough, is_prompt,
   is_unready, misses, would_reach,
@@ -55,6 +55,26 @@ fn flame_setting(least: F64, most: F64) -> F64 {
 expect flame_setting(98.2, 99.5) == 99.0 and flame_setting(98.21, 98.9) == 98.3
 expect flame_setting(0.0123, 0.0135) == 0.013 and flame_setting(50.0001, 50.0001) == 50.001
 
+// Rounds the percentage `least` up to a notch.
+fn notch_for(least: F64, flame_step: FlameStep) -> Int {
+  require flame_step > 0
+
+  var notch: Int = flame_step
+  while notch < 100 and F64(notch) < least { notch += flame_step }
+  min(notch, 100)
+}
+
+test notch_for {
+  80.9, 10    => 90
+  60.0, 10    => 60
+  60.0001, 10 => 70
+  0.0, 10     => 10
+  90.0, 30    => 90
+  90.1, 30    => 100
+  98.561, 1   => 99
+  0.5, 100    => 100
+}
+
 // The least percentage of so many seconds of flame that lifts all these points to the window, and
 // the most that lifts none above it.
 fn flame_limits(job: Job, pass: Pass, unaided: [Reading], seconds: Int) -> (F64, F64) {
@@ -93,7 +113,11 @@ fn shortest_reheat(job: Job, pass: Pass, unaided: [Reading], max_seconds: Int) -
   if unaided.all(spot => celsius_after(job, pass, spot, full) <= pass.window.max) { return full }
 
   (least, most) = flame_limits(job, pass, unaided, seconds)
-  Reheat { seconds, percent: flame_setting(least, most) }
+  if job.flame_step == 0 {
+    return Reheat { seconds, percent: flame_setting(least, most) }
+  }
+
+  Reheat { seconds, percent: F64(notch_for(least, job.flame_step)) }
 }
 
 // This start has all the points in the window, by the least reheat, and records the first one's
