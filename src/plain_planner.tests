@@ -1,7 +1,7 @@
 // A slow, plain version of the two simple orders. It tries every second and every flame, and shares
 // only the temperatures with the real one.
 import ./geometry { Line, Point }
-import ./job { Job, Pass, Window }
+import ./job { FlameStep, Job, Pass, Window }
 import ./step { Reheat, Start, Step, temperature }
 
 pub fn check_points(pass: Pass) -> List<Point> {
@@ -32,9 +32,25 @@ pub fn extremes(unaided: [F64], lifts: [F64], percent: F64) -> (F64, F64) {
   (coldest, hottest)
 }
 
+// The step's multiples below 100, and the full flame.
+pub fn notches(flame_step: FlameStep) -> List<F64> {
+  var percents = List<F64>()
+  for percent in 1..=100 {
+    if percent % flame_step == 0 or percent == 100 { percents.push(F64(percent)) }
+  }
+
+  percents
+}
+
 // The flames that may be used, best first: a full one, and then the lowest that's enough with no
-// decimals, one, two and three.
-pub fn flames(unaided: [F64], lifts: [F64], low: F64) -> List<F64> {
+// decimals, one, two and three. With a flame step, they're a full one and the lowest notch that's
+// enough.
+pub fn flames(unaided: [F64], lifts: [F64], low: F64, flame_step: FlameStep) -> List<F64> {
+  if flame_step > 0 {
+    lowest = notches(flame_step).first_where(notch => extremes(unaided, lifts, notch).0 >= low)
+    return [100.0, lowest else panic("the full flame is enough")]
+  }
+
   var thousandths = 100_000, percents: List<F64> = [100.0]
   for notch in [1000, 100, 10, 1] {
     while thousandths > notch
@@ -50,11 +66,16 @@ pub fn flames(unaided: [F64], lifts: [F64], low: F64) -> List<F64> {
 
 // The reheat that puts all these temperatures in the window, if there is one. It lasts the fewest
 // seconds that are enough, which may be 0. `lifts` has a row for each number that there's time for.
-pub fn reheat_for(unaided: [F64], lifts: [List<F64>], window: Window) -> Reheat? {
+pub fn reheat_for(
+  unaided: [F64],
+  lifts: [List<F64>],
+  window: Window,
+  flame_step: FlameStep,
+) -> Reheat? {
   if unaided.any(celsius => celsius > window.max) { return none }
 
   seconds = try lifts.find_where(row => extremes(unaided, row, 100.0).0 >= window.min)
-  percents = flames(unaided, lifts[seconds], window.min)
+  percents = flames(unaided, lifts[seconds], window.min, flame_step)
   percent =
     try percents.first_where(flame => extremes(unaided, lifts[seconds], flame).1 <= window.max)
   Reheat { seconds, percent }
@@ -62,7 +83,7 @@ pub fn reheat_for(unaided: [F64], lifts: [List<F64>], window: Window) -> Reheat?
 
 fn start_at(job: Job, steps: [Step], pass: Pass, time: Int, lifts: [List<F64>]) -> Start? {
   unaided = check_points(pass).map(point => temperature(job, steps, point, F64(time)))
-  reheat = try reheat_for(unaided, lifts, pass.window)
+  reheat = try reheat_for(unaided, lifts, pass.window, job.flame_step)
   if reheat.seconds == 0 { return Start { time, reheat: none, celsius: unaided[0] } }
 
   Start { time, reheat, celsius: unaided[0] + reheat.lift(job, pass, pass.line.from) }

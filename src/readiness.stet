@@ -92,6 +92,10 @@ fn celsius_after(job: Job, pass: Pass, spot: Reading, reheat: Reheat) -> F64 {
   spot.celsius + reheat.lift(job, pass, spot.point)
 }
 
+fn reheated(job: Job, pass: Pass, unaided: [Reading], reheat: Reheat) -> List<Reading> {
+  unaided.map(spot => Reading { ..spot, celsius: celsius_after(job, pass, spot, reheat) })
+}
+
 // These readings, in the order of the temperatures that the reheat would bring them to.
 fn coldest_first(job: Job, pass: Pass, unaided: [Reading], reheat: Reheat) -> List<Reading> {
   unaided.sorted_by(spot => celsius_after(job, pass, spot, reheat))
@@ -257,11 +261,48 @@ fn seconds_too_uneven(
   span
 }
 
-// If no flame suits this pass, it's not for want of an even seam.
-fn needs_luck(pass: Pass) -> Bool { not pass.is_checked() or pass.window.min == pass.window.max }
+// For how many more seconds no notch can suit a pass that the lowest one that's enough takes past
+// its window `now`, after `delay`.
+fn seconds_between_notches(
+  job: Job,
+  earlier: [Step],
+  pass: Pass,
+  now: [Reading],
+  ready: Int,
+  delay: Int,
+) -> Int {
+  seconds = flame_seconds(job, pass, now, delay) else panic("the pass isn't too cold")
+  notch = notch_for(flame_limits(job, pass, now, seconds).0, job.flame_step)
+
+  // Cooling can only help once the overshoot is gone, or a longer reheat is needed.
+  with_notch = reheated(job, pass, now, Reheat { seconds, percent: F64(notch) })
+  with_full = reheated(job, pass, now, Reheat { seconds })
+  overshoots = with_notch.map(spot => spot.ticks_above(pass.window.max, ticks_per_second: 1))
+  surpluses = with_full.map(spot => spot.ticks_above(pass.window.min, ticks_per_second: 1))
+  var span = min(overshoots.max() else panic("a pass has a point"), 4 + 2 * delay) - 1
+  for ticks in surpluses { span = min(span, ticks - 1) }
+
+  // Warming can only help once a shorter reheat is enough, or the notch below.
+  below = (notch - 1) / job.flame_step * job.flame_step
+  time = ready + delay
+  for lesser in [Reheat { seconds: seconds - 1 }, Reheat { seconds, percent: F64(below) }] {
+    cold = coldest_first(job, pass, now, lesser)[0].point
+    enough = pass.window.min - lesser.lift(job, pass, cold)
+    while span > 0 and temperature_ceiling(job, earlier, cold, time + 1, time + span) >= enough {
+      span /= 2
+    }
+  }
+
+  span
+}
+
+// If no flame suits this pass, it's not for want of an even seam or a finer notch.
+fn needs_luck(job: Job, pass: Pass) -> Bool {
+  pass.window.min == pass.window.max or (not pass.is_checked() and job.flame_step == 0)
+}
 
 // A neighbour's heat can take a seam in and out of its window within seconds, so this skips only
-// the time in which it's sure to stay too hot, too cold or too uneven.
+// the time in which it's sure to stay too hot, too cold, too uneven or between two notches.
 fn probe(job: Job, earlier: [Step], pass: Pass, ready: Int, delay: Int) -> Probe {
   require delay >= 0
 
@@ -278,8 +319,19 @@ fn probe(job: Job, earlier: [Step], pass: Pass, ready: Int, delay: Int) -> Probe
     }
     // A window with next to no width is only hit by luck, and there may be days' worth of seconds
     // to try. On an untouched plate, they're all alike.
-    :blocked(:too_narrow) if needs_luck(pass) or earlier.is_empty() => search.rough_skip(delay)
-    :blocked(:too_narrow) => :skip(1 + seconds_too_uneven(job, earlier, pass, now, ready, delay))
+    :blocked(:too_narrow) if needs_luck(job, pass) or earlier.is_empty() => search.rough_skip(delay)
+    :blocked(:too_narrow) => {
+      var seconds = 0
+      if pass.is_checked() {
+        seconds = seconds_too_uneven(job, earlier, pass, now, ready, delay)
+      }
+
+      if job.flame_step > 0 {
+        seconds = max(seconds, seconds_between_notches(job, earlier, pass, now, ready, delay))
+      }
+
+      :skip(1 + seconds)
+    }
   }
 }
 

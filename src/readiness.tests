@@ -1,10 +1,10 @@
 import ./fixtures { level_line, short_pass, steel }
 import ./geometry { Line, Point }
 import ./heat { Plate }
-import ./job { Window }
+import ./job { Spacing, Window }
 import ./plain_planner { extremes }
 import ./sequencer
-import ./sketches { Cell, Few, Sketches, sketched_job }
+import ./sketches { Cell, Few, NotchedStep, Sketches, sketched_job }
 
 const no_torch = Job { plate: steel(10.0), seams: [], changeover: 0, torch_watts: 0.0 }
 const with_torch = Job { ..no_torch, torch_watts: 3000.0 }
@@ -197,26 +197,28 @@ test "a longer reheat never covers a point of its line better" (
 }
 
 // The lowest top that a window with this bottom can have, if these temperatures are to fit in it.
-fn lowest_top(unaided: [F64], lifts: [List<F64>], bottom: F64) -> F64? {
+fn lowest_top(unaided: [F64], lifts: [List<F64>], bottom: F64, flame_step: FlameStep) -> F64? {
   row = try lifts.first_where(each => extremes(unaided, each, 100.0).0 >= bottom)
-  extremes(unaided, row, try plain_planner.flames(unaided, row, bottom).last()).1
+  extremes(unaided, row, try plain_planner.flames(unaided, row, bottom, flame_step).last()).1
 }
 
-// Each window's bottom is only just reached, or needs the torch. Its top only just fits at times.
-test "a checked pass starts at the first second that suits all its points, however short the spell" (
+// Some drawn seams, and a pass that runs across them once they're welded.
+data Crossing {
   sketches: Sketches,
   thickness: Few,
   changeover: Cell,
   place: (Cell, Cell),
   run: Few,
   torch: Cell,
-  choice: u8,
-) {
-  welded = sequencer.plan(sketched_job(sketches, thickness, changeover), 0).schedule
-  job = Job { ..welded.job, torch_watts: [5000.0, 40_000.0, 300.0, 0.0][torch] }
-  from = Point { x: 45.0 * F64(place.0), y: 45.0 * F64(place.1) - 30.0 }
-  line = Line { from, to: Point { x: 70.0 * F64(run), y: 0.0 } }
-  pass = Pass { ..short_pass(0.0, 0.0, 0.0), line, spacing: 60.0 }
+}
+
+// Each window's bottom is only just reached, or needs the torch. Its top only just fits at times.
+fn Crossing.expect_first_second(self, spacing: Spacing, flame_step: FlameStep, choice: u8) {
+  welded = sequencer.plan(sketched_job(@sketches, @thickness, @changeover), 0).schedule
+  job = Job { ..welded.job, torch_watts: [5000.0, 40_000.0, 300.0, 0.0][@torch], flame_step }
+  from = Point { x: 45.0 * F64(@place.0), y: 45.0 * F64(@place.1) - 30.0 }
+  line = Line { from, to: Point { x: 70.0 * F64(@run), y: 0.0 } }
+  pass = Pass { ..short_pass(0.0, 0.0, 0.0), line, spacing }
 
   (ready, points) = (welded.ready(), plain_planner.check_points(pass))
   lifts = List.filled_by(horizon + 1, seconds => plain_planner.full_lifts(job, pass, seconds))
@@ -229,8 +231,10 @@ test "a checked pass starts at the first second that suits all its points, howev
   })
 
   bottom = bottoms[Int(choice) % bottoms.size] - 1e-6
-  tops =
-    List.filled_by(horizon + 1, delay => lowest_top(unaided[delay], lifts[..delay + 1], bottom))
+  tops = List.filled_by(
+    horizon + 1,
+    delay => lowest_top(unaided[delay], lifts[..delay + 1], bottom, flame_step),
+  )
   for top in record_lows(tops.filter_map(each => each)) {
     for window in [
       Window { min: bottom, max: top + 1e-7 },
@@ -241,9 +245,25 @@ test "a checked pass starts at the first second that suits all its points, howev
         :blocked(_) => none
       }
 
-      expect found == plain_checked_start(unaided, lifts, window)
+      expect found == plain_checked_start(unaided, lifts, window, flame_step)
     }
   }
+}
+
+test "a checked pass starts at the first second that suits all its points, however short the spell" (
+  crossing: Crossing,
+  choice: u8,
+) {
+  crossing.expect_first_second(60.0, 0, choice)
+}
+
+test "any pass starts at the first second at which a notch suits it, however short the spell" (
+  crossing: Crossing,
+  is_checked: Bool,
+  flame_step: NotchedStep,
+  choice: u8,
+) {
+  crossing.expect_first_second(if is_checked { 60.0 } else { 0.0 }, flame_step, choice)
 }
 
 // Some of the values that are lower than all before them, among them the lowest.
@@ -256,9 +276,17 @@ fn record_lows(curve: [F64]) -> List<F64> {
   lows.reversed().chunks(1 + lows.size / 4).map(chunk => chunk[0])
 }
 
-fn plain_checked_start(unaided: [List<F64>], lifts: [List<F64>], window: Window) -> (Int, Reheat)? {
+fn plain_checked_start(
+  unaided: [List<F64>],
+  lifts: [List<F64>],
+  window: Window,
+  flame_step: FlameStep,
+) -> (Int, Reheat)? {
   for delay, row in unaided {
-    return (delay, plain_planner.reheat_for(row, lifts[..delay + 1], window) else continue)
+    return (
+      delay,
+      plain_planner.reheat_for(row, lifts[..delay + 1], window, flame_step) else continue,
+    )
   }
 
   none
@@ -273,7 +301,7 @@ fn expect_safe_skips(job: Job, pass: Pass) {
   for delay in reverse 0..horizon + 1 {
     unaided = points.map(point => temperature(job, earlier, point, F64(25 + delay)))
     found = quick_probe(job, earlier, pass, 25, delay)
-    if plain_planner.reheat_for(unaided, lifts[..delay + 1], pass.window) is none {
+    if plain_planner.reheat_for(unaided, lifts[..delay + 1], pass.window, job.flame_step) is none {
       expect found is :skip(seconds) and seconds <= next_start - delay
     } else {
       expect found is :found
@@ -293,4 +321,26 @@ test "no skip passes over a second that suits a checked pass" {
   job = Job { ..no_torch, plate: steel(each(6.0, 20.0, 100.0)), torch_watts: 30_000.0 }
   (min, width) = (each(25.0, 120.0), each(3.0, 12.0, 80.0))
   expect_safe_skips(job, Pass { ..short_pass(0.0, min, min + width), line, spacing: 200.0 })
+}
+
+test "no skip passes over a second at which a notch suits a pass" {
+  (y1, x2, y2, spacing) = each(
+    (0.0, 0.0, 0.0, 0.0),          // It cools.
+    (60.0, 0.0, 60.0, 0.0),        // It's being warmed.
+    (30.0, 100.0, 70.0, 200.0),    // Its ends do both.
+    (-200.0, 90.0, 200.0, 200.0),  // The torch does most for its hot middle.
+  )
+  line = Line { from: Point { x: 90.0, y: y1 }, to: Point { x: x2, y: y2 } }
+  (plate, flame_step) = (steel(each(6.0, 40.0)), each(3, 30, 100))
+  job = Job { ..no_torch, plate, torch_watts: 30_000.0, flame_step }
+  (min, width) = (each(60.0, 150.0), each(0.5, 12.0))
+  expect_safe_skips(job, Pass { ..short_pass(0.0, min, min + width), line, spacing })
+}
+
+test "a window between two notches is given up on in time, even if the plate takes years to settle" {
+  plate = Plate { ..steel(1000.0), surface_loss: 1e-6 }
+  slab = Job { ..no_torch, plate, torch_watts: 1e6, flame_step: 50 }
+  pass = Pass { ..short_pass(500.0, 30.0, 30.5), spacing: each(0.0, 50.0) }
+  expect earliest(Job { ..slab, flame_step: 0 }, earlier, pass, 25, 5) is :ready(_)
+  expect earliest(slab, earlier, pass, 25, slab.longest_delay()) == :blocked(:too_narrow)
 }

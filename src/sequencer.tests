@@ -4,7 +4,7 @@ import ./job { Window }
 import ./plain_heat
 import ./plain_planner
 import ./seam_table
-import ./sketches { Cell, Few, Sketch, Sketches, sketched_job, with_checks }
+import ./sketches { Cell, Few, NotchedStep, Sketch, Sketches, sketched_job, with_checks }
 
 fn order(schedule: Schedule) -> Text {
   schedule.steps.map(step => "{schedule.job.seams[step.seam].name}{step.number + 1}").join(" ")
@@ -221,6 +221,18 @@ test "they agree with it for checked passes too" (
 ) {
   job = with_checks(sketched_job(sketches.first_items(3), thickness, changeover), checks)
   expect_plain_planner_agrees(job, torch)
+}
+
+test "they agree with it for a torch with notches, checked or not" (
+  sketches: Sketches,
+  thickness: Few,
+  changeover: Cell,
+  torch: Few,
+  checks: [Cell; 3]?,
+  flame_step: NotchedStep,
+) {
+  job = Job { ..sketched_job(sketches.first_items(3), thickness, changeover), flame_step }
+  expect_plain_planner_agrees(with_checks(job, checks else [2, 2, 2]), torch)
 }
 
 test "a plan holds every check point to its window, whatever order it takes" (

@@ -1,7 +1,7 @@
 // Small jobs for tests to draw.
 import ./fixtures { steel }
 import ./geometry { Line, Point }
-import ./job { Job, Pass, Seam, Window }
+import ./job { FlameStep, Job, Pass, Seam, Window }
 
 // Generated seams lie on a small grid, so that they often touch, cross and overlap.
 pub type Cell = Int where 0 <= it <= 3
@@ -41,6 +41,8 @@ pub fn sketched_job(sketches: [Sketch], thickness: Few, changeover: Cell) -> Job
     torch_watts: 5000.0,
   }
 }
+
+pub type NotchedStep = FlameStep where it > 0
 
 pub const spacings = [45.0, 500.0, 0.0, 70.0]
 
