@@ -6,8 +6,8 @@ import ./obstacle {
 }
 import ./search { Probe }
 import ./step {
-  Reading, Reheat, Start, Step, is_after, is_in_window, reading, survey, temperature,
-  temperature_ceiling,
+  Reading, Reheat, Start, Step, has_settable_flame, is_after, is_in_window, is_settable, reading,
+  survey, temperature, temperature_ceiling,
 }
 
 pub type Readiness = ready(Start) | blocked(Obstacle)
@@ -59,6 +59,14 @@ expect flame_setting(0.0123, 0.0135) == 0.013 and flame_setting(50.0001, 50.0001
 fn notch_for(least: F64, flame_step: FlameStep) -> Int {
   require flame_step > 0
 
+  claim 1 <= result <= 100 and (result % flame_step == 0 or result == 100)
+
+  // It's enough, and no lower notch is.
+  claim if least <= 100.0 { least <= F64(result) }
+  claim every lower in 1..result {
+    if lower % flame_step == 0 { F64(lower) < least }
+  }
+
   var notch: Int = flame_step
   while notch < 100 and F64(notch) < least { notch += flame_step }
   min(notch, 100)
@@ -105,7 +113,9 @@ fn coldest_first(job: Job, pass: Pass, unaided: [Reading], reheat: Reheat) -> Li
 // turned down only if a full one would take one of them past the top.
 fn shortest_reheat(job: Job, pass: Pass, unaided: [Reading], max_seconds: Int) -> Reheat? {
   claim if result is some(reheat) {
-    reheat.seconds <= max_seconds and is_just_enough(job, pass, unaided, reheat.seconds)
+    reheat.seconds <= max_seconds
+      and is_just_enough(job, pass, unaided, reheat.seconds)
+      and is_settable(job, reheat)
   }
 
   claim if result is none {
@@ -144,7 +154,10 @@ fn readiness_from(job: Job, pass: Pass, unaided: [Reading], ready: Int, delay: I
   require delay >= 0
 
   claim if result is :ready(start) {
-    start.time == ready + delay and is_after(start, ready) and suits(job, pass, unaided, start)
+    start.time == ready + delay
+      and is_after(start, ready)
+      and suits(job, pass, unaided, start)
+      and has_settable_flame(job, start)
   }
 
   claim if result is :blocked(obstacle) { is_in_the_way(job, pass, unaided, delay, obstacle) }
@@ -169,6 +182,7 @@ fn readiness_at(job: Job, earlier: [Step], pass: Pass, ready: Int, delay: Int) -
 
   claim if result is :ready(start) {
     is_in_window(job, earlier, pass, start)
+      and has_settable_flame(job, start)
       and is_after(start, ready)
       and start.time == ready + delay
       and has_least_reheat(job, earlier, pass, start)
@@ -342,6 +356,7 @@ pub fn earliest(job: Job, earlier: [Step], pass: Pass, ready: Int, max_delay: In
 
   claim if result is :ready(start) {
     is_in_window(job, earlier, pass, start)
+      and has_settable_flame(job, start)
       and is_after(start, ready)
       and is_prompt(job, earlier, pass, ready, start)
   }

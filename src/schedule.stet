@@ -2,7 +2,7 @@
 import ./job { Job }
 import ./obstacle { Obstacle, is_blocked, is_prompt, is_unready }
 import ./readiness
-import ./step { Step, is_after, is_in_window }
+import ./step { Step, has_settable_flame, is_after, is_in_window }
 
 pub type Schedule {
   pub readonly job: Job,
@@ -22,6 +22,7 @@ pub spec fn turns(steps: [Step], seam: Int) -> Int { steps.count(step => step.se
 pub spec fn can_follow(job: Job, earlier: [Step], step: Step) -> Bool {
   is_next_pass(job, earlier, step)
     and is_in_window(job, earlier, step.pass, step.start)
+    and has_settable_flame(job, step.start)
     and is_after(step.start, step.ready)
     and is_prompt(job, earlier, step.pass, step.ready, step.start)
     and step.ready == if earlier.last() is some(last) { last.end() + job.changeover } else { 0 }

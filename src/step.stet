@@ -180,6 +180,19 @@ pub spec fn is_in_window(job: Job, earlier: [Step], pass: Pass, start: Start) ->
     }
 }
 
+// The torch can be set to this flame.
+pub spec fn is_settable(job: Job, reheat: Reheat) -> Bool {
+  opaque
+
+  job.flame_step == 0
+    or reheat.percent == 100.0
+    or any notch in 1..100 { notch % job.flame_step == 0 and reheat.percent == F64(notch) }
+}
+
+pub spec fn has_settable_flame(job: Job, start: Start) -> Bool {
+  if start.reheat is some(reheat) { is_settable(job, reheat) }
+}
+
 // Neither the torch nor the arc is lit before `ready`.
 pub spec fn is_after(start: Start, ready: Int) -> Bool {
   if start.reheat is some(reheat) {
