@@ -1,7 +1,7 @@
 import ./fixtures { job_of }
 import ./plain_planner
 import ./sequencer
-import ./sketches { Cell, Few, Sketch, sketched_job, with_checks }
+import ./sketches { Cell, Few, NotchedStep, Sketch, sketched_job, with_checks }
 import ./step { temperature }
 import ./welder
 
@@ -80,5 +80,20 @@ test "a welder who measures at every check point finds the printed plan true" (
 ) {
   var job = with_checks(sketched_job([sketches.0, sketches.1], thickness, changeover), checks)
   job.seams[1].name = "other"
+  _ = welder.follow_plan(job, plan_text(sequencer.plan(job, 5)))
+}
+
+test "a welder whose torch has notches can set each printed flame, and finds the plan true" (
+  flame_step: NotchedStep,
+  checks: [Cell; 3],
+) {
+  // The first pass takes any flame. The others wait until its heat lets a notch fit.
+  rows = [
+    "a,0,0,100,0,1,240,1.5,60,250",
+    "a,0,0,100,0,1,240,1.5,100,115",
+    "b,0,120,60,120,1,240,1.5,90,105",
+    "c,0,-150,60,-150,1,240,1.5,90,105",
+  ]
+  job = Job { ..with_checks(job_of(rows), checks), torch_watts: 20_000.0, flame_step }
   _ = welder.follow_plan(job, plan_text(sequencer.plan(job, 5)))
 }

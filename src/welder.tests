@@ -134,6 +134,7 @@ fn Welder.reheat(edit self, job: Job, pass: Pass, printed: Str) {
   if seconds == 0 { return }
 
   expect 0.0 < percent <= 100.0
+  expect job.flame_step == 0 or plain_planner.notches(job.flame_step).has(percent)
   @sources.push(Source {
     tool: :torch,
     line: pass.line.extended(75.0),

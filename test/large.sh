@@ -1,6 +1,6 @@
 #!/bin/sh
-# Plans 100 seams of 5 passes each with the built program, unchecked and then checked, and reads
-# the printed plans.
+# Plans 100 seams of 5 passes each with the built program, unchecked, checked and with notches,
+# and reads the printed plans.
 set -eu
 
 awk 'BEGIN {
@@ -37,6 +37,21 @@ END {
   if (steps != 500) { print steps " checked steps"; failed = 1 }
   exit failed
 }' checked
+
+# A second of this torch can jump over these windows, so it's often turned down.
+sed 's/75,200$/100,115/' seams.csv > narrow.csv
+timeout 60 "$PROGRAM" narrow.csv --thickness 10 --torch 20 --flame-step 10 > notched
+
+awk '$2 ~ /^s[0-9]+$/ {
+  steps++
+  if (sub(/ at [1-9]0%/, "")) { lowered++ }
+  if (/%/) { print "off a notch: " $0; failed = 1 }
+  if ($7 < 100 || $7 > 115) { print "outside the window: " $0; failed = 1 }
+}
+END {
+  if (steps != 500 || !lowered) { print steps " steps, " lowered + 0 " lowered"; failed = 1 }
+  exit failed
+}' notched
 
 # One long seam has few orders to try, but many check points.
 { head -n 1 seams.csv; echo girder,0,0,6000,0,4,260,1.6,75,200; } > girder.csv
