@@ -70,6 +70,42 @@ than once. Later heat that slows the cooling, or lifts the middle without passin
 the time. Heat that comes after the fall to 500 °C changes nothing. A pass that doesn't itself bring
 its middle to 800 °C prints `-`.
 
+If the torch's valve has notches, `--flame-step PERCENT` says how far apart they are. It's a whole
+number from 1 to 100, or 0 by default, which allows any flame. The notches are its multiples below 100,
+and the full flame, so a step of 30 gives 30, 60, 90 and 100%. With a step of 10, the gusset no longer
+asks for 98.561% or 79%:
+
+```
+$ tmp/main examples/gusset.csv --thickness 12 --check-every 50 --flame-step 10
+10 passes on a 12 mm plate, in air at 20 °C, with a 3 kW torch
+
+step  seam         pass  wait       reheat  start  at °C         seam °C  window °C   arc  t8/5 s  cools in
+   1  post          1/3     -         0:25   0:25   75.7    75.7 to 75.9  75 to 200  0:44    23.3      2:51
+   2  left-brace    1/2     -         0:25   1:54  167.3   76.7 to 167.3  75 to 200  0:43    25.7      3:54
+   3  right-brace   1/2     -         0:24   3:21  170.1   75.6 to 170.1  75 to 200  0:43    27.6      4:06
+   4  chord         1/3  0:28         0:38   5:30   86.1   75.0 to 199.4  75 to 200  2:00    18.6      4:33
+   5  chord         2/3  4:13            -  12:03  100.2  100.2 to 199.9  75 to 200  1:33    46.5      7:25
+   6  post          2/3  7:07            -  21:03  199.9   82.3 to 199.9  75 to 200  0:44    36.9      5:49
+   7  post          3/3  5:29            -  27:36  184.3  131.4 to 200.0  75 to 200  0:44    45.3      6:09
+   8  left-brace    2/2  3:03  0:01 at 80%  31:44  199.9   75.0 to 199.9  75 to 200  0:43    36.7      5:48
+   9  right-brace   2/2     -            -  32:47  185.1   75.1 to 185.1  75 to 200  0:43    35.9      5:57
+  10  chord         3/3     -         0:01  33:51   75.8   75.3 to 199.0  75 to 200  1:33    52.8      9:19
+
+Welding      10:10
+Changeovers   3:00
+Waiting      20:20
+Reheating     1:54
+Total        35:24
+
+Seam by seam, as listed, the total would be 50:35.
+```
+
+A reheat lasts the fewest seconds that are enough at full flame. If that would overshoot, the least
+flame that reaches `min_c` is rounded up to a notch. If the notch overshoots too, the pass waits until
+earlier heat has spread or faded enough for one to fit. If none ever does, as may happen on a cold
+plate, the window is reported as too narrow to hit, or for a checked pass, as not warmed evenly enough.
+A smaller step or a wider window may then give a plan.
+
 Only `--thickness` is required. `--help` lists the other options, whose defaults are carbon steel in
 still air at 20 °C, 20 s between passes and a torch that puts in 3 kW. All of `heat_kj_mm` is taken
 to enter the plate, so if your procedure gives arc energy, add `--efficiency 0.8` or your own factor.
@@ -99,7 +135,8 @@ passes take a few seconds. The time grows quickly with the number of seams that 
 Checking takes longer. A hundred 200 mm seams of five passes, checked every 50 mm, usually take 3 to
 45 s, and took 85 s with a window only 10 °C wide on 30 mm plate. Jobs with few seams spend most of
 their time trying other orders. That can take minutes if the seams are metres long, or a window is a
-small fraction of a degree wide, and fewer `--trials` then cut it.
+small fraction of a degree wide, and fewer `--trials` then cut it. A flame step adds little to
+these times, unless it leaves a seam stuck, so that other orders are searched.
 
 A seam may need a neighbour's heat to reach its window. So if that first order gets stuck, and the
 listed one does too, the program backs up and tries others. If `--trials` runs out before the orders
@@ -113,6 +150,7 @@ Proved, for every plan:
 - Every pass of the job is in it exactly once, and each seam's passes are in order.
 - Each pass starts with its starting point and all its check points inside its window, by the heat
   model's sum of all earlier steps and its own reheat. A checked pass's points include both its ends.
+- With a flame step above 0, every flame is on a notch.
 - Neither torch nor arc is lit until the previous arc is out and the changeover has passed.
 - Each pass starts as soon as the welder is ready, or something was in its way a second before. Only
   a seam with a point outside its window is reheated, and one second less of full flame wouldn't do.
@@ -139,13 +177,16 @@ Only tested:
 - Where the check points between a line's ends are, and how many.
 - That no earlier start is overlooked, whether the pass then starts later or is called stuck. The search
   skips time by limits on how fast the plate can cool, and on how evenly the torch heats. The limits are
-  tested, and the search is compared with one that tries every second. That doesn't cover `min_c` equal
-  to `max_c`, or for an unchecked pass, the other windows with next to no width in NOTES.md.
-- That a job with no checked pass gets the answer that it did before passes could be checked.
+  tested, and the search is compared with one that tries every second and every notch. That doesn't cover
+  `min_c` equal to `max_c`, or for an unchecked pass with no flame step, the other windows with next to
+  no width in NOTES.md.
+- That a job with no flame step gets the answer that it did before flames had notches, and if it has no
+  checked pass, before passes could be checked.
 - That no order is overlooked unless the message says so, and that the seams are named by an order
   that gets furthest. Small drawn jobs are compared with a search of all their orders. A few larger
   ones have to get their plan within the default `--trials`.
 - That the time allowed for the plate to settle is long enough, and how far a flame is turned down.
+  Rounding up is proved to give the lowest notch that's enough, but the flame that's rounded is only tested.
 - That the first order tried takes the seam that's ready soonest, and that moving passes helps.
 - The printed plan, and both cooling times. A test reads the text for drawn jobs, does what it says in
   the plain heat model, and checks every column and total. Another holds the printed flame to narrow
