@@ -152,10 +152,11 @@ Proved, for every plan:
   model's sum of all earlier steps and its own reheat. A checked pass's points include both its ends.
 - With a flame step above 0, every flame is on a notch.
 - Neither torch nor arc is lit until the previous arc is out and the changeover has passed.
-- Each pass starts as soon as the welder is ready, or something was in its way a second before. Only
-  a seam with a point outside its window is reheated, and one second less of full flame wouldn't do.
-- It has no more idle time than the order that it's compared with. That order finishes the seams one
-  by one, as listed, and keeps all the rules above. It's left out only if it gets stuck.
+- Each pass starts as soon as the welder is ready, or it was *held up* a second before it starts.
+- Only a seam with a point outside its window is reheated, and one second less of full flame wouldn't do.
+- Its waits and reheats take no longer in all than those of the order that it's compared with. That
+  order finishes the seams one by one, as listed, and keeps all the rules above. It's left out only if
+  it gets *stuck*.
 - The exit code is only 0 if writing the plan succeeded.
 
 Proved, for every job that gets no plan:
@@ -164,10 +165,13 @@ Proved, for every job that gets no plan:
   and the number of its next pass.
 - No plan is printed, and the exit code is 1.
 
-"Stuck" there means that something is in the pass's way when the welder is ready, and that the reported
-obstacle is in its way once the plate has settled. The obstacle is that a point is too hot, or if none
-is, that one is too cold even with the torch on all that time, or that the shortest full flame that's
-enough for them all leaves one outside the window.
+A pass is *held up* if one of its points is too hot, or is too cold even with the torch on for the
+whole wait, or if the shortest full flame that's enough would overshoot. It's *stuck* if it's held up
+both when the welder is ready and once the plate has settled.
+
+So it isn't proved that a wait or a refusal is needed. The proofs look only at those moments, and
+count a pass as held up even if a lowered flame or a notch would suit it. That the program finds such
+a flame, and the first second that will do, is only tested.
 
 Checked at run time: that a pass really can start at the second that the search found.
 
@@ -177,20 +181,22 @@ Only tested:
 - Where the check points between a line's ends are, and how many.
 - That no earlier start is overlooked, whether the pass then starts later or is called stuck. The search
   skips time by limits on how fast the plate can cool, and on how evenly the torch heats. The limits are
-  tested, and the search is compared with one that tries every second and every notch. That doesn't cover
-  `min_c` equal to `max_c`, or for an unchecked pass with no flame step, the other windows with next to
-  no width in NOTES.md.
+  tested, and the search is compared with one that tries every second and every notch. A start may be missed
+  if `min_c` equals `max_c`. For an unchecked pass with no flame step, so may one in a window with next
+  to no width, usually under 0.002 °C.
 - That a job with no flame step gets the answer that it did before flames had notches, and if it has no
   checked pass, before passes could be checked.
 - That no order is overlooked unless the message says so, and that the seams are named by an order
   that gets furthest. Small drawn jobs are compared with a search of all their orders. A few larger
   ones have to get their plan within the default `--trials`.
-- That the time allowed for the plate to settle is long enough, and how far a flame is turned down.
-  Rounding up is proved to give the lowest notch that's enough, but the flame that's rounded is only tested.
+- That the time allowed for the plate to settle is long enough.
+- That a flame is turned down only if a full one would overshoot, and then to the lowest setting or
+  notch that's enough.
 - That the first order tried takes the seam that's ready soonest, and that moving passes helps.
 - The printed plan, and both cooling times. A test reads the text for drawn jobs, does what it says in
   the plain heat model, and checks every column and total. Another holds the printed flame to narrow
   windows at every check point, in the program's own model, with no margin.
 - That t8/5 takes in no time above 800 °C. Its search skips time by a tested limit too, and is compared
   with a look at every hundredth of a second, for passes that lift the middle only just past 800 °C.
-- Reading the table and the options, each pass's duration, and writing out the messages.
+- Reading the table and the options, each pass's duration, the reason that a refusal gives, and
+  writing out the messages.
