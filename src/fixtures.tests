@@ -33,8 +33,12 @@ pub fn table_of(rows: [Str]) -> Text {
   "seam,x1_mm,y1_mm,x2_mm,y2_mm,passes,speed_mm_min,heat_kj_mm,min_c,max_c\n{rows.join("\n")}\n"
 }
 
-// The same, for rows that end with a cell for check_mm.
-pub fn checked_table_of(rows: [Str]) -> Text { table_of(rows).replace("max_c", "max_c,check_mm") }
+// The same, for rows that end with cells for these further columns.
+pub fn wider_table_of(columns: Str, rows: [Str]) -> Text {
+  table_of(rows).replace("max_c", "max_c,{columns}")
+}
+
+pub fn checked_table_of(rows: [Str]) -> Text { wider_table_of("check_mm", rows) }
 
 // These rows, on a 10 mm plate.
 pub fn job_of(rows: [Str]) -> Job {

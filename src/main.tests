@@ -1,6 +1,6 @@
 // These tests run the real main on a simulated machine.
 import server/scenarios { CommandResult, run_command, start_command, write_file }
-import ./fixtures { checked_table_of, job_of, steel, table_of }
+import ./fixtures { checked_table_of, job_of, steel, table_of, wider_table_of }
 import ./geometry { Line, Point }
 import ./job { Pass, Window }
 import ./sketches { Cell, Few }
@@ -834,5 +834,16 @@ test "a flame step that isn't a whole number from 0 to 100 exits with 2, and is 
 test "the help gives the option for notches" with scenarios {
   with_tool(() => {
     expect run_command("--help").stdout.contains("--flame-step PERCENT")
+  })
+}
+
+test "ditto marks on two rows in turn are refused, and don't swallow a seam" with scenarios {
+  table = wider_table_of("remarks", [
+    "a,0,0,100,0,1,260,1.6,0,200,6 mm fillet",
+    `b,0,300,100,300,1,260,1.6,0,200,"`,
+    `c,0,600,100,600,1,260,1.6,0,200,"`,
+  ])
+  with_tool(() => {
+    expect run_command("-t 12", input: table) == refusal(2, "line 3: a cell has a line break")
   })
 }
