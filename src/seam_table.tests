@@ -1,4 +1,4 @@
-import ./fixtures { checked_table_of, table_of }
+import ./fixtures { checked_table_of, table_of, wider_table_of }
 
 fn complaint(rows: [Str]) -> Text {
   _ = parse(table_of(rows)) catch e { return "{e}" }
@@ -93,4 +93,24 @@ test "check_mm overrides the default spacing, unless it's blank or missing" {
     each(("0", 0.0), ("10", 10.0), (" 12.5 ", 12.5), ("10000", 1e4), ("", 80.0), ("  ", 80.0))
   expect parse(checked_table_of(["{row},{cell}"]), 80.0)[0].passes[0].spacing == spacing
   expect parse(table_of([row]), 80.0)[0].passes[0].spacing == 80.0
+}
+
+// A quote may open a cell on one line and close it on any later one, in either extra column.
+test "a table is refused or has every row's seam, whatever is in its extra columns" {
+  (well_formed, stray) = (["", "root", `"a, ""b"""`], [`"`, `"as above`, `6"`])
+  var lines =
+    table_of(["a,0,0,9,0,1,100,1,0,250", "b,0,9,9,9,2,100,1,0,250"]).lines().map(line => "{line}")
+  var is_well_formed = true
+  for edit line in lines {
+    remark = each(well_formed[..] + stray)
+    line = each("{remark},{line},", ",{line},{remark}")
+    if stray.has(remark) { is_well_formed = false }
+  }
+
+  seams = parse(lines.join("\n")) catch _ {
+    expect not is_well_formed
+    return
+  }
+
+  expect seams.map(seam => (seam.name, seam.passes.size)) == [("a", 1), ("b", 2)]
 }
