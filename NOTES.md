@@ -22,6 +22,7 @@
 11. With a flame step above 0, every flame in the plan is on a notch: a multiple of the step that's
     below 100%, or the full flame.
 12. With no flame step, or one of 0, a job gets the same answer as before flames had notches.
+13. No row of the table is silently left out of the plan, unless it's empty.
 
 ## Other rules
 - Passes start on whole seconds, and an arc's time is rounded up to one.
@@ -61,6 +62,8 @@
   heat that was already in the plate, and none from later passes.
 - Names that differ only in case or outer spaces are one seam. Columns may come in any order, and
   extra columns and empty rows are ignored. No two columns may have the same name, even extra ones.
+- A line break is an LF or a CR. Of several mistakes in a table, the earliest row's is reported. A quote
+  that's never closed is reported as that, and not as a line break.
 - Numbers have wide ranges, which an error message gives. A row holds up to 1,000 passes, and there's
   no limit on rows.
 - The same input always gives the same plan.

@@ -49,6 +49,9 @@ Seam by seam, as listed, the total would be 50:28.
 A row is a run of equal passes, welded in a straight line from (x1, y1) to (x2, y2). A later row with
 the same name adds passes to that seam, with their own line, speed, heat input and window.
 
+No cell may have a line break, even in the header or an extra column, since two ditto marks (`"`)
+would otherwise join their rows into one. Such a table is refused, with the line where the row begins.
+
 `--check-every MM` is 0 by default, or from 10 to 10000. An optional column `check_mm` overrides it
 for that row's passes, unless the cell is blank. A pass whose spacing isn't 0 is *checked*: its line
 is cut into the fewest equal parts that are at most 0.001 mm longer than the spacing, and both ends

@@ -31,6 +31,7 @@ Row is csv.Csv
 
 pub type TableError =
   | no_seams
+  | line_break(line: Int)
   | no_name(line: Int)
   | no_length(line: Int, seam: Text)
   | backward_window(line: Int, seam: Text)
@@ -39,6 +40,7 @@ pub TableError is Shown {
   fn text(self) -> LogLine {
     system.unquoted_line(match self {
       :no_seams => "the table has no seams"
+      :line_break(line) => "line {line}: a cell has a line break"
       :no_name(line) => "line {line}: the seam has no name"
       :no_length(line, seam) => "line {line}: seam \"{seam}\" starts and ends at the same point"
       :backward_window(line, seam) => "line {line}: seam \"{seam}\" has min_c above max_c"
@@ -69,13 +71,29 @@ fn with_empty_rows_blanked(text: Str) -> Text {
     .join("\n")
 }
 
+// Moves on to the next row. Two stray quotes, such as ditto marks, would hide the rows between them
+// in one cell. Any other mistake is left for the reader that knows the columns.
+fn refuse_line_break(edit rows: csv.Reader) {
+  has_row = rows.next() catch _ { return }
+  if has_row and rows.row.any(cell => cell.has('\n') or cell.has('\r')) {
+    fail TableError.line_break(rows.line)
+  }
+}
+
 // Returns the seams in the order in which they're first named. `default_spacing` is for the rows
 // that give no check_mm.
 pub fn parse(text: Str, default_spacing: Spacing = 0.0) -> List<Seam> {
   table = with_empty_rows_blanked(text)
+
+  // This sees each row first, since a line break may also be why its cells don't match the header.
+  var lookahead = csv.reader(table, ',')
+  refuse_line_break(edit lookahead)
+
   var reader = csv.named_reader(table, ','), seams = Map<Text, Seam>()
   reader.rename_columns(name => name.trim().lower_ascii())
-  while reader.next() {
+  loop {
+    refuse_line_break(edit lookahead)
+    if not reader.next() { break }
     if reader.row.all(cell => cell.is_blank()) { continue }  // Its empty cells are quoted.
     row = reader.decode<Row>(csv.RecordOptions { trim_cells: true, allow_missing: ["check_mm"] })
     key = unicode.name_key(row.seam)

@@ -114,3 +114,20 @@ test "a table is refused or has every row's seam, whatever is in its extra colum
 
   expect seams.map(seam => (seam.name, seam.passes.size)) == [("a", 1), ("b", 2)]
 }
+
+test "a line break in any cell is refused, at the line where its row begins" {
+  table = wider_table_of("remarks,", ["a,0,0,9,0,1,100,1,0,250,root,", ",,,,,,,,,,,"])
+  var rows = table.lines().map(line => line.split(',').map(cell => "{cell}"))
+  (row, column, line_break) = (each(0..3), each(0..12), each("\n", "\r\n", "\r", "\n,,\n"))
+  rows[row][column] = "\"{rows[row][column]}{line_break}\""
+  spaced = rows.map(cells => "\n{cells.join(",")}\n").join("")
+  expect parse(spaced) fails TableError.line_break(line) and line == 2 * row + 2
+}
+
+test "a line break is told before its row's other mistakes, and after an earlier row's" {
+  dittos = [`a,0,0,9,0,1,100,1,",250`, `b,0,9,9,9,1,100,1,0,"`]
+  expect complaint(dittos) == "line 2: a cell has a line break"
+  expect complaint([",0,0,9,0,1,100,1,0,250", dittos[0], dittos[1]])
+    == "line 2: the seam has no name"
+  expect complaint(dittos[..1]) == "a quote isn't closed, on line 2"
+}
