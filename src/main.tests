@@ -847,3 +847,26 @@ test "ditto marks on two rows in turn are refused, and don't swallow a seam" wit
     expect run_command("-t 12", input: table) == refusal(2, "line 3: a cell has a line break")
   })
 }
+
+test "a misspelled column is named, and the plan is printed as without it" with scenarios {
+  table = wider_table_of("check mm", ["a,0,0,130,0,1,260,1.3,0,200,50"])
+  plan = """
+    1 pass on a 12 mm plate, in air at 20 °C, with a 3 kW torch
+
+    step  seam  pass  wait  reheat  start  at °C  window °C   arc  t8/5 s  cools in
+       1  a      1/1     -       -   0:00   20.0   0 to 200  0:30    12.6      0:08
+
+    Welding      0:30
+    Changeovers  0:00
+    Waiting      0:00
+    Reheating    0:00
+    Total        0:30
+
+    Seam by seam, as listed, the total would be 0:30.
+
+    """
+  with_tool(() => {
+    expect run_command("-t 12", input: table)
+      == CommandResult { stdout: plan, stderr: "weldseq: ignoring column \"check mm\"\n" }
+  })
+}
