@@ -870,3 +870,28 @@ test "a misspelled column is named, and the plan is printed as without it" with 
       == CommandResult { stdout: plan, stderr: "weldseq: ignoring column \"check mm\"\n" }
   })
 }
+
+test "each column with a name is either used or warned of, and a warning changes nothing else"
+    with scenarios {
+  headings = [
+    each("check_mm", " Check_MM ", "check-mm", "checkmm", "Check mm", "", " "),
+    each("", " Weld No. ", "max_c2", "Prüfer"),
+  ]
+  row = each("a,0,0,130,0,1,260,1.3,0,200", "a,0,0,130,0,1,260,1.3,0,15")
+  with_tool(() => {
+    is_checked = headings[0].trim().equals_no_case_ascii("check_mm")
+    ignored = headings[if is_checked { 1 } else { 0 }..].filter(name => not name.is_blank())
+    warnings = ignored.map(name => "weldseq: ignoring column \"{name.trim()}\"\n").join("")
+    spacing = if is_checked { 50 } else { 0 }
+    plain = run_command("-t 12 --check-every {spacing}", input: table_of([row]))
+    expect run_command("-t 12", input: wider_table_of(headings.join(","), ["{row},50,50"]))
+      == CommandResult { ..plain, stderr: warnings + plain.stderr }
+  })
+}
+
+test "a table with a mistake gets no warnings" with scenarios {
+  table = wider_table_of("remarks", ["a,0,0,9,0,1,260,1,0,200,root", ",0,9,9,9,1,260,1,0,200,cap"])
+  with_tool(() => {
+    expect run_command("-t 12", input: table) == refusal(2, "line 3: the seam has no name")
+  })
+}
