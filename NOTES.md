@@ -62,6 +62,8 @@
   heat that was already in the plate, and none from later passes.
 - Names that differ only in case or outer spaces are one seam. Columns may come in any order, and
   extra columns and empty rows are ignored. No two columns may have the same name, even extra ones.
+- An ignored column is named as it's headed, less its outer spaces. The warnings come in the header's
+  order, before any refusal of the job.
 - A line break is an LF or a CR. Of several mistakes in a table, the earliest row's is reported. A quote
   that's never closed is reported as that, and not as a line break.
 - Numbers have wide ranges, which an error message gives. A row holds up to 1,000 passes, and there's

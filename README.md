@@ -52,6 +52,9 @@ the same name adds passes to that seam, with their own line, speed, heat input a
 No cell may have a line break, even in the header or an extra column, since two ditto marks (`"`)
 would otherwise join their rows into one. Such a table is refused, with the line where the row begins.
 
+Extra columns are ignored. Once the table has been read, each that has a name gets a line on standard
+error, such as `weldseq: ignoring column "check mm"`. That changes neither the plan nor the exit code.
+
 `--check-every MM` is 0 by default, or from 10 to 10000. An optional column `check_mm` overrides it
 for that row's passes, unless the cell is blank. A pass whose spacing isn't 0 is *checked*: its line
 is cut into the fewest equal parts that are at most 0.001 mm longer than the spacing, and both ends

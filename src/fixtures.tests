@@ -44,7 +44,7 @@ pub fn checked_table_of(rows: [Str]) -> Text { wider_table_of("check_mm", rows) 
 pub fn job_of(rows: [Str]) -> Job {
   Job {
     plate: steel(10.0),
-    seams: seam_table.parse(table_of(rows)),
+    seams: seam_table.parse(table_of(rows)).seams,
     changeover: 20,
     torch_watts: 3000.0,
   }

@@ -106,9 +106,12 @@ fn main() -> u8 {
   }
 
   text = input.utf8() else return complain(:bad_input, "the table isn't UTF-8 text")
-  seams = seam_table.parse(text, options.check_every) catch e { return complain(:bad_input, "{e}") }
+  table = seam_table.parse(text, options.check_every) catch e { return complain(:bad_input, "{e}") }
+  for name in table.ignored_columns {
+    Log.line("weldseq: ignoring column \"{system.unquoted_line(name)}\"")
+  }
 
-  job = options.job(seams)
+  job = options.job(table.seams)
   plan = sequencer.plan(job, options.trials else improver.default_trials(job)) catch unreachable {
     name_stuck_seams(job, unreachable)
     if unreachable.has_untried_orders {

@@ -56,7 +56,7 @@ test "each option reaches the job in the model's units" {
     trials: none,
   }
 
-  job = options.job(seam_table.parse(two_seams))
+  job = options.job(seam_table.parse(two_seams).seams)
   expect job.plate == Plate {
     thickness: 8.0,
     conductivity: 0.05,

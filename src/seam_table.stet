@@ -80,9 +80,21 @@ fn refuse_line_break(edit rows: csv.Reader) {
   }
 }
 
-// Returns the seams in the order in which they're first named. `default_spacing` is for the rows
-// that give no check_mm.
-pub fn parse(text: Str, default_spacing: Spacing = 0.0) -> List<Seam> {
+// The seams are in the order in which they're first named, and the columns as they're headed.
+pub data Table { seams: List<Seam>, ignored_columns: List<Text> }
+
+fn column_key(heading: Str) -> Text { heading.trim().lower_ascii() }
+
+// The headings that have a name, but not one that's read.
+fn unknown_headings(headings: [Text]) -> List<Text> {
+  known = csv.column_names<Row>()
+  headings
+    .filter(heading => not heading.is_blank() and not known.has(column_key(heading)))
+    .map(heading => "{heading.trim()}")
+}
+
+// `default_spacing` is for the rows that give no check_mm.
+pub fn parse(text: Str, default_spacing: Spacing = 0.0) -> Table {
   table = with_empty_rows_blanked(text)
 
   // This sees each row first, since a line break may also be why its cells don't match the header.
@@ -90,7 +102,8 @@ pub fn parse(text: Str, default_spacing: Spacing = 0.0) -> List<Seam> {
   refuse_line_break(edit lookahead)
 
   var reader = csv.named_reader(table, ','), seams = Map<Text, Seam>()
-  reader.rename_columns(name => name.trim().lower_ascii())
+  ignored_columns = unknown_headings(reader.names)
+  reader.rename_columns(column_key)
   loop {
     refuse_line_break(edit lookahead)
     if not reader.next() { break }
@@ -105,5 +118,5 @@ pub fn parse(text: Str, default_spacing: Spacing = 0.0) -> List<Seam> {
   }
 
   if seams.is_empty() { fail TableError.no_seams }
-  seams.values()
+  Table { seams: seams.values(), ignored_columns }
 }

@@ -13,7 +13,7 @@ test "a row becomes passes with a duration and a power" {
     window: Window { min: 100.0, max: 250.0 },
   }
 
-  expect parse(table_of(["web,10,-20,190,220,2,200,1.5,100,250"]))
+  expect parse(table_of(["web,10,-20,190,220,2,200,1.5,100,250"])).seams
     == [Seam { name: "web", passes: [pass, pass] }]
 }
 
@@ -24,7 +24,7 @@ test "rows with one name make one seam, in the order of the rows" {
     ",,,,,,,,,",
     `"","","","","","","","","",""`,
     " web ,100,0,0,0,2,200,1,0,250",
-  ]))
+  ])).seams
   expect seams.map(seam => seam.name) == ["Web", "chord"]
   expect seams[0].passes.map(pass => pass.seconds) == [60.0, 30.0, 30.0]
 }
@@ -32,7 +32,8 @@ test "rows with one name make one seam, in the order of the rows" {
 test "a spreadsheet's export may reorder, capitalize and add columns" {
   exported = "\u{feff}Max_C, min_c,note,seam,x1_mm,y1_mm,x2_mm,y2_mm,passes,speed_mm_min,heat_kJ_mm"
     + "\r\n250,0,root,a,0,0,100,0,1,100,1\r\n"
-  expect parse(exported) == parse(table_of(["a,0,0,100,0,1,100,1,0,250"]))
+  expect parse(exported)
+    == Table { ..parse(table_of(["a,0,0,100,0,1,100,1,0,250"])), ignored_columns: ["note"] }
 }
 
 test "an empty row above the header is ignored" {
@@ -91,8 +92,8 @@ test "check_mm overrides the default spacing, unless it's blank or missing" {
   row = "a,0,0,100,0,1,100,1,0,250"
   (cell, spacing) =
     each(("0", 0.0), ("10", 10.0), (" 12.5 ", 12.5), ("10000", 1e4), ("", 80.0), ("  ", 80.0))
-  expect parse(checked_table_of(["{row},{cell}"]), 80.0)[0].passes[0].spacing == spacing
-  expect parse(table_of([row]), 80.0)[0].passes[0].spacing == 80.0
+  expect parse(checked_table_of(["{row},{cell}"]), 80.0).seams[0].passes[0].spacing == spacing
+  expect parse(table_of([row]), 80.0).seams[0].passes[0].spacing == 80.0
 }
 
 // A quote may open a cell on one line and close it on any later one, in either extra column.
@@ -107,7 +108,7 @@ test "a table is refused or has every row's seam, whatever is in its extra colum
     if stray.has(remark) { is_well_formed = false }
   }
 
-  seams = parse(lines.join("\n")) catch _ {
+  seams = parse(lines.join("\n")).seams catch _ {
     expect not is_well_formed
     return
   }

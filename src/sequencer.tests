@@ -364,7 +364,7 @@ const gusset: Str = embed "../examples/gusset.csv"
 test "the example's plan keeps the rules" {
   job = Job {
     plate: steel(12.0),
-    seams: seam_table.parse(gusset),
+    seams: seam_table.parse(gusset).seams,
     changeover: 20,
     torch_watts: 3000.0,
   }
@@ -373,7 +373,7 @@ test "the example's plan keeps the rules" {
 }
 
 test "the example's plan keeps them at every check point" {
-  seams = seam_table.parse(gusset, 50.0)
+  seams = seam_table.parse(gusset, 50.0).seams
   job = Job { plate: steel(12.0), seams, changeover: 20, torch_watts: 3000.0 }
   expect_rules_hold(job, plan(job, 20).schedule.steps)
 }
@@ -383,7 +383,7 @@ fn start_times(job: Job, trials: Size) -> List<Int> {
 }
 
 test "the unchecked example gets the plan that it did before passes could be checked" {
-  seams = seam_table.parse(gusset)
+  seams = seam_table.parse(gusset).seams
   job = Job { plate: steel(12.0), seams, changeover: 20, torch_watts: 3000.0 }
   expect start_times(job, 2000) == [25, 89, 152, 216, 480, 546, 851, 915, 1055, 1250]
 }
