@@ -895,3 +895,12 @@ test "a table with a mistake gets no warnings" with scenarios {
     expect run_command("-t 12", input: table) == refusal(2, "line 3: the seam has no name")
   })
 }
+
+test "a missing column is reported at the header's line" with scenarios {
+  table = "\n\nseam,x1_mm,y1_mm,x2_mm,y2_mm,passes,speed_mm_min,heat_kj_mm,min_c\n"
+    + "\na,0,0,100,0,1,260,1.6,0\n"
+  with_tool(() => {
+    expect run_command("-t 12", input: table)
+      == refusal(2, "max_c: there's no column with this name, on line 3")
+  })
+}
