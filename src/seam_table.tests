@@ -132,3 +132,16 @@ test "a line break is told before its row's other mistakes, and after an earlier
     == "line 2: the seam has no name"
   expect complaint(dittos[..1]) == "a quote isn't closed, on line 2"
 }
+
+test "a mistake in any cell, even a heading, is reported at that cell's line" {
+  table = table_of(["a,0,0,9,0,1,100,1,0,250", "b,0,9,9,9,1,100,1,0,250"])
+  var rows = table.lines().map(line => line.split(',').map(cell => "{cell}"))
+  (row, column) = (each(0..3), each(0..10))
+  rows[row][column] = if row > 0 and column == 0 { "" } else { each("", "oops") }
+  _ = parse(rows.map(cells => "\n{cells.join(",")}\n").join("")) catch e {
+    expect "{e}".contains("line {2 * row + 2}")
+    return
+  }
+
+  panic("the mistake was accepted")
+}
