@@ -66,6 +66,7 @@
   order, before any refusal of the job.
 - A line break is an LF or a CR. Of several mistakes in a table, the earliest row's is reported. A quote
   that's never closed is reported as that, and not as a line break.
+- A missing column is reported at the header's line. A table with no rows is only told it has no seams.
 - Numbers have wide ranges, which an error message gives. A row holds up to 1,000 passes, and there's
   no limit on rows.
 - The same input always gives the same plan.

@@ -93,6 +93,12 @@ fn unknown_headings(headings: [Text]) -> List<Text> {
     .map(heading => "{heading.trim()}")
 }
 
+fn decode_row(reader: csv.Reader, header_line: Int) -> Row {
+  reader.decode<Row>(csv.RecordOptions { trim_cells: true, allow_missing: ["check_mm"] }) catch e {
+    fail if reader.names.has(e.column) { e } else { csv.RecordError { ..e, line: header_line } }
+  }
+}
+
 // `default_spacing` is for the rows that give no check_mm.
 pub fn parse(text: Str, default_spacing: Spacing = 0.0) -> Table {
   table = with_empty_rows_blanked(text)
@@ -100,6 +106,7 @@ pub fn parse(text: Str, default_spacing: Spacing = 0.0) -> Table {
   // This sees each row first, since a line break may also be why its cells don't match the header.
   var lookahead = csv.reader(table, ',')
   refuse_line_break(edit lookahead)
+  header_line = lookahead.line
 
   var reader = csv.named_reader(table, ','), seams = Map<Text, Seam>()
   ignored_columns = unknown_headings(reader.names)
@@ -108,7 +115,7 @@ pub fn parse(text: Str, default_spacing: Spacing = 0.0) -> Table {
     refuse_line_break(edit lookahead)
     if not reader.next() { break }
     if reader.row.all(cell => cell.is_blank()) { continue }  // Its empty cells are quoted.
-    row = reader.decode<Row>(csv.RecordOptions { trim_cells: true, allow_missing: ["check_mm"] })
+    row = decode_row(reader, header_line)
     key = unicode.name_key(row.seam)
     if key.is_empty() { fail TableError.no_name(reader.line) }
 
