@@ -904,3 +904,31 @@ test "a missing column is reported at the header's line" with scenarios {
       == refusal(2, "max_c: there's no column with this name, on line 3")
   })
 }
+
+test "decimal coordinates don't add a second to an arc" with scenarios {
+  table = table_of([
+    "a,126.1,0,256.1,0,1,260,1.3,0,200",
+    "b,28.3,500,128.3,500,1,300,1.3,0,200",
+    "c,0,1000,130.01,1000,1,260,1.3,0,200",
+  ])
+  plan = """
+    3 passes on a 12 mm plate, in air at 20 °C, with a 3 kW torch
+
+    step  seam  pass  wait  reheat  start  at °C  window °C   arc  t8/5 s  cools in
+       1  a      1/1     -       -   0:00   20.0   0 to 200  0:30    12.6      0:08
+       2  b      1/1     -       -   0:50   20.0   0 to 200  0:20    12.2      0:18
+       3  c      1/1     -       -   1:30   20.0   0 to 200  0:31    12.6      0:07
+
+    Welding      1:21
+    Changeovers  0:40
+    Waiting      0:00
+    Reheating    0:00
+    Total        2:01
+
+    Seam by seam, as listed, the total would be 2:01.
+
+    """
+  with_tool(() => {
+    expect run_command("-t 12", input: table) == CommandResult { stdout: plan }
+  })
+}
