@@ -97,3 +97,35 @@ test "a welder whose torch has notches can set each printed flame, and finds the
   job = Job { ..with_checks(job_of(rows), checks), torch_watts: 20_000.0, flame_step }
   _ = welder.follow_plan(job, plan_text(sequencer.plan(job, 5)))
 }
+
+fn printed_arc(row: Str) -> Text {
+  job = job_of([row])
+  cell(job, sequencer.plan(job, 0).schedule.steps, 0, :arc)
+}
+
+type Micrometres = Int where -900_000_000 <= it <= 900_000_000
+
+test "an arc of whole seconds is printed as that, wherever its seam is" (
+  from: (Micrometres, Micrometres),
+  duration: u8,
+  speed: u8,
+) {
+  (seconds, tenths_per_second) = (1 + Int(duration), 1 + Int(speed))
+  (run, rise) = each((100, 0), (0, -100), (60, 80), (-96, 28))  // Each is a tenth of a millimetre.
+  tenths = seconds * tenths_per_second
+  ends = [from.0, from.1, from.0 + tenths * run, from.1 + tenths * rise]
+  line = ends.map(micrometres => "{F64(micrometres) / 1000.0}").join(",")
+  expect printed_arc("a,{line},1,{6 * tenths_per_second},1,0,200") == clock(seconds)
+}
+
+test "an arc is rounded up, unless it's within a millionth of a whole second from 1 up" {
+  (seconds, printed) = each(
+    ("29.999999", "0:30"),
+    ("30.000001", "0:30"),
+    ("30.000001001", "0:31"),
+    ("30.4", "0:31"),
+    ("1.000001", "0:01"),
+    ("0.0000005", "0:01"),
+  )
+  expect printed_arc("a,0,0,{seconds},0,1,60,1,0,200") == printed
+}
