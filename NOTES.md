@@ -23,9 +23,11 @@
     below 100%, or the full flame.
 12. With no flame step, or one of 0, a job gets the same answer as before flames had notches.
 13. No row of the table is silently left out of the plan, unless it's empty.
+14. Moving a seam never adds a second to an arc that lasts whole seconds.
 
 ## Other rules
-- Passes start on whole seconds, and an arc's time is rounded up to one.
+- Passes start on whole seconds, and an arc's time is rounded up to one. But a time that's within a
+  millionth of a second of a whole second, from 1 up, is that second.
 - Both ends of a window are inside it. No margin is added, so narrow the window to get one.
 - A starting temperature is printed to one decimal, or to more if that would put it outside its window.
 - A window can't be reached if no wait or reheat gets there before the plate has settled. Each stuck

@@ -48,6 +48,17 @@ pub TableError is Shown {
   }
 }
 
+// An arc's time that's this near a whole second is that second, so that rounded coordinates don't
+// add one. The second term covers the floats' own rounding, for a time that's exactly a millionth
+// off.
+const seconds_tolerance = 1e-6 + 1e-10
+
+fn travel_seconds(line: Line, speed: Speed) -> F64 {
+  seconds = 60.0 * line.length() / speed
+  whole = seconds.round()
+  if whole >= 1.0 and (seconds - whole).abs() <= seconds_tolerance { whole } else { seconds }
+}
+
 fn Row.pass(self, line_number: Int, default_spacing: Spacing) -> Pass {
   line = Line { from: Point { x: @x1_mm, y: @y1_mm }, to: Point { x: @x2_mm, y: @y2_mm } }
   if line.length() == 0.0 { fail TableError.no_length(line_number, @seam) }
@@ -55,7 +66,7 @@ fn Row.pass(self, line_number: Int, default_spacing: Spacing) -> Pass {
 
   Pass {
     line,
-    seconds: 60.0 * line.length() / @speed_mm_min,
+    seconds: travel_seconds(line, @speed_mm_min),
     watts: 1000.0 * @heat_kj_mm * @speed_mm_min / 60.0,
     window: Window { min: @min_c, max: @max_c },
     spacing: @check_mm else default_spacing,
