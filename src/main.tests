@@ -588,10 +588,11 @@ test "there's no column for the whole seam if no pass is checked" with scenarios
 }
 
 test "a seam that can't be warmed evenly is reported" with scenarios {
+  option = each("", "--flame-step 10")
   table = table_of(["girder,0,0,1000,0,1,260,1.6,150,175"])
   stuck = `seam "girder", pass 1, can't reach 150 to 175 °C`
   with_tool(() => {
-    expect run_command("--thickness 30 --check-every 100", input: table)
+    expect run_command("--thickness 30 --check-every 100 {option}", input: table)
       == refusal(1, "{stuck}: it can't be warmed evenly enough with a 3 kW torch")
   })
 }
@@ -930,5 +931,15 @@ test "decimal coordinates don't add a second to an arc" with scenarios {
     """
   with_tool(() => {
     expect run_command("-t 12", input: table) == CommandResult { stdout: plan }
+  })
+}
+
+test "a refusal names the notches if they're all that's in the way" with scenarios {
+  option = each("", "--check-every 50")
+  table = table_of(["a,0,0,50,0,1,260,1.5,100,105"])
+  stuck = `seam "a", pass 1, can't reach 100 to 105 °C`
+  with_tool(() => {
+    expect run_command("-t 10 --torch 20 --flame-step 30 {option}", input: table)
+      == refusal(1, "{stuck}: no notch of --flame-step 30 suits it with a 20 kW torch")
   })
 }
