@@ -103,9 +103,20 @@ pub fn Attempt.unfinished(self) -> List<(Size, Size)> {
   left
 }
 
+fn Attempt.ready(self) -> Int {
+  @steps.last().map(last => last.end() + @job.changeover) else 0
+}
+
+// Whether this pass could start when the welder gives up on it, if the torch had no notches.
+pub fn Attempt.lacks_only_a_notch(self, seam: Size, number: Size) -> Bool {
+  (job, pass) = (Job { ..@job, flame_step: 0 }, @job.seams[seam].passes[number])
+  lifts = List.filled_by(@patience + 1, seconds => full_lifts(job, pass, seconds))
+  start_at(job, @steps, pass, @ready() + @patience, lifts) is not none
+}
+
 fn Attempt.next_step(self, seam: Size, number: Size) -> Step? {
   pass = @job.seams[seam].passes[number]
-  ready = @steps.last().map(last => last.end() + @job.changeover) else 0
+  ready = @ready()
   var lifts = List<List<F64>>()
   for delay in 0..=@patience {
     lifts.push(full_lifts(@job, pass, delay))

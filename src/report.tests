@@ -129,3 +129,22 @@ test "an arc is rounded up, unless it's within a millionth of a whole second fro
   )
   expect printed_arc("a,0,0,{seconds},0,1,60,1,0,200") == printed
 }
+
+fn refusal_of(job: Job) -> Text? {
+  _ = sequencer.plan(job, 0) catch unreachable { return stuck_text(job, unreachable.seams[0]) }
+  none
+}
+
+test "a lone pass's refusal blames the notches, or else is the one that it gets without them" {
+  window = each("0,15", "100,100", "100,100.01", "100,105", "1400,1500")
+  var job = job_of(["a,0,0,{each(50, 900)},0,1,260,1.5,{window}"])
+  job.seams[0].passes[0].spacing = each(0.0, 100.0)
+  job.torch_watts = each(3000.0, 20_000.0)
+  flame_step = each(7, 100)
+  refusal = refusal_of(Job { ..job, flame_step }) else return
+  if refusal_of(job) is some(without_notches) {
+    expect refusal == without_notches
+  } else {
+    expect refusal.contains(": no notch of --flame-step {flame_step} suits it with a ")
+  }
+}

@@ -3,6 +3,7 @@ import ./heat { Plate, Source }
 import ./job { Window }
 import ./plain_heat
 import ./plain_planner
+import ./report
 import ./seam_table
 import ./sketches { Cell, Few, NotchedStep, Sketch, Sketches, sketched_job, with_checks }
 
@@ -195,6 +196,11 @@ fn expect_plain_planner_agrees(sketched: Job, torch: Cell) {
   found = plan(job, 0) catch unreachable {
     expect finished.is_empty()
     expect unreachable.seams.map(stuck => (stuck.seam, stuck.number)) == next_ready.unfinished()
+    for stuck in unreachable.seams {
+      expect report.stuck_text(job, stuck).contains("no notch of --flame-step {job.flame_step} ")
+        == next_ready.lacks_only_a_notch(stuck.seam, stuck.number)
+    }
+
     return
   }
 
