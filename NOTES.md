@@ -1,8 +1,7 @@
 # Notes
 
 ## Open questions
-- Should a refusal say when the notches are to blame? The reasons were left as they are, so a checked
-  pass that a finer flame would suit is still told that it "can't be warmed evenly enough".
+None.
 
 ## Rules that must always hold
 1. Every pass is scheduled exactly once.
@@ -46,8 +45,9 @@
   comes. The reheat isn't made longer to suit a lower notch.
 - For a checked pass, that goes for all its check points together, however short the spell. If no
   setting of the shortest full flame fits them all, the welder waits. Longer, gentler ones aren't tried.
-- A stuck checked pass's reason goes by the settled plate: a point that's too hot, or else one that
-  stays too cold, or else that it can't be warmed evenly enough, even if its window has no width.
+- A stuck pass's reason goes by the settled plate. If it could start there with a step of 0, no notch
+  suits it. Otherwise a point is too hot, or else one stays too cold, or else the window is too narrow
+  to hit. For that last, a checked pass can't be warmed evenly enough, even if its window has no width.
 - A spacing of check points is 0, or from 10 to 10,000 mm. A part of the line may be 0.001 mm longer
   than the spacing. A checked pass that's shorter than its spacing is checked at both ends.
 - No pass is put off, or heated more than it needs, to help another reach its window. A job that only

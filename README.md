@@ -109,8 +109,9 @@ Seam by seam, as listed, the total would be 50:35.
 A reheat lasts the fewest seconds that are enough at full flame. If that would overshoot, the least
 flame that reaches `min_c` is rounded up to a notch. If the notch overshoots too, the pass waits until
 earlier heat has spread or faded enough for one to fit. If none ever does, as may happen on a cold
-plate, the window is reported as too narrow to hit, or for a checked pass, as not warmed evenly enough.
-A smaller step or a wider window may then give a plan.
+plate, the pass is stuck. If it could start on the settled plate with a step of 0, the reason is
+`no notch of --flame-step 30 suits it with a 20 kW torch`, with the job's own numbers. A smaller step
+or a wider window may then give a plan.
 
 Only `--thickness` is required. `--help` lists the other options, whose defaults are carbon steel in
 still air at 20 °C, 20 s between passes and a torch that puts in 3 kW. All of `heat_kj_mm` is taken

@@ -810,14 +810,11 @@ test "a flame step of 100 gives the full flame alone" with scenarios {
 test "a window that lies between two notches is reported, and not overshot" with scenarios {
   // Three seconds give 109 °C at 90%, and 99 °C at 80%.
   table = table_of(["lug,0,0,60,0,1,260,1.2,100,105"])
-  (option, reason) = each(
-    ("", "the window is too narrow to hit"),
-    ("--check-every 50", "it can't be warmed evenly enough"),
-  )
+  option = each("", "--check-every 50")
   stuck = `seam "lug", pass 1, can't reach 100 to 105 °C`
   with_tool(() => {
     expect run_command("-t 10 --torch 20 --flame-step 10 {option}", input: table)
-      == refusal(1, "{stuck}: {reason} with a 20 kW torch")
+      == refusal(1, "{stuck}: no notch of --flame-step 10 suits it with a 20 kW torch")
   })
 }
 
@@ -941,5 +938,22 @@ test "a refusal names the notches if they're all that's in the way" with scenari
   with_tool(() => {
     expect run_command("-t 10 --torch 20 --flame-step 30 {option}", input: table)
       == refusal(1, "{stuck}: no notch of --flame-step 30 suits it with a 20 kW torch")
+  })
+}
+
+test "each stuck pass has its own reason, which goes by the settled plate" with scenarios {
+  table = table_of([
+    "a,0,0,50,0,1,260,1.5,0,200",
+    "a,0,900,50,900,1,260,1.5,100,105",
+    "b,0,-900,50,-900,1,260,1.5,100,100",
+  ])
+  with_tool(() => {
+    expect run_command("-t 10 --torch 20 --flame-step 30", input: table) == CommandResult {
+      exit_code: 1,
+      stderr: "weldseq: seam \"a\", pass 2, can't reach 100 to 105 °C: "
+        + "no notch of --flame-step 30 suits it with a 20 kW torch\n"
+        + "weldseq: seam \"b\", pass 1, can't reach 100 to 100 °C: "
+        + "the window is too narrow to hit with a 20 kW torch\n",
+    }
   })
 }

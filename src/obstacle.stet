@@ -4,8 +4,9 @@ import ./job { Job, Pass }
 import ./step { Reading, Reheat, Start, Step, survey }
 
 // A window is too narrow if no setting of the torch's flame puts all the check points inside it:
-// they differ too much, or the smallest change of the flame jumps over it.
-pub type Obstacle = too_hot | too_cold | too_narrow
+// they differ too much, or the smallest change of the flame jumps over it. It's between notches if
+// there's such a setting, but the torch's valve doesn't have it.
+pub type Obstacle = too_hot | too_cold | too_narrow | between_notches
 
 spec fn is_inside(pass: Pass, celsius: F64) -> Bool {
   pass.window.min <= celsius <= pass.window.max
@@ -33,7 +34,8 @@ pub spec fn is_just_enough(job: Job, pass: Pass, unaided: [Reading], seconds: In
 }
 
 // The obstacle is a true reason why the `unaided` points aren't all in the window, even with up to
-// `seconds` of the torch. The window is too narrow only if the shortest full flame misses it.
+// `seconds` of the torch. The window is too narrow, or between notches, only if the shortest full
+// flame misses it.
 pub spec fn is_in_the_way(
   job: Job,
   pass: Pass,
@@ -47,7 +49,7 @@ pub spec fn is_in_the_way(
   not are_inside(pass, unaided) and match obstacle {
     :too_hot => is_hot
     :too_cold => not is_hot and (seconds < 1 or not would_reach(job, pass, unaided, seconds))
-    :too_narrow => not is_hot
+    :too_narrow | :between_notches => not is_hot
       and any shortest in 1..=seconds { misses(job, pass, unaided, shortest) }
   }
 }
@@ -87,6 +89,7 @@ pub spec fn is_unready(job: Job, earlier: [Step], pass: Pass, ready: Int, delay:
   is_blocked(job, earlier, pass, ready, delay, :too_hot)
     or is_blocked(job, earlier, pass, ready, delay, :too_cold)
     or is_blocked(job, earlier, pass, ready, delay, :too_narrow)
+    or is_blocked(job, earlier, pass, ready, delay, :between_notches)
 }
 
 // No time is wasted: the pass starts at once, or it couldn't have started a second sooner.

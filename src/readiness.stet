@@ -134,6 +134,21 @@ fn shortest_reheat(job: Job, pass: Pass, unaided: [Reading], max_seconds: Int) -
   Reheat { seconds, percent: F64(notch_for(least, job.flame_step)) }
 }
 
+fn fits(job: Job, pass: Pass, unaided: [Reading], reheat: Reheat) -> Bool {
+  unaided.all(spot => pass.window.has(celsius_after(job, pass, spot, reheat)))
+}
+
+// Why the torch can't fit these points into the window with so many seconds of flame.
+fn misfit(job: Job, pass: Pass, unaided: [Reading], seconds: Int) -> Obstacle {
+  claim result is :too_narrow | :between_notches
+
+  if job.flame_step == 0 { return :too_narrow }
+
+  (least, most) = flame_limits(job, pass, unaided, seconds)
+  unnotched = Reheat { seconds, percent: flame_setting(least, most) }
+  if fits(job, pass, unaided, unnotched) { :between_notches } else { :too_narrow }
+}
+
 // This start has all the points in the window, by the least reheat, and records the first one's
 // temperature.
 spec fn suits(job: Job, pass: Pass, unaided: [Reading], start: Start) -> Bool {
@@ -170,8 +185,8 @@ fn readiness_from(job: Job, pass: Pass, unaided: [Reading], ready: Int, delay: I
   if unaided.any(spot => spot.celsius > pass.window.max) { return :blocked(:too_hot) }
 
   reheat = shortest_reheat(job, pass, unaided, delay) else return :blocked(:too_cold)
-  if not unaided.all(spot => pass.window.has(celsius_after(job, pass, spot, reheat))) {
-    return :blocked(:too_narrow)
+  if not fits(job, pass, unaided, reheat) {
+    return :blocked(misfit(job, pass, unaided, reheat.seconds))
   }
 
   :ready(Start { time, reheat, celsius: celsius_after(job, pass, unaided[0], reheat) })
@@ -333,8 +348,9 @@ fn probe(job: Job, earlier: [Step], pass: Pass, ready: Int, delay: Int) -> Probe
     }
     // A window with next to no width is only hit by luck, and there may be days' worth of seconds
     // to try. On an untouched plate, they're all alike.
-    :blocked(:too_narrow) if needs_luck(job, pass) or earlier.is_empty() => search.rough_skip(delay)
-    :blocked(:too_narrow) => {
+    :blocked(:too_narrow | :between_notches) if needs_luck(job, pass) or earlier.is_empty() =>
+      search.rough_skip(delay)
+    :blocked(:too_narrow | :between_notches) => {
       var seconds = 0
       if pass.is_checked() {
         seconds = seconds_too_uneven(job, earlier, pass, now, ready, delay)

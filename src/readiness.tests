@@ -342,5 +342,5 @@ test "a window between two notches is given up on in time, even if the plate tak
   slab = Job { ..no_torch, plate, torch_watts: 1e6, flame_step: 50 }
   pass = Pass { ..short_pass(500.0, 30.0, 30.5), spacing: each(0.0, 50.0) }
   expect earliest(Job { ..slab, flame_step: 0 }, earlier, pass, 25, 5) is :ready(_)
-  expect earliest(slab, earlier, pass, 25, slab.longest_delay()) == :blocked(:too_narrow)
+  expect earliest(slab, earlier, pass, 25, slab.longest_delay()) == :blocked(:between_notches)
 }

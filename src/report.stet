@@ -136,6 +136,7 @@ pub fn stuck_text(job: Job, stuck: Stuck) -> Text {
     :too_cold => "it stays too cold with {torch_text(job)}"
     :too_narrow if pass.is_checked() => "it can't be warmed evenly enough with {torch_text(job)}"
     :too_narrow => "the window is too narrow to hit with {torch_text(job)}"
+    :between_notches => "no notch of --flame-step {job.flame_step} suits it with {torch_text(job)}"
   }
 
   "seam \"{seam.name}\", pass {stuck.number + 1}, can't reach {window} °C: {reason}"
