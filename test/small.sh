@@ -1,0 +1,25 @@
+#!/bin/sh
+# Plans small checked jobs whose orders are costly to try, with the built program and a time limit.
+set -eu
+
+header=seam,x1_mm,y1_mm,x2_mm,y2_mm,passes,speed_mm_min,heat_kj_mm,min_c,max_c
+
+# One seam has only one order, so trials cost it nothing.
+printf '%s\n' $header butt,0,0,500,0,36,260,1.6,150,200 > butt.csv
+for trials in '' '--trials 1000000000000'; do
+  timeout 15 "$PROGRAM" butt.csv -t 40 --torch 10 --check-every 50 $trials > plan
+  grep -q '^Total  *6:00:58$' plan
+done
+
+cat > joint.csv <<END
+$header
+chord,-200,0,200,0,3,200,1.0,200,250
+chord,-200,0,200,0,6,260,1.6,200,250
+post,0,30,0,220,9,260,1.6,200,250
+left-brace,-50,40,-180,170,6,260,1.6,200,250
+right-brace,50,40,180,170,6,260,1.6,200,250
+END
+
+# The limit leaves room for a busy machine. slow/minute.sh holds this job to a minute.
+timeout 100 "$PROGRAM" joint.csv -t 30 --check-every 50 > plan
+awk '$1 == "Total" && length($2) == 7 && $2 <= "3:40:53" { is_short = 1 } END { exit !is_short }' plan
