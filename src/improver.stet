@@ -4,6 +4,7 @@
 import random
 import ./job { Job }
 import ./obstacle { Obstacle }
+import ./readiness
 import ./schedule { Schedule, has_finished_before, turns }
 
 spec fn turns_in(order: [Size], seam: Int) -> Int { order.count(each => each == seam) }
@@ -78,6 +79,19 @@ fn with_turn_moved(schedule: Schedule, from: Size, to: Size) -> Schedule? {
   follow(schedule.first_steps(unchanged), rest, schedule.idle_seconds())
 }
 
+// The order of the seams' turns once one is moved.
+fn order_after(schedule: Schedule, from: Size, to: Size) -> List<Size> {
+  var order = schedule.order()
+  seam = order.remove(from)
+  order.insert(to, seam)
+  order
+}
+
+// Whether following an order again is sure to give the same steps.
+fn is_repeatable(job: Job) -> Bool {
+  not job.seams.any(seam => seam.passes.any(pass => readiness.may_need_luck(job, pass)))
+}
+
 // A trial's cost grows with the square of the passes, so this keeps a run to a few seconds.
 pub fn default_trials(job: Job) -> Size {
   passes = max(job.seams.sum(seam => seam.passes.size), 1)
@@ -90,12 +104,16 @@ pub fn improve(take first: Schedule, trials: Size) -> Schedule {
   claim result.completes(old first.job)
   claim result.idle_seconds() <= (old first).idle_seconds()
 
+  skips_repeats = is_repeatable(first.job)
+  if skips_repeats and first.job.seams.size == 1 { return first }
+
   // Ties are followed, since they may lead to a gain, but they don't reshuffle the answer.
   var best = first, current = best
   var rng = random.new(1)  // The seed is fixed, so that a job always gets the same plan.
 
   // A small job has far fewer moves than trials, and each is costly if it has many check points.
-  var tried = Set<(Int, Int)>()
+  // Many moves lead to the same order, too, and one that has lost can't win later.
+  var tried = Set<(Int, Int)>(), lost = Set<List<Size>>()
   for _ in 0..trials {
     if best.idle_seconds() == 0 { break }
 
@@ -103,7 +121,14 @@ pub fn improve(take first: Schedule, trials: Size) -> Schedule {
     if tried.has((from, to)) { continue }
 
     tried.add((from, to))
-    moved = with_turn_moved(current, from, to) else continue
+    order = order_after(current, from, to)
+    if skips_repeats and (order == current.order() or lost.has(order)) { continue }
+
+    moved = with_turn_moved(current, from, to) else {
+      lost.add(order)
+      continue
+    }
+
     if moved.steps != current.steps { tried.clear() }
     current = moved
     if current.idle_seconds() < best.idle_seconds() { best = current }

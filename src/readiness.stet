@@ -330,6 +330,14 @@ fn needs_luck(job: Job, pass: Pass) -> Bool {
   pass.window.min == pass.window.max or (not pass.is_checked() and job.flame_step == 0)
 }
 
+// Whether the finest setting of the flame may jump over this pass's window. If so, the start that's
+// found depends on how far ahead the search looks. If not, it's always the first there is.
+pub fn may_need_luck(job: Job, pass: Pass) -> Bool {
+  shortfall = pass.window.min - job.plate.ambient
+  most_lift = shortfall + Reheat { seconds: 1 }.lift(job, pass, pass.line.from)
+  needs_luck(job, pass) and shortfall > 0.0 and pass.window.max - pass.window.min <= most_lift / 1e5
+}
+
 // A neighbour's heat can take a seam in and out of its window within seconds, so this skips only
 // the time in which it's sure to stay too hot, too cold, too uneven or between two notches.
 fn probe(job: Job, earlier: [Step], pass: Pass, ready: Int, delay: Int) -> Probe {

@@ -76,6 +76,9 @@ pub fn Schedule.passes_left(self, seam: Size) -> Int {
   @job.seams[seam].passes.size - @welded[seam]
 }
 
+// The seam of each step.
+pub fn Schedule.order(self) -> List<Size> { @steps.map(step => step.seam) }
+
 // When the welder is ready for another pass.
 pub fn Schedule.ready(self) -> Int {
   if @steps.last() is some(last) { last.end() + @job.changeover } else { 0 }

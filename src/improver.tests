@@ -1,0 +1,35 @@
+import ./fixtures { job_of, steel }
+import ./sequencer
+import ./sketches { Cell, Few, Sketches, sketched_job, with_checks }
+
+// Follows every move that's drawn, even one that changes nothing or has lost before.
+fn plainly_improved(first: Schedule, trials: Size) -> Schedule {
+  var best = first, current = first, rng = random.new(1)
+  for _ in 0..trials {
+    if best.idle_seconds() == 0 { break }
+
+    (from, to) = (rng.below(current.steps.size), rng.below(current.steps.size))
+    current = with_turn_moved(current, from, to) else continue
+    if current.idle_seconds() < best.idle_seconds() { best = current }
+  }
+
+  best
+}
+
+test "skipping the orders that were followed before changes no plan" (
+  sketches: Sketches,
+  thickness: Few,
+  changeover: Cell,
+  checks: [Cell; 3],
+) {
+  job = with_checks(sketched_job(sketches.first_items(3), thickness, changeover), checks)
+  first = sequencer.plan(job, 0).schedule
+  expect sequencer.plan(job, 60).schedule.steps == plainly_improved(first, 60).steps
+}
+
+test "an order is still followed again if that may hit a window by luck" {
+  rows = ["b,72,-26,133,44,1,260,0.3,150,150.0001", "b,39,28,208,23,2,600,1.6,100,100.00002"]
+  job = Job { ..job_of(rows), plate: steel(8.0), changeover: 0, torch_watts: 20_000.0 }
+  expect sequencer.plan(job, 0).schedule.steps[2].start.time == 613
+  expect sequencer.plan(job, 2000).schedule.steps[2].start.time == 606
+}
