@@ -18,10 +18,26 @@ fn is_enough(job: Job, pass: Pass, spot: Reading, seconds: Int) -> Bool {
     or Reheat { seconds }.lift(job, pass, spot.point) >= pass.window.min - spot.celsius
 }
 
-fn is_enough_for_all(job: Job, pass: Pass, unaided: [Reading], seconds: Int) -> Bool {
-  claim result == would_reach(job, pass, unaided, seconds)
+// The fewest seconds of full flame that lift this point to the window, if `short` are too few.
+fn seconds_to_lift(job: Job, pass: Pass, spot: Reading, short: Int, max_seconds: Int) -> Int? {
+  claim if result is some(seconds) {
+    short < seconds <= max_seconds
+      and (seconds - 1 == short or not is_enough(job, pass, spot, seconds - 1))
+  }
 
-  unaided.all(spot => is_enough(job, pass, spot, seconds))
+  claim if result is none {
+    max_seconds <= short or not is_enough(job, pass, spot, max_seconds)
+  }
+
+  if max_seconds <= short or not is_enough(job, pass, spot, max_seconds) { return none }
+
+  var too_few = short, enough = max_seconds
+  while enough - too_few > 1 {
+    middle = too_few + (enough - too_few) / 2
+    if is_enough(job, pass, spot, middle) { enough = middle } else { too_few = middle }
+  }
+
+  enough
 }
 
 // The fewest seconds of full flame that lift all these points to the window.
@@ -34,15 +50,15 @@ fn flame_seconds(job: Job, pass: Pass, unaided: [Reading], max_seconds: Int) -> 
     max_seconds < 1 or not would_reach(job, pass, unaided, max_seconds)
   }
 
-  if max_seconds < 1 or not is_enough_for_all(job, pass, unaided, max_seconds) { return none }
+  // The coldest point usually takes longest, and then the others need only one look each.
+  var seconds = 0, cold = unaided.find_min_by(spot => spot.celsius) else panic("a pass has a point")
+  loop {
+    invariant seconds == 0
+      or (0 < seconds <= max_seconds and not is_enough(job, pass, unaided[cold], seconds))
 
-  var too_few = 0, enough = max_seconds
-  while enough - too_few > 1 {
-    middle = too_few + (enough - too_few) / 2
-    if is_enough_for_all(job, pass, unaided, middle) { enough = middle } else { too_few = middle }
+    seconds = try seconds_to_lift(job, pass, unaided[cold], seconds, max_seconds)
+    cold = unaided.find_where(spot => not is_enough(job, pass, spot, seconds)) else return seconds
   }
-
-  enough
 }
 
 // Rounds the percentage `least` up, with as few decimals as keep it within `most`, and at most
@@ -106,7 +122,11 @@ fn reheated(job: Job, pass: Pass, unaided: [Reading], reheat: Reheat) -> List<Re
 
 // These readings, in the order of the temperatures that the reheat would bring them to.
 fn coldest_first(job: Job, pass: Pass, unaided: [Reading], reheat: Reheat) -> List<Reading> {
-  unaided.sorted_by(spot => celsius_after(job, pass, spot, reheat))
+  // A sort works out its key at every comparison, and a lift is costly.
+  unaided
+    .map(spot => (celsius_after(job, pass, spot, reheat), spot))
+    .sorted_by(((celsius, _)) => celsius)
+    .map(((_, spot)) => spot)
 }
 
 // Returns the shortest reheat that lifts all these points to the bottom of the window. The flame is
