@@ -17,12 +17,16 @@ None.
 9. No checked pass starts while any of its check points is outside its window, counting all earlier
    heat and its own reheat as printed.
 10. A job with no checked pass and no flame step gets the same answer, to the byte, as before passes
-    could be checked.
+    could be checked, except as rule 15 allows.
 11. With a flame step above 0, every flame in the plan is on a notch: a multiple of the step that's
     below 100%, or the full flame.
-12. With no flame step, or one of 0, a job gets the same answer as before flames had notches.
+12. With no flame step, or one of 0, a job gets the same answer as before flames had notches,
+    except as rule 15 allows.
 13. No row of the table is silently left out of the plan, unless it's empty.
 14. Moving a seam never adds a second to an arc that lasts whole seconds.
+15. Older answers give way to these rules, and to no others: a line break in a cell is refused, ignored
+    columns are named, a missing column is reported at the header, an arc within a millionth of a whole
+    second is that second, a refusal may blame the notches, and a slow checked job tries fewer orders.
 
 ## Other rules
 - Passes start on whole seconds, and an arc's time is rounded up to one. But a time that's within a
@@ -54,6 +58,11 @@ None.
   works that way is refused.
 - A ready seam may be passed over if that means less waiting in all. `--trials 0` turns that search
   off, and gives the better of the next-ready order and the listed one.
+- Without `--trials`, a job with a checked pass begins no more orders once those that it has tried have
+  used up a fixed amount of work. Getting past a dead end and cutting the waits share that amount. The
+  next-ready order and the listed one don't count, and are always finished. `--trials` lifts the limit.
+- A job with one seam tries no other order. The exception is a window that's only hit by luck, where
+  following the same order again may find an earlier start.
 - A warmed plate never quite returns to the air's temperature, so it can't reach a `max_c` equal to it.
 - A reheat is heating with the torch, including the preheat before a seam's first pass. The heat that
   passes put into each other is in every temperature, but has no column.

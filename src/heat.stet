@@ -25,7 +25,8 @@ pub data Source { tool: Tool, line: Line, start: F64, duration: F64, watts: F64 
 
 // How much a source has raised a temperature, and a rate in K/s that limits its cooling:
 // any number of seconds later, it has lost no more than that many times `fastest_fall`.
-pub data Effect { rise: F64, fastest_fall: F64 }
+// `slices` is how many slices of time were added up, which is what it cost to work out.
+pub data Effect { rise: F64, fastest_fall: F64, slices: Int }
 
 // Heat is left out once distance and cooling have thinned it by e to this power, which is 10^13.
 const negligible_decay = 30.0
@@ -120,7 +121,7 @@ pub fn Plate.rise(self, source: Source, point: Point, time: F64) -> F64 {
 
 pub fn Plate.effect(self, source: Source, point: Point, time: F64) -> Effect {
   elapsed = time - source.start
-  if elapsed <= 0.0 { return Effect { rise: 0.0, fastest_fall: 0.0 } }
+  if elapsed <= 0.0 { return Effect { rise: 0.0, fastest_fall: 0.0, slices: 0 } }
 
   length = source.line.length()
   offset = source.line.offset_of(point)
@@ -130,7 +131,7 @@ pub fn Plate.effect(self, source: Source, point: Point, time: F64) -> Effect {
 
   // Older heat is smoother, so the slices of time grow with age. In each, the heat's variance grows
   // by at most half, the air takes only part of it, and an arc moves by one standard deviation.
-  var total = 0.0, fall = 0.0, age = max(elapsed - source.duration, 0.0)
+  var total = 0.0, fall = 0.0, slices = 0, age = max(elapsed - source.duration, 0.0)
   while age < elapsed and distance_decay + @loss_rate() * age < negligible_decay {
     variance = @variance(source.tool, age)
     var slice = min(variance / (4.0 * @diffusivity()), 1.0 / @loss_rate())
@@ -149,7 +150,8 @@ pub fn Plate.effect(self, source: Source, point: Point, time: F64) -> Effect {
     }
 
     age = end
+    slices += 1
   }
 
-  Effect { rise: source.watts * total, fastest_fall: source.watts * fall }
+  Effect { rise: source.watts * total, fastest_fall: source.watts * fall, slices }
 }

@@ -2,6 +2,7 @@
 // ready soonest can leave all the work in one hot corner for the end, and this often halves the
 // cost.
 import random
+import ./budget { Budget }
 import ./job { Job }
 import ./obstacle { Obstacle }
 import ./readiness
@@ -11,7 +12,7 @@ spec fn turns_in(order: [Size], seam: Int) -> Int { order.count(each => each == 
 
 // Gives the seams their turns in this order, each as early as it can be. Returns none if a window
 // can't be reached, or as soon as the welder has been idle for more than `max_idle` seconds.
-fn follow(take schedule: Schedule, order: [Size], max_idle: Int) -> Schedule? {
+fn follow(take schedule: Schedule, order: [Size], max_idle: Int, edit budget: Budget) -> Schedule? {
   claim if result is some(longer) {
     identical(longer.job, old schedule.job) and every seam: Int {
       turns(longer.steps, seam) == turns(old schedule.steps, seam) + turns_in(order, seam)
@@ -20,7 +21,8 @@ fn follow(take schedule: Schedule, order: [Size], max_idle: Int) -> Schedule? {
 
   var spare = max_idle - schedule.idle_seconds()
   for seam in order {
-    :step(step) = schedule.offer(seam, min(spare, schedule.job.longest_delay())) else return none
+    :step(step) =
+      schedule.offer(seam, min(spare, schedule.job.longest_delay()), edit budget) else return none
     spare -= step.delay()
     schedule.add(step)
   }
@@ -47,13 +49,13 @@ pub fn as_listed(job: Job) -> Schedule? {
   claim if result is some(listed) { listed.completes(job) and listed.is_as_listed() }
   claim if result is none { listed_order_gets_stuck(job) }
 
-  var schedule = Schedule.new(job)
+  var schedule = Schedule.new(job), budget = Budget.unlimited()
   for seam in 0..job.seams.size {
     while schedule.passes_left(seam) > 0 {
       invariant identical(schedule.job, job) and schedule.is_as_listed()
       invariant has_finished_before(job, schedule.steps, seam)
 
-      match schedule.offer(seam, job.longest_delay()) {
+      match schedule.offer(seam, job.longest_delay(), edit budget) {
         :step(step) => schedule.add(step)
         :blocked(obstacle) => {
           prove is_stuck_as_listed(job, schedule, seam, obstacle)
@@ -67,7 +69,7 @@ pub fn as_listed(job: Job) -> Schedule? {
 }
 
 // Moves one turn to another place in the order, unless that adds idle time.
-fn with_turn_moved(schedule: Schedule, from: Size, to: Size) -> Schedule? {
+fn with_turn_moved(schedule: Schedule, from: Size, to: Size, edit budget: Budget) -> Schedule? {
   claim if schedule.completes(schedule.job) and result is some(moved) {
     moved.completes(schedule.job)
   }
@@ -76,7 +78,7 @@ fn with_turn_moved(schedule: Schedule, from: Size, to: Size) -> Schedule? {
   var rest = schedule.steps[unchanged..].map(step => step.seam)
   seam = rest.remove(from - unchanged)
   rest.insert(to - unchanged, seam)
-  follow(schedule.first_steps(unchanged), rest, schedule.idle_seconds())
+  follow(schedule.first_steps(unchanged), rest, schedule.idle_seconds(), edit budget)
 }
 
 // The order of the seams' turns once one is moved.
@@ -92,13 +94,20 @@ fn is_repeatable(job: Job) -> Bool {
   not job.seams.any(seam => seam.passes.any(pass => readiness.may_need_luck(job, pass)))
 }
 
-// A trial's cost grows with the square of the passes, so this keeps a run to a few seconds.
+// A trial's cost grows with the square of the passes, so this keeps an unchecked job to seconds.
 pub fn default_trials(job: Job) -> Size {
   passes = max(job.seams.sum(seam => seam.passes.size), 1)
   min(2000, 2_000_000 / passes / passes)
 }
 
-pub fn improve(take first: Schedule, trials: Size) -> Schedule {
+// A checked job's trials may cost a hundred times those of another job of its size, so their work
+// is limited too. This much takes up to about half a minute.
+pub fn default_slices(job: Job) -> Int? {
+  is_checked = job.seams.any(seam => seam.passes.any(pass => pass.is_checked()))
+  if is_checked { 200_000_000 } else { none }
+}
+
+pub fn improve(take first: Schedule, trials: Size, edit budget: Budget) -> Schedule {
   proved require first.completes(first.job)
 
   claim result.completes(old first.job)
@@ -115,7 +124,7 @@ pub fn improve(take first: Schedule, trials: Size) -> Schedule {
   // Many moves lead to the same order, too, and one that has lost can't win later.
   var tried = Set<(Int, Int)>(), lost = Set<List<Size>>()
   for _ in 0..trials {
-    if best.idle_seconds() == 0 { break }
+    if best.idle_seconds() == 0 or budget.is_spent() { break }
 
     (from, to) = (rng.below(current.steps.size), rng.below(current.steps.size))
     if tried.has((from, to)) { continue }
@@ -124,7 +133,7 @@ pub fn improve(take first: Schedule, trials: Size) -> Schedule {
     order = order_after(current, from, to)
     if skips_repeats and (order == current.order() or lost.has(order)) { continue }
 
-    moved = with_turn_moved(current, from, to) else {
+    moved = with_turn_moved(current, from, to, edit budget) else {
       lost.add(order)
       continue
     }

@@ -4,12 +4,12 @@ import ./sketches { Cell, Few, Sketches, sketched_job, with_checks }
 
 // Follows every move that's drawn, even one that changes nothing or has lost before.
 fn plainly_improved(first: Schedule, trials: Size) -> Schedule {
-  var best = first, current = first, rng = random.new(1)
+  var best = first, current = first, rng = random.new(1), budget = Budget.unlimited()
   for _ in 0..trials {
     if best.idle_seconds() == 0 { break }
 
     (from, to) = (rng.below(current.steps.size), rng.below(current.steps.size))
-    current = with_turn_moved(current, from, to) else continue
+    current = with_turn_moved(current, from, to, edit budget) else continue
     if current.idle_seconds() < best.idle_seconds() { best = current }
   }
 
@@ -32,4 +32,27 @@ test "an order is still followed again if that may hit a window by luck" {
   job = Job { ..job_of(rows), plate: steel(8.0), changeover: 0, torch_watts: 20_000.0 }
   expect sequencer.plan(job, 0).schedule.steps[2].start.time == 613
   expect sequencer.plan(job, 2000).schedule.steps[2].start.time == 606
+}
+
+const crowded_joint = [
+  "chord,-200,0,200,0,2,260,1.6,75,200",
+  "post,0,30,0,220,2,260,1.6,75,200",
+  "left,-50,40,-180,170,2,260,1.6,75,200",
+  "right,50,40,180,170,1,260,1.6,75,200",
+]
+
+test "a budget stops the same search sooner, and changes nothing if it's enough" {
+  job = job_of(crowded_joint)
+  by_trials = List.filled_by(101, trials => sequencer.plan(job, trials).schedule.steps)
+  by_budget = [0, 50_000, 50_000_000].map(slices => sequencer.plan(job, 100, slices).schedule.steps)
+  expect by_budget[0] == by_trials[0] and by_budget[2] == by_trials[100]
+  expect by_trials.has(by_budget[1])
+  expect by_budget[1] != by_budget[0] and by_budget[1] != by_budget[2]
+}
+
+test "only a job with a checked pass has a budget by default" {
+  var job = job_of(crowded_joint)
+  expect default_slices(job) is none
+  job.seams[2].passes[1].spacing = 500.0
+  expect default_slices(job) is not none
 }

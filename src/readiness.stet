@@ -1,10 +1,11 @@
 // Finds the earliest second at which a pass can start inside its window, with a reheat if need be.
+import ./budget { Budget }
 import ./job { FlameStep, Job, Pass }
 import ./obstacle {
   Obstacle, are_inside, has_least_reheat, is_blocked, is_in_the_way, is_just_enough, is_prompt,
   is_unready, misses, would_reach,
 }
-import ./search { Probe }
+import ./search { Look, Probe }
 import ./step {
   Reading, Reheat, Start, Step, has_settable_flame, is_after, is_in_window, is_settable, reading,
   survey, temperature, temperature_ceiling,
@@ -212,7 +213,23 @@ fn readiness_from(job: Job, pass: Pass, unaided: [Reading], ready: Int, delay: I
   :ready(Start { time, reheat, celsius: celsius_after(job, pass, unaided[0], reheat) })
 }
 
-fn readiness_at(job: Job, earlier: [Step], pass: Pass, ready: Int, delay: Int) -> Readiness {
+// What it costs to take these readings and find how long their obstacle lasts. The torch's lifts
+// and the ceilings aren't counted one by one, and the factors for them are fitted to timings.
+fn look_cost(now: [Reading], readiness: Readiness) -> Int {
+  readings = now.sum(spot => spot.slices)
+  if readiness is :ready(Start { reheat: none, .. }) | :blocked(:too_hot) { return readings }
+
+  readings + 40 * (now.size + 2) + 8 * now[0].slices
+}
+
+fn readiness_at(
+  job: Job,
+  earlier: [Step],
+  pass: Pass,
+  ready: Int,
+  delay: Int,
+  edit budget: Budget,
+) -> Readiness {
   require delay >= 0
 
   claim if result is :ready(start) {
@@ -225,7 +242,10 @@ fn readiness_at(job: Job, earlier: [Step], pass: Pass, ready: Int, delay: Int) -
 
   claim if result is :blocked(obstacle) { is_blocked(job, earlier, pass, ready, delay, obstacle) }
 
-  readiness_from(job, pass, survey(job, earlier, pass, F64(ready + delay)), ready, delay)
+  now = survey(job, earlier, pass, F64(ready + delay))
+  readiness = readiness_from(job, pass, now, ready, delay)
+  budget.spend(look_cost(now, readiness))
+  readiness
 }
 
 // For how many more seconds a point that's too cold after `delay` is sure to stay so, even with the
@@ -360,13 +380,14 @@ pub fn may_need_luck(job: Job, pass: Pass) -> Bool {
 
 // A neighbour's heat can take a seam in and out of its window within seconds, so this skips only
 // the time in which it's sure to stay too hot, too cold, too uneven or between two notches.
-fn probe(job: Job, earlier: [Step], pass: Pass, ready: Int, delay: Int) -> Probe {
+fn probe(job: Job, earlier: [Step], pass: Pass, ready: Int, delay: Int) -> Look {
   require delay >= 0
 
-  claim if result is :skip(_) { is_unready(job, earlier, pass, ready, delay) }
+  claim if result.probe is :skip(_) { is_unready(job, earlier, pass, ready, delay) }
 
   now = survey(job, earlier, pass, F64(ready + delay))
-  match readiness_from(job, pass, now, ready, delay) {
+  readiness = readiness_from(job, pass, now, ready, delay)
+  answer: Probe = match readiness {
     :ready(_) => :found
     :blocked(:too_hot) =>
       search.longest_skip(now.map(spot => spot.ticks_above(pass.window.max, ticks_per_second: 1)))
@@ -391,11 +412,20 @@ fn probe(job: Job, earlier: [Step], pass: Pass, ready: Int, delay: Int) -> Probe
       :skip(1 + seconds)
     }
   }
+
+  Look { probe: answer, slices: look_cost(now, readiness) }
 }
 
 // Looks for a start from `ready` to `max_delay` seconds after it. If there's none, returns what
 // still stands in the way at the end. The earlier steps must have ended by `ready`.
-pub fn earliest(job: Job, earlier: [Step], pass: Pass, ready: Int, max_delay: Int) -> Readiness {
+pub fn earliest(
+  job: Job,
+  earlier: [Step],
+  pass: Pass,
+  ready: Int,
+  max_delay: Int,
+  edit budget: Budget,
+) -> Readiness {
   require max_delay >= 0
 
   claim if result is :ready(start) {
@@ -410,33 +440,47 @@ pub fn earliest(job: Job, earlier: [Step], pass: Pass, ready: Int, max_delay: In
       and is_unready(job, earlier, pass, ready, 0)
   }
 
-  at_once = readiness_at(job, earlier, pass, ready, 0)
+  at_once = readiness_at(job, earlier, pass, ready, 0, edit budget)
   if at_once is :ready(_) or max_delay == 0 { return at_once }
 
-  delay = search.first_found(1, max_delay, tried => probe(job, earlier, pass, ready, tried))
-    else return readiness_at(job, earlier, pass, ready, max_delay)
+  delay = search.first_seen(
+    1,
+    max_delay,
+    edit budget,
+    tried => probe(job, earlier, pass, ready, tried),
+  ) else return readiness_at(job, earlier, pass, ready, max_delay, edit budget)
 
-  :ready(start) = readiness_at(job, earlier, pass, ready, delay) else panic("the probe found it")
+  :ready(start) =
+    readiness_at(job, earlier, pass, ready, delay, edit budget) else panic("the probe found it")
   :ready(start)
 }
 
 // Most of the passes in a race need the torch, and their starting point alone shows that.
-fn quick_probe(job: Job, earlier: [Step], pass: Pass, ready: Int, delay: Int) -> Probe {
+fn quick_probe(job: Job, earlier: [Step], pass: Pass, ready: Int, delay: Int) -> Look {
   start = reading(job, earlier, pass.line.from, F64(ready + delay))
   if is_enough(job, pass, start, delay) { return probe(job, earlier, pass, ready, delay) }
 
-  :skip(1 + seconds_too_cold(job, earlier, pass, start, ready, delay))
+  Look {
+    probe: :skip(1 + seconds_too_cold(job, earlier, pass, start, ready, delay)),
+    slices: look_cost([start], :blocked(:too_cold)),
+  }
 }
 
 // Returns the position of the pass that can start soonest, or in a tie the first, and its delay.
 // This always looks at the pass that's been ruled out for the least time, so it follows none past
 // the winner's start.
-pub fn race(job: Job, earlier: [Step], passes: [Pass], ready: Int) -> (Size, Int)? {
+pub fn race(
+  job: Job,
+  earlier: [Step],
+  passes: [Pass],
+  ready: Int,
+  edit budget: Budget,
+) -> (Size, Int)? {
   longest = job.longest_delay()
   var delays = List.filled(passes.size, 0)
   while delays.find_min_by(delay => delay) is some(at) and delays[at] <= longest {
-    :skip(seconds) =
-      quick_probe(job, earlier, passes[at], ready, delays[at]) else return (at, delays[at])
+    look = quick_probe(job, earlier, passes[at], ready, delays[at])
+    :skip(seconds) = look.paid_from(edit budget) else return (at, delays[at])
     delays[at] += min(seconds, longest + 1)
   }
 

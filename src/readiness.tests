@@ -20,13 +20,18 @@ const earlier = [
   },
 ]
 
+fn first_start(job: Job, steps: [Step], pass: Pass, ready: Int, max_delay: Int) -> Readiness {
+  var budget = Budget.unlimited()
+  earliest(job, steps, pass, ready, max_delay, edit budget)
+}
+
 fn after_one_pass(pass: Pass, max_delay: Int = 50_000) -> Readiness {
-  earliest(no_torch, earlier, pass, 25, max_delay)
+  first_start(no_torch, earlier, pass, 25, max_delay)
 }
 
 test "a cold plate is ready at once, even at either end of the window" {
   pass = each(short_pass(0.0, 20.0, 100.0), short_pass(0.0, 0.0, 20.0))
-  expect earliest(no_torch, [], pass, 0, 0)
+  expect first_start(no_torch, [], pass, 0, 0)
     == :ready(Start { time: 0, reheat: none, celsius: 20.0 })
 }
 
@@ -53,7 +58,7 @@ test "what stands in the way is told" {
 
 test "a cold seam gets the shortest reheat that's enough, with no wait" {
   pass = short_pass(0.0, 100.0, 250.0)
-  :ready(start) = earliest(with_torch, [], pass, 60, 50_000) else panic("the torch is enough")
+  :ready(start) = first_start(with_torch, [], pass, 60, 50_000) else panic("the torch is enough")
   seconds = start.time - 60
   expect start.reheat == Reheat { seconds }
   expect 100.0 <= start.celsius < 105.0
@@ -62,21 +67,21 @@ test "a cold seam gets the shortest reheat that's enough, with no wait" {
 
 test "a seam that only has to cool isn't reheated" {
   pass = short_pass(0.0, 80.0, 100.0)
-  expect earliest(with_torch, earlier, pass, 25, 50_000) == after_one_pass(pass)
+  expect first_start(with_torch, earlier, pass, 25, 50_000) == after_one_pass(pass)
 }
 
 test "the flame is turned down if one second of it would jump over the window" {
   // A second of full flame gives 3000 / (0.0045 × 250 × 63) = 42 K, and 5 K are needed.
   thin = Job { ..with_torch, plate: steel(1.0) }
-  expect earliest(thin, [], short_pass(0.0, 25.0, 30.0), 0, 5000)
+  expect first_start(thin, [], short_pass(0.0, 25.0, 30.0), 0, 5000)
       is :ready(Start { time: 1, reheat, .. })
     and reheat == Reheat { seconds: 1, percent: 12.0 }
-  expect earliest(thin, [], short_pass(0.0, 25.0, 25.0), 0, 5000) == :blocked(:too_narrow)
+  expect first_start(thin, [], short_pass(0.0, 25.0, 25.0), 0, 5000) == :blocked(:too_narrow)
 }
 
 test "a torch can't heat past the point where the plate loses as much as it gains" {
   weak = Job { ..with_torch, torch_watts: 100.0 }
-  expect earliest(weak, [], short_pass(0.0, 100.0, 250.0), 0, 50_000) == :blocked(:too_cold)
+  expect first_start(weak, [], short_pass(0.0, 100.0, 250.0), 0, 50_000) == :blocked(:too_cold)
 }
 
 type Hundredths = Int where 2 <= it <= 500
@@ -94,8 +99,8 @@ test "a window that the torch can reach is met as soon as if it had no top" (
   }
 
   min = 21.0 + F64(rise)
-  :ready(open) = earliest(job, [], short_pass(0.0, min, 1e6), 0, 5000) else panic("it's enough")
-  found = earliest(job, [], short_pass(0.0, min, min + F64(width) / 100.0), 0, 5000)
+  :ready(open) = first_start(job, [], short_pass(0.0, min, 1e6), 0, 5000) else panic("it's enough")
+  found = first_start(job, [], short_pass(0.0, min, min + F64(width) / 100.0), 0, 5000)
   expect found is :ready(start) and start.time == open.time
 }
 
@@ -147,7 +152,7 @@ test "no wait or reheat is longer than needed, even if the window is only grazed
       Window { min: edge - 20.0, max: edge + 1e-6 },
       Window { min: edge - 1e-6, max: edge + 20.0 },
     ] {
-      found = match earliest(job, welded.steps, Pass { ..pass, window }, ready, horizon) {
+      found = match first_start(job, welded.steps, Pass { ..pass, window }, ready, horizon) {
         :ready(start) => some((start.time - ready, start.reheat?.seconds else 0))
         :blocked(_) => none
       }
@@ -169,15 +174,15 @@ test "a point that's too hot is told before one that's too cold, wherever it is 
 test "a seam is stuck if the torch overheats its middle before its ends are warm" {
   thick = Job { ..with_torch, plate: steel(30.0) }
   ends_only = Pass { ..short_pass(0.0, 150.0, 175.0), line: level_line(0.0, 1000.0), spacing: 1e3 }
-  expect earliest(thick, [], ends_only, 0, 50_000) is :ready(_)
-  expect earliest(thick, [], Pass { ..ends_only, spacing: 500.0 }, 0, 50_000)
+  expect first_start(thick, [], ends_only, 0, 50_000) is :ready(_)
+  expect first_start(thick, [], Pass { ..ends_only, spacing: 500.0 }, 0, 50_000)
     == :blocked(:too_narrow)
 }
 
 test "an uneven seam is given up on in time, even if the plate takes years to settle" {
   slab = Job { ..with_torch, plate: Plate { ..steel(1000.0), surface_loss: 1e-6 } }
   pass = Pass { ..short_pass(0.0, 30.0, 30.1), line: level_line(0.0, 1000.0), spacing: 500.0 }
-  expect earliest(slab, earlier, pass, 25, slab.longest_delay()) == :blocked(:too_narrow)
+  expect first_start(slab, earlier, pass, 25, slab.longest_delay()) == :blocked(:too_narrow)
 }
 
 // The search skips an uneven seam's seconds on the strength of this.
@@ -240,7 +245,7 @@ fn Crossing.expect_first_second(self, spacing: Spacing, flame_step: FlameStep, c
       Window { min: bottom, max: top + 1e-7 },
       Window { min: bottom, max: top - 1e-7 },
     ] {
-      found = match earliest(job, welded.steps, Pass { ..pass, window }, ready, horizon) {
+      found = match first_start(job, welded.steps, Pass { ..pass, window }, ready, horizon) {
         :ready(start) => some((start.time - ready, start.reheat else Reheat { seconds: 0 }))
         :blocked(_) => none
       }
@@ -300,7 +305,7 @@ fn expect_safe_skips(job: Job, pass: Pass) {
   var next_start = Int.max_value()
   for delay in reverse 0..horizon + 1 {
     unaided = points.map(point => temperature(job, earlier, point, F64(25 + delay)))
-    found = quick_probe(job, earlier, pass, 25, delay)
+    found = quick_probe(job, earlier, pass, 25, delay).probe
     if plain_planner.reheat_for(unaided, lifts[..delay + 1], pass.window, job.flame_step) is none {
       expect found is :skip(seconds) and seconds <= next_start - delay
     } else {
@@ -341,6 +346,6 @@ test "a window between two notches is given up on in time, even if the plate tak
   plate = Plate { ..steel(1000.0), surface_loss: 1e-6 }
   slab = Job { ..no_torch, plate, torch_watts: 1e6, flame_step: 50 }
   pass = Pass { ..short_pass(500.0, 30.0, 30.5), spacing: each(0.0, 50.0) }
-  expect earliest(Job { ..slab, flame_step: 0 }, earlier, pass, 25, 5) is :ready(_)
-  expect earliest(slab, earlier, pass, 25, slab.longest_delay()) == :blocked(:between_notches)
+  expect first_start(Job { ..slab, flame_step: 0 }, earlier, pass, 25, 5) is :ready(_)
+  expect first_start(slab, earlier, pass, 25, slab.longest_delay()) == :blocked(:between_notches)
 }

@@ -1,4 +1,5 @@
 // A job's steps so far. Only this module can add one, so the rules hold whoever picks the order.
+import ./budget { Budget }
 import ./job { Job }
 import ./obstacle { Obstacle, is_blocked, is_prompt, is_unready }
 import ./readiness
@@ -85,7 +86,7 @@ pub fn Schedule.ready(self) -> Int {
 }
 
 // Returns the earliest step for this seam's next pass, if it can start within `max_delay` seconds.
-pub fn Schedule.offer(self, seam: Size, max_delay: Int) -> Offer {
+pub fn Schedule.offer(self, seam: Size, max_delay: Int, edit budget: Budget) -> Offer {
   require seam < @job.seams.size and @passes_left(seam) > 0
 
   claim if result is :step(step) { step.seam == seam and can_follow(@job, @steps, step) }
@@ -94,7 +95,7 @@ pub fn Schedule.offer(self, seam: Size, max_delay: Int) -> Offer {
   number = @welded[seam]
   pass = @job.seams[seam].passes[number]
   ready = @ready()
-  match readiness.earliest(@job, @steps, pass, ready, max_delay) {
+  match readiness.earliest(@job, @steps, pass, ready, max_delay, edit budget) {
     :ready(start) => :step(Step { seam, number, pass, ready, start })
     :blocked(obstacle) => :blocked(obstacle)
   }

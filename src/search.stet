@@ -1,4 +1,5 @@
 // Finds when a changing temperature first meets a test.
+import ./budget { Budget }
 
 // What a look at one tick shows: it's the one, or the next worth trying is so many ticks later.
 pub type Probe = found | skip(Int)
@@ -12,17 +13,40 @@ pub fn first_found(from: Int, last: Int, probe: fn(Int) -> Probe) -> Int? {
 
   claim if result is none { last < from or probe(last) is :skip(_) }
 
+  var budget = Budget.unlimited()
+  first_seen(from, last, edit budget, tick => Look { probe: probe(tick), slices: 0 })
+}
+
+// A probe's answer, and what it cost.
+pub data Look { probe: Probe, slices: Int }
+
+pub fn Look.paid_from(self, edit budget: Budget) -> Probe {
+  budget.spend(@slices)
+  @probe
+}
+
+// The same search, with each look paid for from the budget.
+pub fn first_seen(from: Int, last: Int, edit budget: Budget, look: fn(Int) -> Look) -> Int? {
+  claim if result is some(tick) {
+    from <= tick <= last
+      and look(tick).probe is :found
+      and (tick == from or look(tick - 1).probe is :skip(_))
+  }
+
+  claim if result is none { last < from or look(last).probe is :skip(_) }
+
   var before = from - 1, stride = 1
   while before < last {
-    invariant before == from - 1 or probe(before) is :skip(_)
+    invariant before == from - 1 or look(before).probe is :skip(_)
 
     var after = before + min(stride, last - before)
-    :skip(ticks) = probe(after) else {
+    :skip(ticks) = look(after).paid_from(edit budget) else {
       while after - before > 1 {
-        invariant probe(after) is :found and (before == from - 1 or probe(before) is :skip(_))
+        invariant look(after).probe is :found
+          and (before == from - 1 or look(before).probe is :skip(_))
 
         middle = before + (after - before) / 2
-        if probe(middle) is :found { after = middle } else { before = middle }
+        if look(middle).paid_from(edit budget) is :found { after = middle } else { before = middle }
       }
 
       return after

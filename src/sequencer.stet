@@ -1,4 +1,5 @@
 // Chooses the order of the passes.
+import ./budget { Budget }
 import ./improver
 import ./job { Job }
 import ./obstacle { Obstacle }
@@ -80,7 +81,7 @@ fn unfinished_seams(schedule: Schedule) -> List<Size> {
 
 // Returns the step that starts soonest, and in a tie, that of the first of these seams. It fails if
 // none can start within `horizon` seconds.
-fn soonest_step(schedule: Schedule, seams: [Size], horizon: Int) -> Step {
+fn soonest_step(schedule: Schedule, seams: [Size], horizon: Int, edit budget: Budget) -> Step {
   claim if succeeds { can_follow(schedule.job, schedule.steps, result) }
   claim if fails HeldUp { seams: named } {
     all_are_held_up(schedule, named, horizon) and names_each(named, seams)
@@ -94,7 +95,7 @@ fn soonest_step(schedule: Schedule, seams: [Size], horizon: Int) -> Step {
         and names_each(stuck, seams[..at])
     }
 
-    match schedule.offer(seam, max_delay) {
+    match schedule.offer(seam, max_delay, edit budget) {
       :step(step) => {
         if step.delay() == 0 { return step }
         max_delay = step.delay() - 1
@@ -113,7 +114,7 @@ fn soonest_step(schedule: Schedule, seams: [Size], horizon: Int) -> Step {
 }
 
 // Finds the same step as `soonest_step`, with far fewer looks at the seams that come later.
-fn raced_step(schedule: Schedule, seams: [Size]) -> Step? {
+fn raced_step(schedule: Schedule, seams: [Size], edit budget: Budget) -> Step? {
   claim if result is some(step) { can_follow(schedule.job, schedule.steps, step) }
 
   passes = seams.map(seam => schedule.job.seams[seam].passes[schedule.welded[seam]])
@@ -122,31 +123,34 @@ fn raced_step(schedule: Schedule, seams: [Size]) -> Step? {
   // for a job with no checked pass.
   if not passes.any(pass => pass.is_checked()) { return none }
 
-  (at, delay) = try readiness.race(schedule.job, schedule.steps, passes, schedule.ready())
-  :step(step) = schedule.offer(seams[at], delay) else panic("the winner can start")
+  (at, delay) =
+    try readiness.race(schedule.job, schedule.steps, passes, schedule.ready(), edit budget)
+  :step(step) = schedule.offer(seams[at], delay, edit budget) else panic("the winner can start")
   step
 }
 
 // Among many seams, one is usually ready at once or soon. Looking a short way ahead first saves
 // working out how long all the hot ones would take.
-fn next_step(schedule: Schedule, seams: [Size]) -> Step {
+fn next_step(schedule: Schedule, seams: [Size], edit budget: Budget) -> Step {
   claim if succeeds { can_follow(schedule.job, schedule.steps, result) }
   claim if fails HeldUp { seams: named } {
     all_are_held_up(schedule, named, schedule.job.longest_delay()) and names_each(named, seams)
   }
 
-  if raced_step(schedule, seams) is some(step) { return step }
+  if raced_step(schedule, seams, edit budget) is some(step) { return step }
 
   longest = schedule.job.longest_delay()
   for horizon in [0, 4, 32] {
-    return soonest_step(schedule, seams, min(horizon, longest)) catch HeldUp(_) { continue }
+    return soonest_step(schedule, seams, min(horizon, longest), edit budget) catch HeldUp(_) {
+      continue
+    }
   }
 
-  soonest_step(schedule, seams, longest)
+  soonest_step(schedule, seams, longest, edit budget)
 }
 
 // Carries on from these steps, and always takes the seam that can start soonest.
-fn soonest_first(take schedule: Schedule) -> Schedule {
+fn soonest_first(take schedule: Schedule, edit budget: Budget) -> Schedule {
   claim if succeeds { result.completes(old schedule.job) }
   claim if fails DeadEnd(dead_end) { dead_end.is_in(old schedule.job) }
 
@@ -154,7 +158,7 @@ fn soonest_first(take schedule: Schedule) -> Schedule {
     seams = unfinished_seams(schedule)
     if seams.is_empty() { return schedule }
 
-    step = next_step(schedule, seams) catch held_up {
+    step = next_step(schedule, seams, edit budget) catch held_up {
       fail DeadEnd { schedule, seams: held_up.seams }
     }
 
@@ -195,7 +199,7 @@ data Lead { dead_end: DeadEnd, forks: List<Fork> }
 
 // Looks for an order that reaches every window, by backing out of the dead ends that got furthest.
 // No order is tried twice, so with enough trials none is missed.
-fn way_around(first: DeadEnd, trials: Size) -> Schedule {
+fn way_around(first: DeadEnd, trials: Size, edit budget: Budget) -> Schedule {
   proved require first.is_in(first.schedule.job)
 
   claim if succeeds { result.completes(first.schedule.job) }
@@ -204,15 +208,15 @@ fn way_around(first: DeadEnd, trials: Size) -> Schedule {
   job = first.schedule.job
   var furthest = first, leads: List<Lead> = [Lead { dead_end: first, forks: first.forks(0) }]
   for _ in 0..trials {
-    if furthest.is_hopeless() { break }
+    if furthest.is_hopeless() or budget.is_spent() { break }
 
     leads.retain(lead => not lead.forks.is_empty())
     at = leads.find_min_by(lead => -lead.dead_end.schedule.steps.size) else break
     fork = leads[at].forks.pop() else panic("the lead has a fork")
     var schedule = leads[at].dead_end.schedule.first_steps(fork.kept)
-    :step(step) = schedule.offer(fork.seam, job.longest_delay()) else continue
+    :step(step) = schedule.offer(fork.seam, job.longest_delay(), edit budget) else continue
     schedule.add(step)
-    return soonest_first(schedule) catch dead_end {
+    return soonest_first(schedule, edit budget) catch dead_end {
       if dead_end.schedule.steps.size > furthest.schedule.steps.size { furthest = dead_end }
       leads.push(Lead { dead_end, forks: dead_end.forks(fork.kept + 1) })
       continue
@@ -224,15 +228,16 @@ fn way_around(first: DeadEnd, trials: Size) -> Schedule {
 }
 
 // Returns the better of two simple orders, and only looks for another if both get stuck.
-fn first_schedule(job: Job, as_listed: Schedule?, trials: Size) -> Schedule {
+fn first_schedule(job: Job, as_listed: Schedule?, trials: Size, edit budget: Budget) -> Schedule {
   proved require if as_listed is some(listed) { listed.completes(job) }
 
   claim if succeeds { result.completes(job) }
   claim if fails Unreachable { seams: named, .. } { is_dead_end(job, named) }
   claim if as_listed is some(listed) { succeeds and result.idle_seconds() <= listed.idle_seconds() }
 
-  soonest = soonest_first(Schedule.new(job)) catch dead_end {
-    return as_listed else way_around(dead_end, trials)
+  var unlimited = Budget.unlimited()
+  soonest = soonest_first(Schedule.new(job), edit unlimited) catch dead_end {
+    return as_listed else way_around(dead_end, trials, edit budget)
   }
 
   listed = as_listed else return soonest
@@ -240,8 +245,8 @@ fn first_schedule(job: Job, as_listed: Schedule?, trials: Size) -> Schedule {
 }
 
 // `trials` is how many other orders are tried to cut the idle time, and as many to get past a dead
-// end.
-pub fn plan(job: Job, trials: Size) -> Plan {
+// end. No more are begun once they've cost `max_slices` in all.
+pub fn plan(job: Job, trials: Size, max_slices: Int? = none) -> Plan {
   claim if succeeds { result.schedule.completes(job) }
   claim if succeeds and result.as_listed is some(listed) {
     listed.completes(job)
@@ -252,6 +257,14 @@ pub fn plan(job: Job, trials: Size) -> Plan {
   claim if fails Unreachable { seams: named, .. } { is_dead_end(job, named) }
   claim if fails or result.as_listed is none { improver.listed_order_gets_stuck(job) }
 
+  var budget = Budget.new(max_slices)
   as_listed = improver.as_listed(job)
-  Plan { schedule: improver.improve(first_schedule(job, as_listed, trials), trials), as_listed }
+  Plan {
+    schedule: improver.improve(
+      first_schedule(job, as_listed, trials, edit budget),
+      trials,
+      edit budget,
+    ),
+    as_listed,
+  }
 }

@@ -11,7 +11,10 @@ fn order(schedule: Schedule) -> Text {
   schedule.steps.map(step => "{schedule.job.seams[step.seam].name}{step.number + 1}").join(" ")
 }
 
-fn next_ready_for(job: Job) -> Schedule { soonest_first(Schedule.new(job)) }
+fn next_ready_for(job: Job) -> Schedule {
+  var budget = Budget.unlimited()
+  soonest_first(Schedule.new(job), edit budget)
+}
 
 test "a seam cools while another is welded" {
   schedule =
@@ -101,13 +104,16 @@ test "a job with too many orders to try still gets its plan" {
   )
   job = Job { ..job_of(rows), plate: steel(30.0) }
   expect plan(job, 0) fails Unreachable { has_untried_orders: true, .. }
+  expect plan(job, 2000, max_slices: 1) fails Unreachable { has_untried_orders: true, .. }
   expect_rules_hold(job, plan(job, improver.default_trials(job)).schedule.steps)
 }
 
 // Tries every order.
 fn least_idle_seconds(schedule: Schedule) -> Int {
+  var budget = Budget.unlimited()
   idle_by_seam = unfinished_seams(schedule).map(seam => {
-    :step(step) = schedule.offer(seam, 100_000) else panic("every window can be reached")
+    :step(step) =
+      schedule.offer(seam, 100_000, edit budget) else panic("every window can be reached")
     var longer = copy schedule
     longer.add(step)
     least_idle_seconds(longer)
@@ -260,10 +266,10 @@ test "a race gives the step that a search of each seam would, ties included" (
   checks: [Cell; 3],
 ) {
   job = with_checks(sketched_job(sketches, thickness, changeover), checks)
-  var schedule = Schedule.new(job)
+  var schedule = Schedule.new(job), budget = Budget.unlimited()
   while not unfinished_seams(schedule).is_empty() {
-    step = soonest_step(schedule, unfinished_seams(schedule), job.longest_delay())
-    expect next_step(schedule, unfinished_seams(schedule)) == step
+    step = soonest_step(schedule, unfinished_seams(schedule), job.longest_delay(), edit budget)
+    expect next_step(schedule, unfinished_seams(schedule), edit budget) == step
     schedule.add(step)
   }
 }
@@ -271,12 +277,13 @@ test "a race gives the step that a search of each seam would, ties included" (
 // What every order is left with when it can go no further: each unfinished seam, with the position
 // of its next pass. Each comes with the number of passes that were welded.
 fn endings(schedule: Schedule) -> List<(Size, List<(Size, Size)>)> {
+  var budget = Budget.unlimited()
   var found = List<(Size, List<(Size, Size)>)>(), left = List<(Size, Size)>()
   for at, seam in schedule.job.seams {
     if schedule.welded[at] == seam.passes.size { continue }
 
     left.push((at, schedule.welded[at]))
-    :step(step) = schedule.offer(at, schedule.job.longest_delay()) else continue
+    :step(step) = schedule.offer(at, schedule.job.longest_delay(), edit budget) else continue
     var longer = copy schedule
     longer.add(step)
     found.append(endings(longer))

@@ -81,11 +81,13 @@ fn Step.effect(self, job: Job, point: Point, time: F64) -> Effect {
   Effect {
     rise: of_arc.rise + of_torch.rise,
     fastest_fall: of_arc.fastest_fall + of_torch.fastest_fall,
+    slices: of_arc.slices + of_torch.slices,
   }
 }
 
 // A point's temperature in °C, and the most K/s by which it can fall, whatever is welded next.
-pub data Reading { point: Point, celsius: F64, fastest_fall: F64 }
+// `slices` is what it cost to work out.
+pub data Reading { point: Point, celsius: F64, fastest_fall: F64, slices: Int }
 
 // The temperature can't be down to `limit` in fewer ticks than this.
 pub fn Reading.ticks_above(self, limit: F64, ticks_per_second: Int) -> Int {
@@ -101,11 +103,12 @@ pub fn Reading.coldest_in(self, seconds: Int) -> Reading {
 pub fn reading(job: Job, steps: [Step], point: Point, time: F64) -> Reading {
   claim identical(result.point, point)
 
-  var total = Reading { point, celsius: job.plate.ambient, fastest_fall: 0.0 }
+  var total = Reading { point, celsius: job.plate.ambient, fastest_fall: 0.0, slices: 0 }
   for step in steps {
     effect = step.effect(job, point, time)
     total.celsius += effect.rise
     total.fastest_fall += effect.fastest_fall
+    total.slices += effect.slices
   }
 
   total
