@@ -70,6 +70,6 @@ pub fn seconds_to_window(job: Job, steps: [Step]) -> Int? {
   search.first_found(0, job.longest_delay(), seconds => {
     now = survey(job, steps, step.pass, F64(step.end() + seconds))
     if now.all(spot => spot.celsius <= limit) { return :found }
-    search.longest_skip(now.map(spot => spot.ticks_above(limit, ticks_per_second: 1)))
+    :skip(search.longest_stride(now.map(spot => spot.ticks_above(limit, ticks_per_second: 1))))
   })
 }

@@ -124,6 +124,8 @@ pub fn improve(take first: Schedule, trials: Size, edit budget: Budget) -> Sched
   // Many moves lead to the same order, too, and one that has lost can't win later.
   var tried = Set<(Int, Int)>(), lost = Set<List<Size>>()
   for _ in 0..trials {
+    invariant best.completes(old first.job) and current.completes(old first.job)
+
     if best.idle_seconds() == 0 or budget.is_spent() { break }
 
     (from, to) = (rng.below(current.steps.size), rng.below(current.steps.size))

@@ -5,7 +5,7 @@ import ./obstacle {
   Obstacle, are_inside, has_least_reheat, is_blocked, is_in_the_way, is_just_enough, is_prompt,
   is_unready, misses, would_reach,
 }
-import ./search { Look, Probe }
+import ./search { Miss }
 import ./step {
   Reading, Reheat, Start, Step, has_settable_flame, is_after, is_in_window, is_settable, reading,
   survey, temperature, temperature_ceiling,
@@ -379,26 +379,27 @@ pub fn may_need_luck(job: Job, pass: Pass) -> Bool {
 }
 
 // A neighbour's heat can take a seam in and out of its window within seconds, so this skips only
-// the time in which it's sure to stay too hot, too cold, too uneven or between two notches.
-fn probe(job: Job, earlier: [Step], pass: Pass, ready: Int, delay: Int) -> Look {
+// the time in which it's sure to stay too hot, too cold, too uneven or between two notches. It's
+// none if the pass can start.
+fn probe(job: Job, earlier: [Step], pass: Pass, ready: Int, delay: Int) -> Miss? {
   require delay >= 0
 
-  claim if result.probe is :skip(_) { is_unready(job, earlier, pass, ready, delay) }
+  claim if result is not none { is_unready(job, earlier, pass, ready, delay) }
 
   now = survey(job, earlier, pass, F64(ready + delay))
   readiness = readiness_from(job, pass, now, ready, delay)
-  answer: Probe = match readiness {
-    :ready(_) => :found
+  ticks = match readiness {
+    :ready(_) => return none
     :blocked(:too_hot) =>
-      search.longest_skip(now.map(spot => spot.ticks_above(pass.window.max, ticks_per_second: 1)))
+      search.longest_stride(now.map(spot => spot.ticks_above(pass.window.max, ticks_per_second: 1)))
     :blocked(:too_cold) => {
       coldest = coldest_first(job, pass, now, Reheat { seconds: delay })[0]
-      :skip(1 + seconds_too_cold(job, earlier, pass, coldest, ready, delay))
+      1 + seconds_too_cold(job, earlier, pass, coldest, ready, delay)
     }
     // A window with next to no width is only hit by luck, and there may be days' worth of seconds
     // to try. On an untouched plate, they're all alike.
     :blocked(:too_narrow | :between_notches) if needs_luck(job, pass) or earlier.is_empty() =>
-      search.rough_skip(delay)
+      search.rough_stride(delay)
     :blocked(:too_narrow | :between_notches) => {
       var seconds = 0
       if pass.is_checked() {
@@ -409,11 +410,11 @@ fn probe(job: Job, earlier: [Step], pass: Pass, ready: Int, delay: Int) -> Look 
         seconds = max(seconds, seconds_between_notches(job, earlier, pass, now, ready, delay))
       }
 
-      :skip(1 + seconds)
+      1 + seconds
     }
   }
 
-  Look { probe: answer, slices: look_cost(now, readiness) }
+  Miss { ticks, slices: look_cost(now, readiness) }
 }
 
 // Looks for a start from `ready` to `max_delay` seconds after it. If there's none, returns what
@@ -443,7 +444,7 @@ pub fn earliest(
   at_once = readiness_at(job, earlier, pass, ready, 0, edit budget)
   if at_once is :ready(_) or max_delay == 0 { return at_once }
 
-  delay = search.first_seen(
+  delay = search.first_hit(
     1,
     max_delay,
     edit budget,
@@ -456,12 +457,12 @@ pub fn earliest(
 }
 
 // Most of the passes in a race need the torch, and their starting point alone shows that.
-fn quick_probe(job: Job, earlier: [Step], pass: Pass, ready: Int, delay: Int) -> Look {
+fn quick_probe(job: Job, earlier: [Step], pass: Pass, ready: Int, delay: Int) -> Miss? {
   start = reading(job, earlier, pass.line.from, F64(ready + delay))
   if is_enough(job, pass, start, delay) { return probe(job, earlier, pass, ready, delay) }
 
-  Look {
-    probe: :skip(1 + seconds_too_cold(job, earlier, pass, start, ready, delay)),
+  Miss {
+    ticks: 1 + seconds_too_cold(job, earlier, pass, start, ready, delay),
     slices: look_cost([start], :blocked(:too_cold)),
   }
 }
@@ -479,9 +480,9 @@ pub fn race(
   longest = job.longest_delay()
   var delays = List.filled(passes.size, 0)
   while delays.find_min_by(delay => delay) is some(at) and delays[at] <= longest {
-    look = quick_probe(job, earlier, passes[at], ready, delays[at])
-    :skip(seconds) = look.paid_from(edit budget) else return (at, delays[at])
-    delays[at] += min(seconds, longest + 1)
+    miss = quick_probe(job, earlier, passes[at], ready, delays[at]) else return (at, delays[at])
+    budget.spend(miss.slices)
+    delays[at] += min(miss.ticks, longest + 1)
   }
 
   none

@@ -305,11 +305,11 @@ fn expect_safe_skips(job: Job, pass: Pass) {
   var next_start = Int.max_value()
   for delay in reverse 0..horizon + 1 {
     unaided = points.map(point => temperature(job, earlier, point, F64(25 + delay)))
-    found = quick_probe(job, earlier, pass, 25, delay).probe
+    look = quick_probe(job, earlier, pass, 25, delay)
     if plain_planner.reheat_for(unaided, lifts[..delay + 1], pass.window, job.flame_step) is none {
-      expect found is :skip(seconds) and seconds <= next_start - delay
+      expect look is some(miss) and miss.ticks <= next_start - delay
     } else {
-      expect found is :found
+      expect look is none
       next_start = delay
     }
   }

@@ -14,46 +14,46 @@ pub fn first_found(from: Int, last: Int, probe: fn(Int) -> Probe) -> Int? {
   claim if result is none { last < from or probe(last) is :skip(_) }
 
   var budget = Budget.unlimited()
-  first_seen(from, last, edit budget, tick => Look { probe: probe(tick), slices: 0 })
+  first_hit(from, last, edit budget, tick => {
+    if probe(tick) is :skip(ticks) { Miss { ticks, slices: 0 } } else { none }
+  })
 }
 
-// A probe's answer, and what it cost.
-pub data Look { probe: Probe, slices: Int }
+// A look that didn't find its tick: how much later the next worth trying is, and what it cost.
+pub data Miss { ticks: Int, slices: Int }
 
-pub fn Look.paid_from(self, edit budget: Budget) -> Probe {
-  budget.spend(@slices)
-  @probe
-}
-
-// The same search, with each look paid for from the budget.
-pub fn first_seen(from: Int, last: Int, edit budget: Budget, look: fn(Int) -> Look) -> Int? {
+// The same search, for the first tick that isn't a miss. Each miss is paid for from the budget.
+pub fn first_hit(from: Int, last: Int, edit budget: Budget, look: fn(Int) -> Miss?) -> Int? {
   claim if result is some(tick) {
-    from <= tick <= last
-      and look(tick).probe is :found
-      and (tick == from or look(tick - 1).probe is :skip(_))
+    from <= tick <= last and look(tick) is none and (tick == from or look(tick - 1) is not none)
   }
 
-  claim if result is none { last < from or look(last).probe is :skip(_) }
+  claim if result is none { last < from or look(last) is not none }
 
   var before = from - 1, stride = 1
   while before < last {
-    invariant before == from - 1 or look(before).probe is :skip(_)
+    invariant before == from - 1 or look(before) is not none
 
     var after = before + min(stride, last - before)
-    :skip(ticks) = look(after).paid_from(edit budget) else {
+    miss = look(after) else {
       while after - before > 1 {
-        invariant look(after).probe is :found
-          and (before == from - 1 or look(before).probe is :skip(_))
+        invariant look(after) is none and (before == from - 1 or look(before) is not none)
 
         middle = before + (after - before) / 2
-        if look(middle).paid_from(edit budget) is :found { after = middle } else { before = middle }
+        if look(middle) is some(earlier_miss) {
+          budget.spend(earlier_miss.slices)
+          before = middle
+        } else {
+          after = middle
+        }
       }
 
       return after
     }
 
+    budget.spend(miss.slices)
     before = after
-    stride = max(ticks, 1)
+    stride = max(miss.ticks, 1)
   }
 
   none
@@ -61,10 +61,10 @@ pub fn first_seen(from: Int, last: Int, edit budget: Budget, look: fn(Int) -> Lo
 
 // Heat changes more slowly as it ages, so this looks ahead by an eighth of the time so far. It can
 // step over a spell that's shorter than that.
-pub fn rough_skip(tick: Int) -> Probe { :skip(1 + tick / 8) }
+pub fn rough_stride(tick: Int) -> Int { 1 + tick / 8 }
 
 // Several things have to be right at once, and each of them takes at least so many ticks.
-pub fn longest_skip(ticks: [Int]) -> Probe { :skip(ticks.max() else panic("there's at least one")) }
+pub fn longest_stride(ticks: [Int]) -> Int { ticks.max() else panic("there's at least one") }
 
 // Returns the first tick from `from` to `last` at which `holds` becomes true, if it then stays so.
 pub fn first_tick(from: Int, last: Int, holds: fn(Int) -> Bool) -> Int? {
@@ -74,7 +74,7 @@ pub fn first_tick(from: Int, last: Int, holds: fn(Int) -> Bool) -> Int? {
 
   claim if result is none { last < from or not holds(last) }
 
-  first_found(from, last, tick => if holds(tick) { :found } else { rough_skip(tick) })
+  first_found(from, last, tick => if holds(tick) { :found } else { :skip(rough_stride(tick)) })
 }
 
 test "finds the exact tick of a lasting change" (from: u8, last: u16, change: u16) {
