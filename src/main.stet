@@ -54,6 +54,8 @@ table Exit    | code: u8 {
   lost_output | 3
 }
 
+fn warn(message: Str) { Log.line("weldseq: {system.unquoted_line(message)}") }
+
 fn complain(exit: Exit, message: Str) -> u8 {
   io.report(exit.code, "weldseq: {system.unquoted_line(message)}")
 }
@@ -107,9 +109,7 @@ fn main() -> u8 {
 
   text = input.utf8() else return complain(:bad_input, "the table isn't UTF-8 text")
   table = seam_table.parse(text, options.check_every) catch e { return complain(:bad_input, "{e}") }
-  for name in table.ignored_columns {
-    Log.line("weldseq: ignoring column \"{system.unquoted_line(name)}\"")
-  }
+  for name in table.ignored_columns { warn("ignoring column \"{name}\"") }
 
   job = options.job(table.seams)
   trials = options.trials else improver.default_trials(job)

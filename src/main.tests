@@ -887,6 +887,14 @@ test "each column with a name is either used or warned of, and a warning changes
   })
 }
 
+test "a warning shows a heading's quotes and backslashes as they are" with scenarios {
+  table = wider_table_of(`"leg\size ("")"`, ["a,0,0,9,0,1,260,1,0,200,0.25"])
+  with_tool(() => {
+    expect run_command("-t 12", input: table).stderr.lines()
+      == [`weldseq: ignoring column "leg\size (")"`]
+  })
+}
+
 test "a table with a mistake gets no warnings" with scenarios {
   table = wider_table_of("remarks", ["a,0,0,9,0,1,260,1,0,200,root", ",0,9,9,9,1,260,1,0,200,cap"])
   with_tool(() => {
