@@ -6,10 +6,22 @@ the welder waits little. It prints the sequence with its waits, torch reheats an
 The temperatures are estimates from an ideal plate. They're for planning, and the welder still has
 to measure before each pass.
 
-**Use `--check-every`,** for example with 50 mm, so that points all along each seam are held to its
-window. Steel between those check points may still be outside the window. Without it, only a pass's
-starting point is held, and the rest of the seam may be far hotter or colder. Unchecked, the gusset
-below takes 22:23, but the chord's last pass starts while part of it is at 460 °C.
+**Use `--check-every`, with 10 mm where seams meet,** so that points all along each seam are held to
+its window. Without it, only a pass's starting point is held, and the rest of the seam may be far hotter
+or colder. Unchecked, the gusset below takes 22:23, but the chord's last pass starts while part of it
+is at 460 °C.
+
+Steel between check points may still be outside the window, and a wide spacing can miss the hot spot
+where another seam has just ended. At 50 mm, one chord showed `20.0 to 168.5`, but was at 315 °C where
+a post had ended. Closer points take longer to plan, up to five times as long at 10 mm as at 50:
+
+| Spacing | Worst excess over `max_c` in 300 such joints | Planning the gusset | Planning 100 seams of five passes |
+|-|-|-|-|
+| 50 mm | 177 °C | 0.4 s | 9 s |
+| 20 mm | 19 °C | 1.4 s | 14 s |
+| 10 mm | 5 °C | 1.6 s | 28 s |
+
+To save time, give 10 mm to the rows that meet other seams, by `check_mm`, and a wider spacing to the rest.
 
 ## Running it
 Build it with `stet build`, which writes tmp/main. The input is CSV, from a file or standard input:

@@ -965,3 +965,11 @@ test "each stuck pass has its own reason, which goes by the settled plate" with 
     }
   })
 }
+
+test "the recommended spacing has a chord wait for the spot where a post ended" with scenarios {
+  table = table_of(["post,25,100,25,0,1,260,1.6,0,200", "chord,-200,0,200,0,1,260,1.6,0,200"])
+  with_tool(() => {
+    expect run_command("-t 12 --check-every 10", input: table).stdout.lines()[4]
+      == "   2  chord   1/1  0:32       -   1:16   20.0  20.0 to 200.0   0 to 200  1:33    30.9      4:07"
+  })
+}
