@@ -152,13 +152,17 @@ passes take a few seconds. The time grows quickly with the number of seams that 
 500 of those, with a pass each, take about 40 s.
 
 Checking takes longer. A hundred 200 mm seams of five passes, checked every 50 mm, usually take 3 to
-45 s, and took 85 s with a window only 10 °C wide on 30 mm plate. Jobs with few seams spend most of
-their time trying other orders. That can take minutes if the seams are metres long, or a window is a
-small fraction of a degree wide, and fewer `--trials` then cut it. A flame step adds little to
-these times, unless it leaves a seam stuck, so that other orders are searched.
+45 s, and took 85 s with a window only 10 °C wide on 30 mm plate. At 10 mm they take about three times
+as long. A flame step adds little to these times, unless it leaves a seam stuck, so that other orders
+are searched.
+
+A checked job of about 30 passes takes under a minute at any spacing, because by default it stops trying
+other orders after about half a minute's work. The work is counted and not timed, so the same input
+always gives the same plan. `--trials N` lifts that limit, and may then take minutes. A job with one
+seam has no other order, so `--trials` adds nothing to its time.
 
 A seam may need a neighbour's heat to reach its window. So if that first order gets stuck, and the
-listed one does too, the program backs up and tries others. If `--trials` runs out before the orders
+listed one does too, the program backs up and tries others. If the trials run out before the orders
 do, a last message says so. The job may then still have a plan.
 
 ## What's proved, and what's tested
@@ -204,7 +208,10 @@ Only tested:
   if `min_c` equals `max_c`. For an unchecked pass with no flame step, so may one in a window with next
   to no width, usually under 0.002 °C.
 - That a job with no flame step gets the answer that it did before flames had notches, and if it has no
-  checked pass, before passes could be checked.
+  checked pass, before passes could be checked. NOTES.md lists the exceptions.
+- That skipping the orders that were tried before changes no plan, and that the limit on work only cuts
+  the same search short. Planning times are held by the scripts in test/, and by slow/minute.sh, which
+  is run by hand.
 - That no order is overlooked unless the message says so, and that the seams are named by an order
   that gets furthest. Small drawn jobs are compared with a search of all their orders. A few larger
   ones have to get their plan within the default `--trials`.
@@ -217,5 +224,7 @@ Only tested:
   windows at every check point, in the program's own model, with no margin.
 - That t8/5 takes in no time above 800 °C. Its search skips time by a tested limit too, and is compared
   with a look at every hundredth of a second, for passes that lift the middle only just past 800 °C.
-- Reading the table and the options, each pass's duration, the reason that a refusal gives, and
-  writing out the messages.
+- That every row of the table that isn't empty is in the job, and that moving a seam adds no second to
+  an arc of whole seconds.
+- The rest of reading the table and the options, each pass's duration, the reason that a refusal gives,
+  including whether the notches are to blame, and writing out the messages and warnings.
