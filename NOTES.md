@@ -1,7 +1,8 @@
 # Notes
 
 ## Open questions
-None.
+- Should a row of quoted empty cells (`"",""`) above the header be skipped, as other empty rows are? It's
+  taken for the header, so the table is refused. That's left as it was, by rule 15.
 
 ## Rules that must always hold
 1. Every pass is scheduled exactly once.

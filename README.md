@@ -156,10 +156,12 @@ Checking takes longer. A hundred 200 mm seams of five passes, checked every 50 m
 as long. A flame step adds little to these times, unless it leaves a seam stuck, so that other orders
 are searched.
 
-A checked job of about 30 passes takes under a minute at any spacing, because by default it stops trying
-other orders after about half a minute's work. The work is counted and not timed, so the same input
-always gives the same plan. `--trials N` lifts that limit, and may then take minutes. A job with one
-seam has no other order, so `--trials` adds nothing to its time.
+A checked joint of about 30 passes takes under a minute at any spacing, because by default it stops
+trying other orders after about half a minute's work. The work is counted and not timed, so the same
+input always gives the same plan. `--trials N` lifts that limit, and may then take minutes. The first
+orders are always finished, so seams that are several metres long can take longer: two of 6 m, checked
+every 10 mm, took 98 s. A job with one seam has no other order, so `--trials` adds nothing to its time,
+unless it has a window with next to no width.
 
 A seam may need a neighbour's heat to reach its window. So if that first order gets stuck, and the
 listed one does too, the program backs up and tries others. If the trials run out before the orders
