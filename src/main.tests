@@ -12,6 +12,18 @@ fn with_tool(scene: fn()) {
   scenarios.run(main, autostart: false, files: [("seams.csv", two_seams)], scene)
 }
 
+// Runs one command on a machine of its own.
+fn run(arguments: Str, input: Str = "") -> CommandResult {
+  var outcome: CommandResult? = none
+  with_tool(() => { outcome = run_command(arguments, input) })
+  outcome else panic("the command has run")
+}
+
+// The command prints exactly this plan, warns of nothing and exits with 0.
+fn expect_plan(arguments: Str, table: Str, plan: Str) {
+  expect run(arguments, table) == CommandResult { stdout: plan }
+}
+
 fn refusal(exit_code: u8, message: Str) -> CommandResult {
   CommandResult { exit_code, stderr: "weldseq: {message}\n" }
 }
@@ -35,11 +47,9 @@ test "prints the plan for a file or for standard input" with scenarios {
     Seam by seam, as listed, the total would be 5:23.
 
     """
-  with_tool(() => {
-    expect run_command("seams.csv -t 10") == CommandResult { stdout: plan }
-    expect run_command("-t 10", input: two_seams) == CommandResult { stdout: plan }
-    expect run_command("- -t 10", input: two_seams) == CommandResult { stdout: plan }
-  })
+  expect run("seams.csv -t 10") == CommandResult { stdout: plan }
+  expect run("-t 10", two_seams) == CommandResult { stdout: plan }
+  expect run("- -t 10", two_seams) == CommandResult { stdout: plan }
 }
 
 test "each option reaches the job in the model's units" {
@@ -76,13 +86,11 @@ test "each window that can't be reached is reported by name, with no plan" with 
     "web,0,500,100,500,2,240,1.5,0,20",
   ]
   reason = "it can't cool that far in air at 20 °C"
-  with_tool(() => {
-    expect run_command("-t 10", input: table_of(rows)) == CommandResult {
-      exit_code: 1,
-      stderr: "weldseq: seam \"top flange\", pass 1, can't reach 0 to 15 °C: {reason}\n"
-        + "weldseq: seam \"web\", pass 2, can't reach 0 to 20 °C: {reason}\n",
-    }
-  })
+  expect run("-t 10", table_of(rows)) == CommandResult {
+    exit_code: 1,
+    stderr: "weldseq: seam \"top flange\", pass 1, can't reach 0 to 15 °C: {reason}\n"
+      + "weldseq: seam \"web\", pass 2, can't reach 0 to 20 °C: {reason}\n",
+  }
 }
 
 test "a window that the torch can't reach is reported with the reason" with scenarios {
@@ -92,10 +100,8 @@ test "a window that the torch can't reach is reported with the reason" with scen
     ("--torch 3", (75, 75), "the window is too narrow to hit with a 3 kW torch"),
   )
   (min, max) = window
-  with_tool(() => {
-    expect run_command("-t 10 {option}", input: table_of(["web,0,0,100,0,1,240,1.5,{min},{max}"]))
-      == refusal(1, "seam \"web\", pass 1, can't reach {min} to {max} °C: {reason}")
-  })
+  expect run("-t 10 {option}", table_of(["web,0,0,100,0,1,240,1.5,{min},{max}"]))
+    == refusal(1, "seam \"web\", pass 1, can't reach {min} to {max} °C: {reason}")
 }
 
 test "a refusal says so if there are orders that weren't tried" with scenarios {
@@ -110,11 +116,8 @@ test "a refusal says so if there are orders that weren't tried" with scenarios {
     weldseq: not every order was tried, so more --trials may find a plan
 
     """
-  with_tool(() => {
-    expect run_command("-t 10 --torch 0 --trials 0", input: table)
-      == CommandResult { exit_code: 1, stderr }
-    expect run_command("-t 10 --torch 0", input: table).exit_code == 0
-  })
+  expect run("-t 10 --torch 0 --trials 0", table) == CommandResult { exit_code: 1, stderr }
+  expect run("-t 10 --torch 0", table).exit_code == 0
 }
 
 test "the default trials are enough to back up to a plan for seven seams" with scenarios {
@@ -154,21 +157,17 @@ test "the default trials are enough to back up to a plan for seven seams" with s
     Seam by seam, as listed, a window can't be reached.
 
     """
-  with_tool(() => {
-    expect run_command("-t 30", input: table) == CommandResult { stdout: plan }
-  })
+  expect_plan("-t 30", table, plan)
 }
 
 test "a mistake in the input or the options exits with 2" with scenarios {
-  with_tool(() => {
-    expect run_command("x -t 10") == refusal(2, `"x": no such file or folder`)
-    expect run_command("-t 10") == refusal(2, "the table has no seams")
-    expect run_command("-t 10", input: table_of(["a,0,0,1,0,1,0,1,0,250"]))
-      == refusal(2, "speed_mm_min: must be from 1 to 100000, on line 2")
-    expect run_command("seams.csv").exit_code == 2
-    expect run_command("seams.csv -t 0").exit_code == 2
-    expect run_command("seams.csv -t nan").exit_code == 2
-  })
+  expect run("x -t 10") == refusal(2, `"x": no such file or folder`)
+  expect run("-t 10") == refusal(2, "the table has no seams")
+  expect run("-t 10", table_of(["a,0,0,1,0,1,0,1,0,250"]))
+    == refusal(2, "speed_mm_min: must be from 1 to 100000, on line 2")
+  expect run("seams.csv").exit_code == 2
+  expect run("seams.csv -t 0").exit_code == 2
+  expect run("seams.csv -t nan").exit_code == 2
 }
 
 test "a damaged table gives a plan or a message, and never a crash" (position: u8, new_byte: u8?)
@@ -197,7 +196,7 @@ test "a plan that can't be delivered exits with 3" with scenarios {
 }
 
 fn expect_welder_can_follow(job: Job, options: Str, table: Str) -> Text {
-  outcome = run_command(options, input: table)
+  outcome = run(options, table)
   expect outcome.exit_code == 0 and outcome.stderr.is_empty()
 
   listed = improver.as_listed(job) else panic("the listed order reaches every window")
@@ -208,17 +207,13 @@ fn expect_welder_can_follow(job: Job, options: Str, table: Str) -> Text {
 test "a printed flame that's turned down brings the seam into its window" with scenarios {
   rows = ["a,0,0,100,0,1,240,1.5,40,45", "b,0,200,100,200,1,240,1.5,150,160"]
   job = Job { ..job_of(rows), torch_watts: 30_000.0 }
-  with_tool(() => {
-    printed = expect_welder_can_follow(job, "-t 10 --torch 30", table_of(rows))
-    expect printed.count("%") == 2
-  })
+  printed = expect_welder_can_follow(job, "-t 10 --torch 30", table_of(rows))
+  expect printed.count("%") == 2
 }
 
 test "a window that lies between two whole percents of the flame is reached" with scenarios {
   rows = ["a,0,0,100,0,1,240,1.5,150,150.5"]
-  with_tool(() => {
-    _ = expect_welder_can_follow(job_of(rows), "-t 10", table_of(rows))
-  })
+  _ = expect_welder_can_follow(job_of(rows), "-t 10", table_of(rows))
 }
 
 test "a flame is printed with all the decimals that its window needs" with scenarios {
@@ -237,17 +232,12 @@ test "a flame is printed with all the decimals that its window needs" with scena
     Seam by seam, as listed, the total would be 1:04.
 
     """
-  with_tool(() => {
-    expect run_command("-t 10", input: table_of(["a,0,0,100,0,1,240,1.5,150,150.02"]))
-      == CommandResult { stdout: plan }
-  })
+  expect_plan("-t 10", table_of(["a,0,0,100,0,1,240,1.5,150,150.02"]), plan)
 }
 
 test "a temperature isn't rounded to outside its window" with scenarios {
   rows = ["a,0,0,100,0,3,240,1.5,93.33,93.99"]
-  with_tool(() => {
-    _ = expect_welder_can_follow(job_of(rows), "-t 10", table_of(rows))
-  })
+  _ = expect_welder_can_follow(job_of(rows), "-t 10", table_of(rows))
 }
 
 test "the printed t8/5 counts the heat of later passes" with scenarios {
@@ -256,9 +246,7 @@ test "the printed t8/5 counts the heat of later passes" with scenarios {
     ["a,110,40,160,40,1,240,2,0,260", "b,100,20,200,20,1,240,1,0,275"],  // It comes after 500 °C.
     ["a,90,0,190,0,2,240,2,0,260", "b,50,0,150,0,1,240,2,40,240"],       // It comes after 800 °C.
   )
-  with_tool(() => {
-    _ = expect_welder_can_follow(job_of(rows), "-t 10", table_of(rows))
-  })
+  _ = expect_welder_can_follow(job_of(rows), "-t 10", table_of(rows))
 }
 
 const chord: Str = "chord,-100,0,100,0,1,300,2.0,0,200"
@@ -281,49 +269,40 @@ test "t8/5 is counted afresh when a post melts the chord's middle again" with sc
     Seam by seam, as listed, the total would be 1:20.
 
     """
-  with_tool(() => {
-    expect run_command("-t 6 --efficiency 0.8", input: table_of([chord, post]))
-      == CommandResult { stdout: plan }
-  })
+  expect_plan("-t 6 --efficiency 0.8", table_of([chord, post]), plan)
 }
 
 fn printed_t85(options: Str, rows: [Str]) -> Text {
-  welder.t85_column(run_command(options, input: table_of(rows)).stdout).join(" ")
+  welder.t85_column(run(options, table_of(rows)).stdout).join(" ")
 }
 
 test "t8/5 runs from the last fall to 800 °C before the first to 500 °C" with scenarios {
   options = "-t 6 --efficiency 0.8"
-  with_tool(() => {
-    // The chord's middle is melted again twice.
-    expect printed_t85(options, [chord, post, "tie,0,-230,0,0,1,300,2.0,0,200"])
-      == "101.3 99.7 76.5"
 
-    // A post that stops short lifts it a little above 800 °C, and a shorter one doesn't.
-    expect printed_t85(options, [chord, "post,0,100,0,20,1,300,2.0,0,200"]) == "92.1 59.3"
-    expect printed_t85(options, [chord, "post,0,100,0,25,1,300,2.0,0,200"]) == "112.1 54.8"
+  // The chord's middle is melted again twice.
+  expect printed_t85(options, [chord, post, "tie,0,-230,0,0,1,300,2.0,0,200"]) == "101.3 99.7 76.5"
 
-    // It's down to 500 °C before the post comes.
-    expect printed_t85("{options} --changeover 90", [chord, post]) == "56.3 63.5"
+  // A post that stops short lifts it a little above 800 °C, and a shorter one doesn't.
+  expect printed_t85(options, [chord, "post,0,100,0,20,1,300,2.0,0,200"]) == "92.1 59.3"
+  expect printed_t85(options, [chord, "post,0,100,0,25,1,300,2.0,0,200"]) == "112.1 54.8"
 
-    // Only the post brings it to 800 °C.
-    expect printed_t85("-t 6", ["chord,-100,0,100,0,1,600,0.05,0,200", post]) == "- 44.0"
-  })
+  // It's down to 500 °C before the post comes.
+  expect printed_t85("{options} --changeover 90", [chord, post]) == "56.3 63.5"
+
+  // Only the post brings it to 800 °C.
+  expect printed_t85("-t 6", ["chord,-100,0,100,0,1,600,0.05,0,200", post]) == "- 44.0"
 }
 
 test "a tack gets no t8/5 from a pass that follows it without a break" with scenarios {
   rows = ["tack,0,0,2,0,1,120,0.1,0,200", "seam,5,0,100,0,1,300,2,0,250"]
-  with_tool(() => {
-    expect printed_t85("-t 6", rows[..1]) == "-"
-    expect printed_t85("-t 6 --changeover 0", rows) == "- 41.2"
-  })
+  expect printed_t85("-t 6", rows[..1]) == "-"
+  expect printed_t85("-t 6 --changeover 0", rows) == "- 41.2"
 }
 
 test "t8/5 is printed as soon as a pass's middle reaches 800 °C" with scenarios {
   rows = List.filled_by(12, at => "s{at},0,{at}000,100,{at}000,1,240,0.{10 + at},0,200").join("\n")
-  with_tool(() => {
-    printed = expect_welder_can_follow(job_of([rows]), "-t 10", table_of([rows]))
-    expect 0 < printed.count("0:25       -") < 12
-  })
+  printed = expect_welder_can_follow(job_of([rows]), "-t 10", table_of([rows]))
+  expect 0 < printed.count("0:25       -") < 12
 }
 
 // A row of the table. With few names and a small grid, rows often share a seam or cross.
@@ -405,7 +384,7 @@ test "a welder who follows the printed plan finds every number on it true" (
 ) with scenarios {
   (job, arguments) = drawn_job(rows, options)
   table = table_of([rows.map(row => row.text(row.window())).join("\n")])
-  with_tool(() => { _ = expect_welder_can_follow(job, arguments, table) })
+  _ = expect_welder_can_follow(job, arguments, table)
 }
 
 test "the message names each seam with a window below the air's, and no plan is printed" (
@@ -431,20 +410,15 @@ test "the message names each seam with a window below the air's, and no plan is 
   }
 
   table = table_of([lines.join("\n")])
-  with_tool(() => {
-    expect run_command(arguments, input: table) == CommandResult { exit_code: 1, stderr }
-  })
+  expect run(arguments, table) == CommandResult { exit_code: 1, stderr }
 }
 
 test "the plan says so if a seam never cools, or the listed order misses a window" with scenarios {
   rows = ["warm,50,20,150,20,1,240,1.5,100,250", "b,0,0,100,0,1,240,1.5,0,20"]
-  with_tool(() => {
-    lines =
-      run_command("-t 10 --torch 0", input: table_of(rows)).stdout.lines().map(line => "{line}")
-    expect lines[0] == "2 passes on a 10 mm plate, in air at 20 °C, with no torch"
-    expect lines[3].ends_with("  never")
-    expect lines.last() == "Seam by seam, as listed, a window can't be reached."
-  })
+  lines = run("-t 10 --torch 0", table_of(rows)).stdout.lines().map(line => "{line}")
+  expect lines[0] == "2 passes on a 10 mm plate, in air at 20 °C, with no torch"
+  expect lines[3].ends_with("  never")
+  expect lines.last() == "Seam by seam, as listed, a window can't be reached."
 }
 
 test "a checked pass waits until its far end has cooled" with scenarios {
@@ -466,10 +440,7 @@ test "a checked pass waits until its far end has cooled" with scenarios {
     Seam by seam, as listed, the total would be 11:59.
 
     """
-  with_tool(() => {
-    expect run_command("--thickness 15 --efficiency 0.8 --check-every 100", input: table)
-      == CommandResult { stdout: plan }
-  })
+  expect_plan("--thickness 15 --efficiency 0.8 --check-every 100", table, plan)
 }
 
 test "checked seams are ordered, and compared with the listed order, by all their points"
@@ -499,10 +470,7 @@ test "checked seams are ordered, and compared with the listed order, by all thei
     Seam by seam, as listed, the total would be 20:06.
 
     """
-  with_tool(() => {
-    expect run_command("--thickness 12 --check-every 50 --trials 0", input: table)
-      == CommandResult { stdout: plan }
-  })
+  expect_plan("--thickness 12 --check-every 50 --trials 0", table, plan)
 }
 
 test "each row may have its own spacing, or none" with scenarios {
@@ -531,10 +499,7 @@ test "each row may have its own spacing, or none" with scenarios {
     Seam by seam, as listed, the total would be 15:06.
 
     """
-  with_tool(() => {
-    expect run_command("--thickness 10 --check-every 500", input: table)
-      == CommandResult { stdout: plan }
-  })
+  expect_plan("--thickness 10 --check-every 500", table, plan)
 }
 
 test "a checked pass waits for its seam to even out, and then gets a lowered flame" with scenarios {
@@ -558,9 +523,7 @@ test "a checked pass waits for its seam to even out, and then gets a lowered fla
     Seam by seam, as listed, the total would be 16:34.
 
     """
-  with_tool(() => {
-    expect run_command("--thickness 12 --torch 20", input: table) == CommandResult { stdout: plan }
-  })
+  expect_plan("--thickness 12 --torch 20", table, plan)
 }
 
 test "there's no column for the whole seam if no pass is checked" with scenarios {
@@ -581,20 +544,15 @@ test "there's no column for the whole seam if no pass is checked" with scenarios
     Seam by seam, as listed, the total would be 2:40.
 
     """
-  with_tool(() => {
-    expect run_command("--thickness 10 --check-every 50", input: table)
-      == CommandResult { stdout: plan }
-  })
+  expect_plan("--thickness 10 --check-every 50", table, plan)
 }
 
 test "a seam that can't be warmed evenly is reported" with scenarios {
   option = each("", "--flame-step 10")
   table = table_of(["girder,0,0,1000,0,1,260,1.6,150,175"])
   stuck = `seam "girder", pass 1, can't reach 150 to 175 °C`
-  with_tool(() => {
-    expect run_command("--thickness 30 --check-every 100 {option}", input: table)
-      == refusal(1, "{stuck}: it can't be warmed evenly enough with a 3 kW torch")
-  })
+  expect run("--thickness 30 --check-every 100 {option}", table)
+    == refusal(1, "{stuck}: it can't be warmed evenly enough with a 3 kW torch")
 }
 
 test "a checked pass is stuck if its far end stays cold" with scenarios {
@@ -603,10 +561,8 @@ test "a checked pass is stuck if its far end stays cold" with scenarios {
     "lug,100,0,100,600,1,260,1.6,75,200",
   ])
   stuck = `seam "lug", pass 2, can't reach 75 to 200 °C`
-  with_tool(() => {
-    expect run_command("--thickness 12 --torch 0 --check-every 100", input: table)
-      == refusal(1, "{stuck}: it stays too cold with no torch")
-  })
+  expect run("--thickness 12 --torch 0 --check-every 100", table)
+    == refusal(1, "{stuck}: it stays too cold with no torch")
 }
 
 test "a spacing that's out of range exits with 2, and is named" with scenarios {
@@ -615,22 +571,17 @@ test "a spacing that's out of range exits with 2, and is named" with scenarios {
     "lug,0,0,100,0,1,260,1.6,0,200,50",
     "post,0,50,0,200,1,260,1.6,0,200,{spacing}",
   ])
-  with_tool(() => {
-    expect run_command("--thickness 12", input: table)
-        is CommandResult { exit_code: 2, stdout: "", stderr }
-      and stderr.contains("check_mm")
-      and stderr.contains("line 3")
-    expect run_command("seams.csv -t 12 --check-every {spacing}")
-        is CommandResult { exit_code: 2, stdout: "", stderr }
-      and stderr.contains("--check-every")
-  })
+  expect run("--thickness 12", table) is CommandResult { exit_code: 2, stdout: "", stderr }
+    and stderr.contains("check_mm")
+    and stderr.contains("line 3")
+  expect run("seams.csv -t 12 --check-every {spacing}")
+      is CommandResult { exit_code: 2, stdout: "", stderr }
+    and stderr.contains("--check-every")
 }
 
 test "the help gives the option and the column for check points" with scenarios {
-  with_tool(() => {
-    help = run_command("--help").stdout
-    expect help.contains("--check-every MM") and help.contains("check_mm")
-  })
+  help = run("--help").stdout
+  expect help.contains("--check-every MM") and help.contains("check_mm")
 }
 
 test "a lowered flame is rounded up to a notch, and the plan goes by that flame" with scenarios {
@@ -651,10 +602,7 @@ test "a lowered flame is rounded up to a notch, and the plan goes by that flame"
     Seam by seam, as listed, the total would be 3:02.
 
     """
-  with_tool(() => {
-    expect run_command("--thickness 10 --torch 20 --flame-step 10", input: table)
-      == CommandResult { stdout: plan }
-  })
+  expect_plan("--thickness 10 --torch 20 --flame-step 10", table, plan)
 }
 
 test "a flame step of 0 allows any flame, as no step does" with scenarios {
@@ -676,10 +624,7 @@ test "a flame step of 0 allows any flame, as no step does" with scenarios {
     Seam by seam, as listed, the total would be 2:56.
 
     """
-  with_tool(() => {
-    expect run_command("--thickness 10 --torch 20 {option}", input: table)
-      == CommandResult { stdout: plan }
-  })
+  expect_plan("--thickness 10 --torch 20 {option}", table, plan)
 }
 
 test "a flame step needn't divide 100" with scenarios {
@@ -700,10 +645,7 @@ test "a flame step needn't divide 100" with scenarios {
     Seam by seam, as listed, the total would be 4:41.
 
     """
-  with_tool(() => {
-    expect run_command("--thickness 6 --torch 20 --flame-step 30", input: table)
-      == CommandResult { stdout: plan }
-  })
+  expect_plan("--thickness 6 --torch 20 --flame-step 30", table, plan)
 }
 
 test "a flame that's on a notch stays there" with scenarios {
@@ -724,10 +666,7 @@ test "a flame that's on a notch stays there" with scenarios {
     Seam by seam, as listed, the total would be 4:56.
 
     """
-  with_tool(() => {
-    expect run_command("--thickness 6 --torch 20 --flame-step 20", input: table)
-      == CommandResult { stdout: plan }
-  })
+  expect_plan("--thickness 6 --torch 20 --flame-step 20", table, plan)
 }
 
 test "a checked pass's flame is on a notch too" with scenarios {
@@ -748,10 +687,7 @@ test "a checked pass's flame is on a notch too" with scenarios {
     Seam by seam, as listed, the total would be 4:11.
 
     """
-  with_tool(() => {
-    expect run_command("--thickness 12 --torch 20 --check-every 50 --flame-step 25", input: table)
-      == CommandResult { stdout: plan }
-  })
+  expect_plan("--thickness 12 --torch 20 --check-every 50 --flame-step 25", table, plan)
 }
 
 test "the listed order has the same notches as the plan" with scenarios {
@@ -773,12 +709,7 @@ test "the listed order has the same notches as the plan" with scenarios {
     Seam by seam, as listed, the total would be 10:32.
 
     """
-  with_tool(() => {
-    expect run_command(
-      "--thickness 6 --torch 15 --check-every 100 --trials 0 --flame-step 10",
-      input: table,
-    ) == CommandResult { stdout: plan }
-  })
+  expect_plan("--thickness 6 --torch 15 --check-every 100 --trials 0 --flame-step 10", table, plan)
 }
 
 test "a flame step of 100 gives the full flame alone" with scenarios {
@@ -799,12 +730,7 @@ test "a flame step of 100 gives the full flame alone" with scenarios {
     Seam by seam, as listed, the total would be 6:35.
 
     """
-  with_tool(() => {
-    expect run_command(
-      "--thickness 15 --efficiency 0.8 --check-every 100 --flame-step 100",
-      input: table,
-    ) == CommandResult { stdout: plan }
-  })
+  expect_plan("--thickness 15 --efficiency 0.8 --check-every 100 --flame-step 100", table, plan)
 }
 
 test "a window that lies between two notches is reported, and not overshot" with scenarios {
@@ -812,27 +738,21 @@ test "a window that lies between two notches is reported, and not overshot" with
   table = table_of(["lug,0,0,60,0,1,260,1.2,100,105"])
   option = each("", "--check-every 50")
   stuck = `seam "lug", pass 1, can't reach 100 to 105 °C`
-  with_tool(() => {
-    expect run_command("-t 10 --torch 20 --flame-step 10 {option}", input: table)
-      == refusal(1, "{stuck}: no notch of --flame-step 10 suits it with a 20 kW torch")
-  })
+  expect run("-t 10 --torch 20 --flame-step 10 {option}", table)
+    == refusal(1, "{stuck}: no notch of --flame-step 10 suits it with a 20 kW torch")
 }
 
 test "a flame step that isn't a whole number from 0 to 100 exits with 2, and is named"
     with scenarios {
   flame_step = each("2.5", "101", "-1", "10%", "nan", "fine", "99999999999999999999", "")
   table = table_of(["lug,0,0,60,0,2,260,1.2,100,115"])
-  with_tool(() => {
-    expect run_command("--thickness 10 --flame-step {flame_step}", input: table)
-        is CommandResult { exit_code: 2, stdout: "", stderr }
-      and stderr.contains("--flame-step")
-  })
+  expect run("--thickness 10 --flame-step {flame_step}", table)
+      is CommandResult { exit_code: 2, stdout: "", stderr }
+    and stderr.contains("--flame-step")
 }
 
 test "the help gives the option for notches" with scenarios {
-  with_tool(() => {
-    expect run_command("--help").stdout.contains("--flame-step PERCENT")
-  })
+  expect run("--help").stdout.contains("--flame-step PERCENT")
 }
 
 test "ditto marks on two rows in turn are refused, and don't swallow a seam" with scenarios {
@@ -841,9 +761,7 @@ test "ditto marks on two rows in turn are refused, and don't swallow a seam" wit
     `b,0,300,100,300,1,260,1.6,0,200,"`,
     `c,0,600,100,600,1,260,1.6,0,200,"`,
   ])
-  with_tool(() => {
-    expect run_command("-t 12", input: table) == refusal(2, "line 3: a cell has a line break")
-  })
+  expect run("-t 12", table) == refusal(2, "line 3: a cell has a line break")
 }
 
 test "a misspelled column is named, and the plan is printed as without it" with scenarios {
@@ -863,10 +781,8 @@ test "a misspelled column is named, and the plan is printed as without it" with 
     Seam by seam, as listed, the total would be 0:30.
 
     """
-  with_tool(() => {
-    expect run_command("-t 12", input: table)
-      == CommandResult { stdout: plan, stderr: "weldseq: ignoring column \"check mm\"\n" }
-  })
+  expect run("-t 12", table)
+    == CommandResult { stdout: plan, stderr: "weldseq: ignoring column \"check mm\"\n" }
 }
 
 test "each column with a name is either used or warned of, and a warning changes nothing else"
@@ -876,39 +792,29 @@ test "each column with a name is either used or warned of, and a warning changes
     each("", " Weld No. ", "max_c2", "Prüfer"),
   ]
   row = each("a,0,0,130,0,1,260,1.3,0,200", "a,0,0,130,0,1,260,1.3,0,15")
-  with_tool(() => {
-    is_checked = headings[0].trim().equals_no_case_ascii("check_mm")
-    ignored = headings[if is_checked { 1 } else { 0 }..].filter(name => not name.is_blank())
-    warnings = ignored.map(name => "weldseq: ignoring column \"{name.trim()}\"\n").join("")
-    spacing = if is_checked { 50 } else { 0 }
-    plain = run_command("-t 12 --check-every {spacing}", input: table_of([row]))
-    expect run_command("-t 12", input: wider_table_of(headings.join(","), ["{row},50,50"]))
-      == CommandResult { ..plain, stderr: warnings + plain.stderr }
-  })
+  is_checked = headings[0].trim().equals_no_case_ascii("check_mm")
+  ignored = headings[if is_checked { 1 } else { 0 }..].filter(name => not name.is_blank())
+  warnings = ignored.map(name => "weldseq: ignoring column \"{name.trim()}\"\n").join("")
+  spacing = if is_checked { 50 } else { 0 }
+  plain = run("-t 12 --check-every {spacing}", table_of([row]))
+  expect run("-t 12", wider_table_of(headings.join(","), ["{row},50,50"]))
+    == CommandResult { ..plain, stderr: warnings + plain.stderr }
 }
 
 test "a warning shows a heading's quotes and backslashes as they are" with scenarios {
   table = wider_table_of(`"leg\size ("")"`, ["a,0,0,9,0,1,260,1,0,200,0.25"])
-  with_tool(() => {
-    expect run_command("-t 12", input: table).stderr.lines()
-      == [`weldseq: ignoring column "leg\size (")"`]
-  })
+  expect run("-t 12", table).stderr.lines() == [`weldseq: ignoring column "leg\size (")"`]
 }
 
 test "a table with a mistake gets no warnings" with scenarios {
   table = wider_table_of("remarks", ["a,0,0,9,0,1,260,1,0,200,root", ",0,9,9,9,1,260,1,0,200,cap"])
-  with_tool(() => {
-    expect run_command("-t 12", input: table) == refusal(2, "line 3: the seam has no name")
-  })
+  expect run("-t 12", table) == refusal(2, "line 3: the seam has no name")
 }
 
 test "a missing column is reported at the header's line" with scenarios {
   table = "\n\nseam,x1_mm,y1_mm,x2_mm,y2_mm,passes,speed_mm_min,heat_kj_mm,min_c\n"
     + "\na,0,0,100,0,1,260,1.6,0\n"
-  with_tool(() => {
-    expect run_command("-t 12", input: table)
-      == refusal(2, "max_c: there's no column with this name, on line 3")
-  })
+  expect run("-t 12", table) == refusal(2, "max_c: there's no column with this name, on line 3")
 }
 
 test "decimal coordinates don't add a second to an arc" with scenarios {
@@ -934,19 +840,15 @@ test "decimal coordinates don't add a second to an arc" with scenarios {
     Seam by seam, as listed, the total would be 2:01.
 
     """
-  with_tool(() => {
-    expect run_command("-t 12", input: table) == CommandResult { stdout: plan }
-  })
+  expect_plan("-t 12", table, plan)
 }
 
 test "a refusal names the notches if they're all that's in the way" with scenarios {
   option = each("", "--check-every 50")
   table = table_of(["a,0,0,50,0,1,260,1.5,100,105"])
   stuck = `seam "a", pass 1, can't reach 100 to 105 °C`
-  with_tool(() => {
-    expect run_command("-t 10 --torch 20 --flame-step 30 {option}", input: table)
-      == refusal(1, "{stuck}: no notch of --flame-step 30 suits it with a 20 kW torch")
-  })
+  expect run("-t 10 --torch 20 --flame-step 30 {option}", table)
+    == refusal(1, "{stuck}: no notch of --flame-step 30 suits it with a 20 kW torch")
 }
 
 test "each stuck pass has its own reason, which goes by the settled plate" with scenarios {
@@ -955,21 +857,17 @@ test "each stuck pass has its own reason, which goes by the settled plate" with 
     "a,0,900,50,900,1,260,1.5,100,105",
     "b,0,-900,50,-900,1,260,1.5,100,100",
   ])
-  with_tool(() => {
-    expect run_command("-t 10 --torch 20 --flame-step 30", input: table) == CommandResult {
-      exit_code: 1,
-      stderr: "weldseq: seam \"a\", pass 2, can't reach 100 to 105 °C: "
-        + "no notch of --flame-step 30 suits it with a 20 kW torch\n"
-        + "weldseq: seam \"b\", pass 1, can't reach 100 to 100 °C: "
-        + "the window is too narrow to hit with a 20 kW torch\n",
-    }
-  })
+  expect run("-t 10 --torch 20 --flame-step 30", table) == CommandResult {
+    exit_code: 1,
+    stderr: "weldseq: seam \"a\", pass 2, can't reach 100 to 105 °C: "
+      + "no notch of --flame-step 30 suits it with a 20 kW torch\n"
+      + "weldseq: seam \"b\", pass 1, can't reach 100 to 100 °C: "
+      + "the window is too narrow to hit with a 20 kW torch\n",
+  }
 }
 
 test "the recommended spacing has a chord wait for the spot where a post ended" with scenarios {
   table = table_of(["post,25,100,25,0,1,260,1.6,0,200", "chord,-200,0,200,0,1,260,1.6,0,200"])
-  with_tool(() => {
-    expect run_command("-t 12 --check-every 10", input: table).stdout.lines()[4]
-      == "   2  chord   1/1  0:32       -   1:16   20.0  20.0 to 200.0   0 to 200  1:33    30.9      4:07"
-  })
+  expect run("-t 12 --check-every 10", table).stdout.lines()[4]
+    == "   2  chord   1/1  0:32       -   1:16   20.0  20.0 to 200.0   0 to 200  1:33    30.9      4:07"
 }
