@@ -1,6 +1,6 @@
 // Runs the real main on a simulated machine, and tests its options and streams. The tests in
 // command/ use these helpers too.
-import server/scenarios { CommandResult, run_command, start_command }
+import server/scenarios { CommandResult, run_command, start_command, write_file }
 import ./fixtures { table_of }
 
 pub const two_seams = table_of(["a,0,0,100,0,3,240,1.5,0,200", "b,0,500,100,500,1,240,1.5,75,200"])
@@ -49,6 +49,34 @@ test "prints the plan for a file or for standard input" with scenarios {
   expect run("- -t 10", two_seams) == CommandResult { stdout: plan }
 }
 
+test "plans a spreadsheet's export, with its own order, case and empty rows" with scenarios {
+  exported = "\u{feff},,,,,,,,,\r\n"
+    + "Max_C,Min_C,Seam,x1_mm,y1_mm,x2_mm,y2_mm,Passes,speed_mm_min,heat_kJ_mm\r\n"
+    + "200,50,Web,0,0,120,0,1,240,1.0\r\n"
+    + ",,,,,,,,,\r\n"
+    + "200,50, WEB ,120,0,0,0,1,300,1.5\r\n"
+  plan = """
+    2 passes on a 10 mm plate, in air at 20 °C, with a 3 kW torch
+
+    step  seam  pass  wait  reheat  start  at °C  window °C   arc  t8/5 s  cools in
+       1  Web    1/2     -    0:09   0:09   53.2  50 to 200  0:30    12.2      0:11
+       2  Web    2/2  0:19       -   1:18  198.4  50 to 200  0:24    39.5      2:14
+
+    Welding      0:54
+    Changeovers  0:20
+    Waiting      0:19
+    Reheating    0:09
+    Total        1:42
+
+    Seam by seam, as listed, the total would be 1:42.
+
+    """
+  with_tool(() => {
+    write_file("web.csv", exported)
+    expect run_command("web.csv -t 10") == CommandResult { stdout: plan }
+  })
+}
+
 test "each option reaches the job in the model's units" {
   options = Options {
     file: none,
@@ -74,6 +102,28 @@ test "each option reaches the job in the model's units" {
 
   expect job.changeover == 7 and job.torch_watts == 2500.0
   expect job.seams.all(seam => seam.passes.all(pass => pass.watts == 3000.0))
+}
+
+test "the plan goes by the metal and the air that the options give" with scenarios {
+  options = "--ambient=-10 --conductivity 20 --heat-capacity 4 --surface-loss 30"
+  table = table_of(["rib,0,0,150,0,2,300,0.9,10,150"])
+  plan = """
+    2 passes on a 8 mm plate, in air at -10 °C, with a 3 kW torch
+
+    step  seam  pass  wait  reheat  start  at °C        seam °C  window °C   arc  t8/5 s  cools in
+       1  rib    1/2     -    0:05   0:05   14.3   14.3 to 14.3  10 to 150  0:30    25.0      3:11
+       2  rib    2/2  2:51       -   3:46   76.9  76.9 to 149.4  10 to 150  0:30    37.2      4:15
+
+    Welding      1:00
+    Changeovers  0:20
+    Waiting      2:51
+    Reheating    0:05
+    Total        4:16
+
+    Seam by seam, as listed, the total would be 4:16.
+
+    """
+  expect_plan("-t 8 {options} --check-every 10", table, plan)
 }
 
 test "the help gives the option and the column for check points" with scenarios {

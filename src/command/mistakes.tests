@@ -36,6 +36,17 @@ test "a flame step that isn't a whole number from 0 to 100 exits with 2, and is 
     and stderr.contains("--flame-step")
 }
 
+test "a window that's upside down is reported with its line and its seam" with scenarios {
+  table = table_of(["web,0,0,100,0,1,240,1.5,0,200", "post,0,50,0,150,1,240,1.5,200,75"])
+  expect run("-t 10", table) == refusal(2, `line 3: seam "post" has min_c above max_c`)
+}
+
+test "a row of quoted empty cells above the header is taken for the header" with scenarios {
+  table = `"",""` + "\n" + table_of(["web,0,0,100,0,1,240,1.5,0,200"])
+  expect run("-t 10", table)
+    == refusal(2, "a row has a different number of cells than the header, on line 2")
+}
+
 test "a missing column is reported at the header's line" with scenarios {
   table = "\n\nseam,x1_mm,y1_mm,x2_mm,y2_mm,passes,speed_mm_min,heat_kj_mm,min_c\n"
     + "\na,0,0,100,0,1,260,1.6,0\n"

@@ -61,6 +61,26 @@ test "a temperature isn't rounded to outside its window" with scenarios {
   _ = expect_welder_can_follow(job_of(rows), "-t 10", table_of(rows))
 }
 
+test "a temperature gets a second decimal if one would put it below its window" with scenarios {
+  table = table_of(["tab,0,0,100,0,1,240,1.2,20.03,200"])
+  plan = """
+    1 pass on a 10 mm plate, in air at 20.04 °C, with a 3 kW torch
+
+    step  seam  pass  wait  reheat  start  at °C     window °C   arc  t8/5 s  cools in
+       1  tab    1/1     -       -   0:00  20.04  20.03 to 200  0:25    14.7      0:20
+
+    Welding      0:25
+    Changeovers  0:00
+    Waiting      0:00
+    Reheating    0:00
+    Total        0:25
+
+    Seam by seam, as listed, the total would be 0:25.
+
+    """
+  expect_plan("-t 10 --ambient 20.04", table, plan)
+}
+
 test "decimal coordinates don't add a second to an arc" with scenarios {
   table = table_of([
     "a,126.1,0,256.1,0,1,260,1.3,0,200",
@@ -85,6 +105,27 @@ test "decimal coordinates don't add a second to an arc" with scenarios {
 
     """
   expect_plan("-t 12", table, plan)
+}
+
+test "with no torch, a seam starts on the heat of one that's listed after it" with scenarios {
+  table = table_of(["lug,50,27,150,27,1,240,1.5,100,250", "chord,0,0,100,0,1,240,1.5,0,250"])
+  plan = """
+    2 passes on a 10 mm plate, in air at 20 °C, with no torch
+
+    step  seam   pass  wait  reheat  start  at °C   window °C   arc  t8/5 s  cools in
+       1  chord   1/1     -       -   0:00   20.0    0 to 250  0:25    20.8      0:19
+       2  lug     1/1  0:34       -   1:19  248.8  100 to 250  0:25    31.3      1:44
+
+    Welding      0:50
+    Changeovers  0:20
+    Waiting      0:34
+    Reheating    0:00
+    Total        1:44
+
+    Seam by seam, as listed, a window can't be reached.
+
+    """
+  expect_plan("- -t 10 --torch 0", table, plan)
 }
 
 test "the plan says so if a seam never cools, or the listed order misses a window" with scenarios {

@@ -20,6 +20,13 @@ test "each window that can't be reached is reported by name, with no plan" with 
   }
 }
 
+test "a stuck pass is numbered across all of its seam's rows" with scenarios {
+  table = table_of(["web,0,0,100,0,2,240,1.5,0,200", "web,0,0,100,0,1,240,1.5,0,30"])
+  stuck = `seam "web", pass 3, can't reach 0 to 30 °C`
+  expect run("-t 10 --ambient 35", table)
+    == refusal(1, "{stuck}: it can't cool that far in air at 35 °C")
+}
+
 test "the message names each seam with a window below the air's, and no plan is printed" (
   rows: DrawnRows,
   options: DrawnOptions,
@@ -121,4 +128,14 @@ test "a refusal says so if there are orders that weren't tried" with scenarios {
     """
   expect run("-t 10 --torch 0 --trials 0", table) == CommandResult { exit_code: 1, stderr }
   expect run("-t 10 --torch 0", table).exit_code == 0
+}
+
+test "with no trials, a seam that had to go first is refused with a hint" with scenarios {
+  table = table_of(["chord,0,0,100,0,2,240,1.5,0,250", "tab,0,50,100,50,1,240,1.5,0,20"])
+  stderr = """
+    weldseq: seam "tab", pass 1, can't reach 0 to 20 °C: it can't cool that far in air at 20 °C
+    weldseq: not every order was tried, so more --trials may find a plan
+
+    """
+  expect run("-t 10 --torch 0 --trials 0", table) == CommandResult { exit_code: 1, stderr }
 }
