@@ -5,7 +5,7 @@ import ./heat { Plate }
 import ./job { Pass }
 import ./plain_planner
 import ./sequencer
-import ./sketches { Cell, Few, Sketches, sketched_job }
+import ./sketches { Cell, Drawing, Few }
 import ./step { Start, temperature }
 
 fn steps_of(job: Job) -> List<Step> { sequencer.plan(job, 0).schedule.steps }
@@ -58,13 +58,8 @@ test "t8/5 ends at the first fall to 500 °C, even if the next pass comes by jus
   expect first_t85(job) == 15.26
 }
 
-test "the search finds every dip in a pass's cooling" (
-  sketches: Sketches,
-  thickness: Few,
-  changeover: Cell,
-  position: u8,
-) {
-  job = sketched_job(sketches, thickness, changeover)
+test "the search finds every dip in a pass's cooling" (drawing: Drawing, position: u8) {
+  job = drawing.job()
   steps = steps_of(job)
   if steps.is_empty() { return }
 
@@ -80,13 +75,8 @@ test "the search finds every dip in a pass's cooling" (
   }
 }
 
-test "the search back finds every hump in a pass's cooling" (
-  sketches: Sketches,
-  thickness: Few,
-  changeover: Cell,
-  position: u8,
-) {
-  job = sketched_job(sketches, thickness, changeover)
+test "the search back finds every hump in a pass's cooling" (drawing: Drawing, position: u8) {
+  job = drawing.job()
   steps = steps_of(job)
   if steps.is_empty() { return }
 
@@ -196,11 +186,9 @@ test "a later pass never decides whether an earlier one has a t8/5" (
 }
 
 test "a checked pass has cooled at the first second when all its points have, together" (
-  sketches: Sketches,
-  thickness: Few,
-  changeover: Cell,
+  drawing: Drawing,
 ) {
-  job = sketched_job(sketches, thickness, changeover)
+  job = drawing.job()
   var steps = steps_of(job)
   if steps.is_empty() { return }
 

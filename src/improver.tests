@@ -1,6 +1,6 @@
 import ./fixtures { job_of, steel }
 import ./sequencer
-import ./sketches { Cell, Few, Sketches, sketched_job, with_checks }
+import ./sketches { Checks, Drawing, with_checks }
 
 // Follows every move that's drawn, even one that changes nothing or has lost before.
 fn plainly_improved(first: Schedule, trials: Size) -> Schedule {
@@ -17,12 +17,10 @@ fn plainly_improved(first: Schedule, trials: Size) -> Schedule {
 }
 
 test "skipping the orders that were followed before changes no plan" (
-  sketches: Sketches,
-  thickness: Few,
-  changeover: Cell,
-  checks: [Cell; 3],
+  drawing: Drawing,
+  checks: Checks,
 ) {
-  job = with_checks(sketched_job(sketches.first_items(3), thickness, changeover), checks)
+  job = with_checks(drawing.job(max_seams: 3), checks)
   first = sequencer.plan(job, 0).schedule
   expect sequencer.plan(job, 60).schedule.steps == plainly_improved(first, 60).steps
 }

@@ -4,7 +4,7 @@ import ./heat { Plate }
 import ./job { Spacing, Window }
 import ./plain_planner { extremes }
 import ./sequencer
-import ./sketches { Cell, Few, NotchedStep, Sketches, sketched_job }
+import ./sketches { Cell, Drawing, Few, NotchedStep }
 
 const no_torch = Job { plate: steel(10.0), seams: [], changeover: 0, torch_watts: 0.0 }
 const with_torch = Job { ..no_torch, torch_watts: 3000.0 }
@@ -130,13 +130,11 @@ fn turning_values(curve: [F64]) -> List<F64> {
 
 // A drawn window would seldom be met for just a moment, so these are put at the peaks and dips.
 test "no wait or reheat is longer than needed, even if the window is only grazed" (
-  sketches: Sketches,
-  thickness: Few,
-  changeover: Cell,
+  drawing: Drawing,
   place: (Cell, Cell),
   torch: Cell,
 ) {
-  welded = sequencer.plan(sketched_job(sketches, thickness, changeover), 0).schedule
+  welded = sequencer.plan(drawing.job(), 0).schedule
   job = Job { ..welded.job, torch_watts: [0.0, 30.0, 300.0, 5000.0][torch] }
   from = Point { x: 45.0 * F64(place.0), y: 45.0 * F64(place.1) - 30.0 }
   pass = Pass { ..short_pass(0.0, 0.0, 0.0), line: Line { from, to: Point { x: 200.0, y: 0.0 } } }
@@ -208,18 +206,11 @@ fn lowest_top(unaided: [F64], lifts: [List<F64>], bottom: F64, flame_step: Flame
 }
 
 // Some drawn seams, and a pass that runs across them once they're welded.
-data Crossing {
-  sketches: Sketches,
-  thickness: Few,
-  changeover: Cell,
-  place: (Cell, Cell),
-  run: Few,
-  torch: Cell,
-}
+data Crossing { drawing: Drawing, place: (Cell, Cell), run: Few, torch: Cell }
 
 // Each window's bottom is only just reached, or needs the torch. Its top only just fits at times.
 fn Crossing.expect_first_second(self, spacing: Spacing, flame_step: FlameStep, choice: u8) {
-  welded = sequencer.plan(sketched_job(@sketches, @thickness, @changeover), 0).schedule
+  welded = sequencer.plan(@drawing.job(), 0).schedule
   job = Job { ..welded.job, torch_watts: [5000.0, 40_000.0, 300.0, 0.0][@torch], flame_step }
   from = Point { x: 45.0 * F64(@place.0), y: 45.0 * F64(@place.1) - 30.0 }
   line = Line { from, to: Point { x: 70.0 * F64(@run), y: 0.0 } }

@@ -1,7 +1,7 @@
 import ./fixtures { job_of }
 import ./plain_planner
 import ./sequencer
-import ./sketches { Cell, Few, NotchedStep, Sketch, sketched_job, with_checks }
+import ./sketches { Checks, Few, NotchedStep, Shop, Sketch, with_checks }
 import ./step { temperature }
 import ./welder
 
@@ -56,7 +56,11 @@ test "the printed reheat brings every check point into its window, with no margi
   for scale in [0.02, 0.1] {
     max = min + scale * F64(width) * (min - 20.0)
     var job = job_of(["a,0,0,100,0,2,240,1.5,{min},{max}", "b,0,50,0,150,1,240,1.5,{min},{max}"])
-    job = Job { ..with_checks(job, [0, 1, 3]), torch_watts: 20_000.0 * F64(torch) }
+    job = Job {
+      ..with_checks(job, [:close, :ends_only, :wide]),
+      torch_watts: 20_000.0 * F64(torch),
+    }
+
     steps = sequencer.plan(job, 0).schedule.steps
     for at, step in steps {
       (seconds, percent) = welder.reheat_in(cell(job, steps, at, :reheat))
@@ -74,18 +78,17 @@ test "the printed reheat brings every check point into its window, with no margi
 
 test "a welder who measures at every check point finds the printed plan true" (
   sketches: (Sketch, Sketch),
-  thickness: Few,
-  changeover: Cell,
-  checks: [Cell; 3],
+  shop: Shop,
+  checks: Checks,
 ) {
-  var job = with_checks(sketched_job([sketches.0, sketches.1], thickness, changeover), checks)
+  var job = with_checks(shop.job([sketches.0, sketches.1]), checks)
   job.seams[1].name = "other"
   _ = welder.follow_plan(job, plan_text(sequencer.plan(job, 5)))
 }
 
 test "a welder whose torch has notches can set each printed flame, and finds the plan true" (
   flame_step: NotchedStep,
-  checks: [Cell; 3],
+  checks: Checks,
 ) {
   // The first pass takes any flame. The others wait until its heat lets a notch fit.
   rows = [

@@ -5,7 +5,7 @@ import ./plain_heat
 import ./plain_planner
 import ./report
 import ./seam_table
-import ./sketches { Cell, Few, NotchedStep, Sketch, Sketches, sketched_job, with_checks }
+import ./sketches { Cell, Checks, Drawing, Few, NotchedStep, Shop, Sketch, with_checks }
 
 fn order(schedule: Schedule) -> Text {
   schedule.steps.map(step => "{schedule.job.seams[step.seam].name}{step.number + 1}").join(" ")
@@ -176,12 +176,8 @@ fn expect_rules_hold(job: Job, steps: [Step]) {
   }
 }
 
-test "any job whose windows can be reached gets a plan that keeps the rules" (
-  sketches: Sketches,
-  thickness: Few,
-  changeover: Cell,
-) {
-  job = sketched_job(sketches, thickness, changeover)
+test "any job whose windows can be reached gets a plan that keeps the rules" (drawing: Drawing) {
+  job = drawing.job()
   Plan { schedule, as_listed } = plan(job, 20)
   expect_rules_hold(job, schedule.steps)
 
@@ -216,56 +212,43 @@ fn expect_plain_planner_agrees(sketched: Job, torch: Cell) {
 }
 
 test "the two simple orders, and the seams that are named, agree with the plain planner" (
-  sketches: Sketches,
-  thickness: Few,
-  changeover: Cell,
+  drawing: Drawing,
   torch: Cell,
 ) {
-  expect_plain_planner_agrees(sketched_job(sketches, thickness, changeover), torch)
+  expect_plain_planner_agrees(drawing.job(), torch)
 }
 
-test "they agree with it for checked passes too" (
-  sketches: Sketches,
-  thickness: Few,
-  changeover: Cell,
-  torch: Cell,
-  checks: [Cell; 3],
-) {
-  job = with_checks(sketched_job(sketches.first_items(3), thickness, changeover), checks)
+test "they agree with it for checked passes too" (drawing: Drawing, torch: Cell, checks: Checks) {
+  job = with_checks(drawing.job(max_seams: 3), checks)
   expect_plain_planner_agrees(job, torch)
 }
 
 test "they agree with it for a torch with notches, checked or not" (
-  sketches: Sketches,
-  thickness: Few,
-  changeover: Cell,
+  drawing: Drawing,
   torch: Few,
-  checks: [Cell; 3]?,
+  checks: Checks?,
   flame_step: NotchedStep,
 ) {
-  job = Job { ..sketched_job(sketches.first_items(3), thickness, changeover), flame_step }
-  expect_plain_planner_agrees(with_checks(job, checks else [2, 2, 2]), torch)
+  var job = Job { ..drawing.job(max_seams: 3), flame_step }
+  if checks is some(chosen) { job = with_checks(job, chosen) }
+  expect_plain_planner_agrees(job, torch)
 }
 
 test "a plan holds every check point to its window, whatever order it takes" (
-  sketches: Sketches,
-  thickness: Few,
-  changeover: Cell,
-  checks: [Cell; 3],
+  drawing: Drawing,
+  checks: Checks,
 ) {
-  job = with_checks(sketched_job(sketches.first_items(3), thickness, changeover), checks)
+  job = with_checks(drawing.job(max_seams: 3), checks)
   Plan { schedule, as_listed } = plan(job, 10)
   expect_rules_hold(job, schedule.steps)
   expect_rules_hold(job, as_listed?.steps else panic("every window can be reached in any order"))
 }
 
 test "a race gives the step that a search of each seam would, ties included" (
-  sketches: Sketches,
-  thickness: Few,
-  changeover: Cell,
-  checks: [Cell; 3],
+  drawing: Drawing,
+  checks: Checks,
 ) {
-  job = with_checks(sketched_job(sketches, thickness, changeover), checks)
+  job = with_checks(drawing.job(), checks)
   var schedule = Schedule.new(job), budget = Budget.unlimited()
   while not unfinished_seams(schedule).is_empty() {
     step = soonest_step(schedule, unfinished_seams(schedule), job.longest_delay(), edit budget)
@@ -296,10 +279,9 @@ fn endings(schedule: Schedule) -> List<(Size, List<(Size, Size)>)> {
 test "a job is only refused if no order welds it, and by an order that gets furthest" (
   sketches: (Sketch, Sketch, Sketch),
   needs: [Cell; 6],
-  thickness: Few,
-  changeover: Cell,
+  shop: Shop,
 ) {
-  var job = sketched_job([sketches.0, sketches.1, sketches.2], thickness, changeover)
+  var job = shop.job([sketches.0, sketches.1, sketches.2])
   job.torch_watts = 0.0
   for at, edit seam in job.seams {
     seam.passes.truncate(2)
@@ -330,12 +312,10 @@ table Spoiler  | min: F64 | max: F64 | obstacle: Obstacle? {
 }
 
 test "a seam is named if and only if it has a hopeless window, and at the first of them" (
-  sketches: Sketches,
-  thickness: Few,
-  changeover: Cell,
+  drawing: Drawing,
   spoilers: List<(u8, u8, Spoiler)>,
 ) {
-  var job = sketched_job(sketches, thickness, changeover)
+  var job = drawing.job()
   if job.seams.is_empty() { return }
 
   var spoiled = Map<(Size, Size), Spoiler>()

@@ -17,8 +17,6 @@ pub data Sketch {
   width: Few,
 }
 
-pub type Sketches = List<Sketch> where it.size <= 5
-
 fn Sketch.seam(self) -> Seam {
   from = Point { x: 40.0 * F64(@from.0), y: 40.0 * F64(@from.1) }
   to = Point { x: from.x + 40.0 * F64(@run), y: from.y - 40.0 * F64(@rise) }
@@ -33,23 +31,40 @@ fn Sketch.seam(self) -> Seam {
   Seam { name: "seam", passes }
 }
 
-pub fn sketched_job(sketches: [Sketch], thickness: Few, changeover: Cell) -> Job {
+// All of a job but its seams.
+pub data Shop { thickness: Few, changeover: Cell }
+
+pub fn Shop.job(self, sketches: [Sketch]) -> Job {
   Job {
-    plate: steel(4.0 * F64(thickness * thickness)),
+    plate: steel(4.0 * F64(@thickness * @thickness)),
     seams: sketches.map(sketch => sketch.seam()),
-    changeover: 10 * changeover,
+    changeover: 10 * @changeover,
     torch_watts: 5000.0,
   }
 }
 
+pub type Sketches = List<Sketch> where it.size <= 5
+
+pub data Drawing { sketches: Sketches, shop: Shop }
+
+// A slow test can take just the first few seams.
+pub fn Drawing.job(self, max_seams: Size = 5) -> Job { @shop.job(@sketches.first_items(max_seams)) }
+
 pub type NotchedStep = FlameStep where it > 0
 
-pub const spacings = [45.0, 500.0, 0.0, 70.0]
+pub table Check | spacing: F64 {
+  close         | 45.0
+  ends_only     | 500.0
+  unchecked     | 0.0
+  wide          | 70.0
+}
 
-// The same job with most of its passes checked. They take these spacings in turn.
-pub fn with_checks(take job: Job, choices: [Cell; 3]) -> Job {
+pub type Checks = [Check; 3]
+
+// The same job, with its passes taking these checks in turn.
+pub fn with_checks(take job: Job, checks: Checks) -> Job {
   for at, edit seam in job.seams {
-    for number, edit pass in seam.passes { pass.spacing = spacings[choices[(at + number) % 3]] }
+    for number, edit pass in seam.passes { pass.spacing = checks[(at + number) % 3].spacing }
   }
 
   job
