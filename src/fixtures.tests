@@ -49,3 +49,13 @@ pub fn job_of(rows: [Str]) -> Job {
     torch_watts: 3000.0,
   }
 }
+
+// Four seams that heat each other, so that their order matters.
+pub fn crowded_joint() -> Job {
+  job_of([
+    "chord,-200,0,200,0,2,260,1.6,75,200",
+    "post,0,30,0,220,2,260,1.6,75,200",
+    "left,-50,40,-180,170,2,260,1.6,75,200",
+    "right,50,40,180,170,1,260,1.6,75,200",
+  ])
+}

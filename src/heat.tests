@@ -71,7 +71,7 @@ test "a source does nothing before it starts" {
 type Nearby = Int where -100 <= it <= 100
 type Small = Int where 1 <= it <= 60
 
-test "agrees with the plain version, while a source burns and after it" (
+test "a rise agrees with the plain model, while a source burns and after it" (
   tool: Tool,
   thickness: Small,
   end: (Small, Nearby),
@@ -88,7 +88,7 @@ test "agrees with the plain version, while a source burns and after it" (
   expect plate.rise(source, point, seconds).is_near(expected, 0.001 + expected / 5000.0)
 }
 
-test "agrees with the plain version far beyond the end of a torch's line" {
+test "a rise agrees with the plain model far beyond the end of a torch's line" {
   line = Line { from: Point { x: -5.0, y: 3.0 }, to: Point { x: 1.0, y: -95.0 } }
   source = Source { tool: :torch, line, start: 2.0, duration: 4.0, watts: 4000.0 }
   point = Point { x: 0.0, y: 53.0 }

@@ -1,4 +1,4 @@
-import ./fixtures { job_of, steel }
+import ./fixtures { crowded_joint, job_of, steel }
 import ./sequencer
 import ./sketches { Checks, Drawing, with_checks }
 
@@ -32,15 +32,8 @@ test "an order is still followed again if that may hit a window by luck" {
   expect sequencer.plan(job, 2000).schedule.steps[2].start.time == 606
 }
 
-const crowded_joint = [
-  "chord,-200,0,200,0,2,260,1.6,75,200",
-  "post,0,30,0,220,2,260,1.6,75,200",
-  "left,-50,40,-180,170,2,260,1.6,75,200",
-  "right,50,40,180,170,1,260,1.6,75,200",
-]
-
 test "a budget stops the same search sooner, and changes nothing if it's enough" {
-  job = job_of(crowded_joint)
+  job = crowded_joint()
   by_trials = List.filled_by(101, trials => sequencer.plan(job, trials).schedule.steps)
   by_budget = [0, 50_000, 50_000_000].map(slices => sequencer.plan(job, 100, slices).schedule.steps)
   expect by_budget[0] == by_trials[0] and by_budget[2] == by_trials[100]
@@ -49,7 +42,7 @@ test "a budget stops the same search sooner, and changes nothing if it's enough"
 }
 
 test "only a job with a checked pass has a budget by default" {
-  var job = job_of(crowded_joint)
+  var job = crowded_joint()
   expect default_slices(job) is none
   job.seams[2].passes[1].spacing = 500.0
   expect default_slices(job) is not none

@@ -50,7 +50,7 @@ test "a pass waits for the very first second that's inside its window" {
   }
 }
 
-test "what stands in the way is told" {
+test "a pass that can't start is told whether it's too hot or too cold" {
   expect after_one_pass(short_pass(0.0, 0.0, 100.0), max_delay: 5) == :blocked(:too_hot)
   expect after_one_pass(short_pass(0.0, 0.0, 19.0)) == :blocked(:too_hot)
   expect after_one_pass(short_pass(500.0, 100.0, 250.0)) == :blocked(:too_cold)

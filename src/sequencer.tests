@@ -1,6 +1,6 @@
-import ./fixtures { job_of, steel }
+import ./fixtures { crowded_joint, job_of, steel }
 import ./heat { Plate, Source }
-import ./job { Window }
+import ./job { Spacing, Window }
 import ./plain_heat
 import ./plain_planner
 import ./report
@@ -123,12 +123,7 @@ fn least_idle_seconds(schedule: Schedule) -> Int {
 }
 
 test "a crowded joint comes close to the best of all orders" {
-  job = job_of([
-    "chord,-200,0,200,0,2,260,1.6,75,200",
-    "post,0,30,0,220,2,260,1.6,75,200",
-    "left,-50,40,-180,170,2,260,1.6,75,200",
-    "right,50,40,180,170,1,260,1.6,75,200",
-  ])
+  job = crowded_joint()
 
   // No single move leads from the order that's found to the best one.
   expect least_idle_seconds(Schedule.new(job)) == 226
@@ -218,12 +213,16 @@ test "the two simple orders, and the seams that are named, agree with the plain 
   expect_plain_planner_agrees(drawing.job(), torch)
 }
 
-test "they agree with it for checked passes too" (drawing: Drawing, torch: Cell, checks: Checks) {
+test "checked passes get the same simple orders and refusals as from the plain planner" (
+  drawing: Drawing,
+  torch: Cell,
+  checks: Checks,
+) {
   job = with_checks(drawing.job(max_seams: 3), checks)
   expect_plain_planner_agrees(job, torch)
 }
 
-test "they agree with it for a torch with notches, checked or not" (
+test "a torch with notches gets the same simple orders and refusals as from the plain planner" (
   drawing: Drawing,
   torch: Few,
   checks: Checks?,
@@ -354,20 +353,18 @@ test "a seam that another order gets past isn't named beside one that's hopeless
 
 const gusset: Str = embed "../examples/gusset.csv"
 
-test "the example's plan keeps the rules" {
-  job = Job {
-    plate: steel(12.0),
-    seams: seam_table.parse(gusset).seams,
-    changeover: 20,
-    torch_watts: 3000.0,
-  }
+fn example_job(spacing: Spacing = 0.0) -> Job {
+  seams = seam_table.parse(gusset, spacing).seams
+  Job { plate: steel(12.0), seams, changeover: 20, torch_watts: 3000.0 }
+}
 
+test "the example's plan keeps the rules" {
+  job = example_job()
   expect_rules_hold(job, plan(job, 200).schedule.steps)
 }
 
-test "the example's plan keeps them at every check point" {
-  seams = seam_table.parse(gusset, 50.0).seams
-  job = Job { plate: steel(12.0), seams, changeover: 20, torch_watts: 3000.0 }
+test "the example's plan keeps the rules at every check point" {
+  job = example_job(spacing: 50.0)
   expect_rules_hold(job, plan(job, 20).schedule.steps)
 }
 
@@ -375,13 +372,11 @@ fn start_times(job: Job, trials: Size) -> List<Int> {
   plan(job, trials).schedule.steps.map(step => step.start.time)
 }
 
-test "the unchecked example gets the plan that it did before passes could be checked" {
-  seams = seam_table.parse(gusset).seams
-  job = Job { plate: steel(12.0), seams, changeover: 20, torch_watts: 3000.0 }
-  expect start_times(job, 2000) == [25, 89, 152, 216, 480, 546, 851, 915, 1055, 1250]
+test "the unchecked example has exactly these start times" {
+  expect start_times(example_job(), 2000) == [25, 89, 152, 216, 480, 546, 851, 915, 1055, 1250]
 }
 
-test "so does an unchecked job with a window that's only hit by luck" {
+test "an unchecked job with a window that's only hit by luck has exactly these start times" {
   var job = job_of([
     "c,-47,22,38.9,73.2,1,260,1.6,20,170",
     "c,16,-76,337.1,162.5,1,150,0.3,20,70",

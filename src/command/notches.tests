@@ -109,7 +109,7 @@ test "a flame step of 100 gives the full flame alone" with scenarios {
   expect_plan("--thickness 15 --efficiency 0.8 --check-every 100 --flame-step 100", table, plan)
 }
 
-test "a checked pass's flame is on a notch too" with scenarios {
+test "a checked pass's flame is on a notch" with scenarios {
   table = table_of(["lug,0,0,60,0,2,260,1.2,50,75"])
   plan = """
     2 passes on a 12 mm plate, in air at 20 °C, with a 20 kW torch
