@@ -1,6 +1,6 @@
 // The plans that the command prints with --flame-step.
 import server/scenarios
-import ../fixtures { table_of }
+import ../fixtures { checked_table_of, table_of }
 import ../main { expect_plan }
 
 test "a lowered flame is rounded up to a notch, and the plan goes by that flame" with scenarios {
@@ -150,4 +150,33 @@ test "the listed order has the same notches as the plan" with scenarios {
 
     """
   expect_plan("--thickness 6 --torch 15 --check-every 100 --trials 0 --flame-step 10", table, plan)
+}
+
+// Forty seconds of full flame are only just enough for the last pass's middle, and overheat its far
+// end. A second later the middle has cooled enough to need 41, and since a longer reheat does less
+// for the ends, that fits. The search has to stop there, though the end's overshoot hasn't faded.
+test "a pass starts as soon as cooling calls for a longer reheat whose notch fits" with scenarios {
+  table = checked_table_of([
+    "a,0,-50,0,50,1,240,2,0,200,0",
+    "a,400,-50,400,50,1,240,1,0,200,0",
+    "a,0,0,400,0,1,240,1.5,131.602,144.805,200",
+  ])
+  plan = """
+    3 passes on a 6 mm plate, in air at 20 °C, with a 3 kW torch
+
+    step  seam  pass  wait       reheat  start  at °C           seam °C           window °C   arc  t8/5 s  cools in
+       1  a      1/3     -            -   0:00   20.0                 -            0 to 200  0:25    43.1      2:59
+       2  a      2/3     -            -  10:25   20.0                 -            0 to 200  0:25    23.0      0:54
+       3  a      3/3     -  0:41 at 98%  21:31  133.3  131.603 to 144.8  131.602 to 144.805  1:40    66.2      8:55
+
+    Welding       2:30
+    Changeovers  20:00
+    Waiting       0:00
+    Reheating     0:41
+    Total        23:11
+
+    Seam by seam, as listed, the total would be 23:11.
+
+    """
+  expect_plan("-t 6 --changeover 600 --flame-step 1", table, plan)
 }
