@@ -11,15 +11,6 @@ for trials in '' '--trials 1000000000000'; do
   grep -q '^Total  *6:00:58$' plan
 done
 
-cat > joint.csv <<END
-$header
-chord,-200,0,200,0,3,200,1.0,200,250
-chord,-200,0,200,0,6,260,1.6,200,250
-post,0,30,0,220,9,260,1.6,200,250
-left-brace,-50,40,-180,170,6,260,1.6,200,250
-right-brace,50,40,180,170,6,260,1.6,200,250
-END
-
 # The limit leaves room for a busy machine. slow/minute.sh holds this job to a minute.
-timeout 100 "$PROGRAM" joint.csv -t 30 --check-every 50 > plan
+timeout 100 "$PROGRAM" "$(dirname "$0")/tripled_gusset.csv" -t 30 --check-every 50 > plan
 awk '$1 == "Total" && length($2) == 7 && $2 <= "3:40:53" { is_short = 1 } END { exit !is_short }' plan
