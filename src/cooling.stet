@@ -1,7 +1,7 @@
 // How fast each pass of a finished schedule cools.
 import ./geometry { Point }
 import ./job { Job }
-import ./search
+import ./search { Skip }
 import ./step { Reading, Step, reading, seconds_not_above, survey }
 
 // A point's temperature under these steps, in ticks from `origin`, which is a time in seconds.
@@ -15,8 +15,9 @@ fn Curve.at(self, tick: Int) -> Reading { reading(@job, @steps, @point, @time_of
 fn Curve.first_down_to(self, limit: F64, from: Int, last: Int) -> Int? {
   search.first_found(from, last, tick => {
     now = @at(tick)
-    if now.celsius <= limit { :found } else { :skip(now.ticks_above(limit, @ticks_per_second)) }
-  })
+    if now.celsius <= limit { return :found }
+    :skip(Skip { ticks: now.ticks_above(limit, @ticks_per_second) })
+  }).tick
 }
 
 // The tick from which it stays no hotter than `limit` until `last`, or `from` if it always is. This
@@ -25,8 +26,8 @@ fn Curve.last_down_to(self, limit: F64, from: Int, last: Int) -> Int {
   ticks_back = search.first_found(0, last - from, back => {
     seconds =
       seconds_not_above(@job, @steps, @point, @time_of(last - back), limit) else return :found
-    :skip((seconds * F64(@ticks_per_second)).ceil().to_int_clamped(1))
-  }) else return from
+    :skip(Skip { ticks: (seconds * F64(@ticks_per_second)).ceil().to_int_clamped(1) })
+  }).tick else return from
 
   last - ticks_back + 1
 }
@@ -70,6 +71,8 @@ pub fn seconds_to_window(job: Job, steps: [Step]) -> Int? {
   search.first_found(0, job.longest_delay(), seconds => {
     now = survey(job, steps, step.pass, F64(step.end() + seconds))
     if now.all(spot => spot.celsius <= limit) { return :found }
-    :skip(search.longest_stride(now.map(spot => spot.ticks_above(limit, ticks_per_second: 1))))
-  })
+
+    ticks = search.longest_stride(now.map(spot => spot.ticks_above(limit, ticks_per_second: 1)))
+    :skip(Skip { ticks })
+  }).tick
 }

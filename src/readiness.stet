@@ -5,7 +5,7 @@ import ./obstacle {
   Obstacle, are_inside, has_least_reheat, is_blocked, is_in_the_way, is_just_enough, is_prompt,
   is_unready, misses, would_reach,
 }
-import ./search { Miss }
+import ./search { Probe, Skip }
 import ./step {
   Reading, Reheat, Start, Step, has_settable_flame, is_after, is_in_window, is_settable, reading,
   survey, temperature, temperature_ceiling,
@@ -379,17 +379,16 @@ pub fn may_need_luck(job: Job, pass: Pass) -> Bool {
 }
 
 // A neighbour's heat can take a seam in and out of its window within seconds, so this skips only
-// the time in which it's sure to stay too hot, too cold, too uneven or between two notches. It's
-// none if the pass can start.
-fn probe(job: Job, earlier: [Step], pass: Pass, ready: Int, delay: Int) -> Miss? {
+// the time in which it's sure to stay too hot, too cold, too uneven or between two notches.
+fn probe(job: Job, earlier: [Step], pass: Pass, ready: Int, delay: Int) -> Probe {
   require delay >= 0
 
-  claim if result is not none { is_unready(job, earlier, pass, ready, delay) }
+  claim if result is :skip(_) { is_unready(job, earlier, pass, ready, delay) }
 
   now = survey(job, earlier, pass, F64(ready + delay))
   readiness = readiness_from(job, pass, now, ready, delay)
   ticks = match readiness {
-    :ready(_) => return none
+    :ready(_) => return :found
     :blocked(:too_hot) =>
       search.longest_stride(now.map(spot => spot.ticks_above(pass.window.max, ticks_per_second: 1)))
     :blocked(:too_cold) => {
@@ -414,7 +413,7 @@ fn probe(job: Job, earlier: [Step], pass: Pass, ready: Int, delay: Int) -> Miss?
     }
   }
 
-  Miss { ticks, slices: look_cost(now, readiness) }
+  :skip(Skip { ticks, slices: look_cost(now, readiness) })
 }
 
 // Looks for a start from `ready` to `max_delay` seconds after it. If there's none, returns what
@@ -444,12 +443,9 @@ pub fn earliest(
   at_once = readiness_at(job, earlier, pass, ready, 0, edit budget)
   if at_once is :ready(_) or max_delay == 0 { return at_once }
 
-  delay = search.first_hit(
-    1,
-    max_delay,
-    edit budget,
-    tried => probe(job, earlier, pass, ready, tried),
-  ) else return readiness_at(job, earlier, pass, ready, max_delay, edit budget)
+  outcome = search.first_found(1, max_delay, tried => probe(job, earlier, pass, ready, tried))
+  budget.spend(outcome.slices)
+  delay = outcome.tick else return readiness_at(job, earlier, pass, ready, max_delay, edit budget)
 
   :ready(start) =
     readiness_at(job, earlier, pass, ready, delay, edit budget) else panic("the probe found it")
@@ -457,14 +453,14 @@ pub fn earliest(
 }
 
 // Most of the passes in a race need the torch, and their starting point alone shows that.
-fn quick_probe(job: Job, earlier: [Step], pass: Pass, ready: Int, delay: Int) -> Miss? {
+fn quick_probe(job: Job, earlier: [Step], pass: Pass, ready: Int, delay: Int) -> Probe {
   start = reading(job, earlier, pass.line.from, F64(ready + delay))
   if is_enough(job, pass, start, delay) { return probe(job, earlier, pass, ready, delay) }
 
-  Miss {
+  :skip(Skip {
     ticks: 1 + seconds_too_cold(job, earlier, pass, start, ready, delay),
     slices: look_cost([start], :blocked(:too_cold)),
-  }
+  })
 }
 
 // Returns the position of the pass that can start soonest, or in a tie the first, and its delay.
@@ -480,9 +476,10 @@ pub fn race(
   longest = job.longest_delay()
   var delays = List.filled(passes.size, 0)
   while delays.find_min_by(delay => delay) is some(at) and delays[at] <= longest {
-    miss = quick_probe(job, earlier, passes[at], ready, delays[at]) else return (at, delays[at])
-    budget.spend(miss.slices)
-    delays[at] += min(miss.ticks, longest + 1)
+    :skip(skip) =
+      quick_probe(job, earlier, passes[at], ready, delays[at]) else return (at, delays[at])
+    budget.spend(skip.slices)
+    delays[at] += min(skip.ticks, longest + 1)
   }
 
   none

@@ -298,9 +298,9 @@ fn expect_safe_skips(job: Job, pass: Pass) {
     unaided = points.map(point => temperature(job, earlier, point, F64(25 + delay)))
     look = quick_probe(job, earlier, pass, 25, delay)
     if plain_planner.reheat_for(unaided, lifts[..delay + 1], pass.window, job.flame_step) is none {
-      expect look is some(miss) and miss.ticks <= next_start - delay
+      expect look is :skip(skip) and skip.ticks <= next_start - delay
     } else {
-      expect look is none
+      expect look is :found
       next_start = delay
     }
   }

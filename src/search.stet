@@ -1,62 +1,52 @@
 // Finds when a changing temperature first meets a test.
-import ./budget { Budget }
 
-// What a look at one tick shows: it's the one, or the next worth trying is so many ticks later.
-pub type Probe = found | skip(Int)
+// What a look at one tick shows.
+pub type Probe = found | skip(Skip)
 
-// Returns the first tick from `from` to `last` that `probe` finds. It misses none unless `probe`
+// The next tick worth trying is so many `ticks` later. `slices` is what the look cost, if the
+// caller counts that.
+pub data Skip { ticks: Int, slices: Int = 0 }
+
+// The tick that a search found, if any, and what all its skips cost.
+pub data Outcome { tick: Int?, slices: Int }
+
+// Looks for the first tick from `from` to `last` that `probe` finds. It misses none unless `probe`
 // skips over it.
-pub fn first_found(from: Int, last: Int, probe: fn(Int) -> Probe) -> Int? {
-  claim if result is some(tick) {
+pub fn first_found(from: Int, last: Int, probe: fn(Int) -> Probe) -> Outcome {
+  claim if result.tick is some(tick) {
     from <= tick <= last and probe(tick) is :found and (tick == from or probe(tick - 1) is :skip(_))
   }
 
-  claim if result is none { last < from or probe(last) is :skip(_) }
+  claim if result.tick is none { last < from or probe(last) is :skip(_) }
 
-  var budget = Budget.unlimited()
-  first_hit(from, last, edit budget, tick => {
-    if probe(tick) is :skip(ticks) { Miss { ticks, slices: 0 } } else { none }
-  })
-}
-
-// A look that didn't find its tick: how much later the next worth trying is, and what it cost.
-pub data Miss { ticks: Int, slices: Int }
-
-// The same search, for the first tick that isn't a miss. Each miss is paid for from the budget.
-pub fn first_hit(from: Int, last: Int, edit budget: Budget, look: fn(Int) -> Miss?) -> Int? {
-  claim if result is some(tick) {
-    from <= tick <= last and look(tick) is none and (tick == from or look(tick - 1) is not none)
-  }
-
-  claim if result is none { last < from or look(last) is not none }
-
-  var before = from - 1, stride = 1
+  var before = from - 1, stride = 1, slices = 0
   while before < last {
-    invariant before == from - 1 or look(before) is not none
+    invariant before == from - 1 or probe(before) is :skip(_)
 
     var after = before + min(stride, last - before)
-    miss = look(after) else {
+    :skip(skip) = probe(after) else {
       while after - before > 1 {
-        invariant look(after) is none and (before == from - 1 or look(before) is not none)
+        invariant probe(after) is :found and (before == from - 1 or probe(before) is :skip(_))
 
         middle = before + (after - before) / 2
-        if look(middle) is some(earlier_miss) {
-          budget.spend(earlier_miss.slices)
-          before = middle
-        } else {
-          after = middle
+        match probe(middle) {
+          :found => after = middle
+          :skip(earlier) => {
+            slices += earlier.slices
+            before = middle
+          }
         }
       }
 
-      return after
+      return Outcome { tick: after, slices }
     }
 
-    budget.spend(miss.slices)
+    slices += skip.slices
     before = after
-    stride = max(miss.ticks, 1)
+    stride = max(skip.ticks, 1)
   }
 
-  none
+  Outcome { tick: none, slices }
 }
 
 // Heat changes more slowly as it ages, so this looks ahead by an eighth of the time so far. It can
@@ -74,7 +64,9 @@ pub fn first_tick(from: Int, last: Int, holds: fn(Int) -> Bool) -> Int? {
 
   claim if result is none { last < from or not holds(last) }
 
-  first_found(from, last, tick => if holds(tick) { :found } else { :skip(rough_stride(tick)) })
+  first_found(from, last, tick => {
+    if holds(tick) { :found } else { :skip(Skip { ticks: rough_stride(tick) }) }
+  }).tick
 }
 
 test "finds the exact tick of a lasting change" (from: u8, last: u16, change: u16) {
