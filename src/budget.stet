@@ -2,8 +2,7 @@
 // time, and not by a clock, so that a job gets the same plan on any machine.
 pub type Budget { left: Int? }
 
-// There's no limit if `slices` is none.
-pub fn Budget.new(slices: Int?) -> Budget { Budget { left: slices } }
+pub fn Budget.new(slices: Int) -> Budget { Budget { left: slices } }
 
 pub fn Budget.unlimited() -> Budget { Budget { left: none } }
 

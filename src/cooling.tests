@@ -1,14 +1,13 @@
 import math { pi, tau }
-import ./fixtures { is_within, job_of, level_line, short_pass, steel }
+import ./fixtures { is_within, job_of, level_line, plan_of, short_pass, steel }
 import ./geometry { Line }
 import ./heat { Plate }
 import ./job { Pass }
 import ./plain_planner
-import ./sequencer
 import ./sketches { Cell, Drawing, Few }
 import ./step { Start, temperature }
 
-fn steps_of(job: Job) -> List<Step> { sequencer.plan(job, 0).schedule.steps }
+fn steps_of(job: Job) -> List<Step> { plan_of(job, trials: 0).schedule.steps }
 
 fn first_t85(job: Job) -> F64 {
   steps = steps_of(job)

@@ -1,8 +1,10 @@
 // Values that several modules' tests start from.
+import ./effort { Effort }
 import ./geometry { Line, Point }
 import ./heat { Plate }
 import ./job { Job, Pass, Window }
 import ./seam_table
+import ./sequencer { Plan }
 
 pub fn steel(thickness: F64) -> Plate {
   Plate {
@@ -59,3 +61,6 @@ pub fn crowded_joint() -> Job {
     "right,50,40,180,170,1,260,1.6,75,200",
   ])
 }
+
+// The plan for so many trials, with no limit on their work.
+pub fn plan_of(job: Job, trials: Size) -> Plan { sequencer.plan(job, Effort { trials }) }

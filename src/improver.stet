@@ -94,19 +94,6 @@ fn is_repeatable(job: Job) -> Bool {
   not job.seams.any(seam => seam.passes.any(pass => readiness.may_need_luck(job, pass)))
 }
 
-// A trial's cost grows with the square of the passes, so this keeps an unchecked job to seconds.
-pub fn default_trials(job: Job) -> Size {
-  passes = max(job.seams.sum(seam => seam.passes.size), 1)
-  min(2000, 2_000_000 / passes / passes)
-}
-
-// A checked job's trials may cost a hundred times those of another job of its size, so their work
-// is limited too. This much takes up to about half a minute.
-pub fn default_slices(job: Job) -> Int? {
-  is_checked = job.seams.any(seam => seam.passes.any(pass => pass.is_checked()))
-  if is_checked { 200_000_000 } else { none }
-}
-
 pub fn improve(take first: Schedule, trials: Size, edit budget: Budget) -> Schedule {
   proved require first.completes(first.job)
 

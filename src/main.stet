@@ -2,8 +2,8 @@
 import cli
 import io
 import system
+import ./effort { Effort }
 import ./heat { Plate }
-import ./improver
 import ./job { Changeover, FlameStep, Job, Seam, Spacing }
 import ./report
 import ./seam_table
@@ -87,18 +87,18 @@ fn name_stuck_seams(job: Job, unreachable: Unreachable) {
 fn main() -> u8 {
   // The only plan that's printed is the one that was found, so a stuck job prints none.
   claim before io.write_stdout(text) {
-    any sequencer.plan(_, _, _) returned found { text == report.plan_text(found).bytes }
+    any sequencer.plan(_, _) returned found { text == report.plan_text(found).bytes }
   }
 
   // A plan that's found is printed, and the exit code is only 0 if all of it was written.
-  claim after sequencer.plan(_, _, _) returned _ { io.write_stdout called }
+  claim after sequencer.plan(_, _) returned _ { io.write_stdout called }
   claim if result == 0 {
-    after sequencer.plan(_, _, _) returned _ { io.write_stdout returned _ }
+    after sequencer.plan(_, _) returned _ { io.write_stdout returned _ }
   }
 
   claim never uses Stdout except [io.write_stdout, cli.read, cli.report]
   claim if sequencer.plan failed _ { result == 1 and not io.write_stdout called }
-  claim after sequencer.plan(job, _, _) failed unreachable {
+  claim after sequencer.plan(job, _) failed unreachable {
     name_stuck_seams(job, unreachable) called
   }
 
@@ -112,9 +112,7 @@ fn main() -> u8 {
   for name in table.ignored_columns { warn("ignoring column \"{name}\"") }
 
   job = options.job(table.seams)
-  trials = options.trials else improver.default_trials(job)
-  max_slices = if options.trials is none { improver.default_slices(job) } else { none }
-  plan = sequencer.plan(job, trials, max_slices) catch unreachable {
+  plan = sequencer.plan(job, Effort.for_job(job, options.trials)) catch unreachable {
     name_stuck_seams(job, unreachable)
     if unreachable.has_untried_orders {
       return complain(:unreachable, "not every order was tried, so more --trials may find a plan")

@@ -1,9 +1,8 @@
-import ./fixtures { level_line, short_pass, steel }
+import ./fixtures { level_line, plan_of, short_pass, steel }
 import ./geometry { Line, Point }
 import ./heat { Plate }
 import ./job { Spacing, Window }
 import ./plain_planner { extremes }
-import ./sequencer
 import ./sketches { Cell, Drawing, Few, NotchedStep }
 
 const no_torch = Job { plate: steel(10.0), seams: [], changeover: 0, torch_watts: 0.0 }
@@ -134,7 +133,7 @@ test "no wait or reheat is longer than needed, even if the window is only grazed
   place: (Cell, Cell),
   torch: Cell,
 ) {
-  welded = sequencer.plan(drawing.job(), 0).schedule
+  welded = plan_of(drawing.job(), trials: 0).schedule
   job = Job { ..welded.job, torch_watts: [0.0, 30.0, 300.0, 5000.0][torch] }
   from = Point { x: 45.0 * F64(place.0), y: 45.0 * F64(place.1) - 30.0 }
   pass = Pass { ..short_pass(0.0, 0.0, 0.0), line: Line { from, to: Point { x: 200.0, y: 0.0 } } }
@@ -210,7 +209,7 @@ data Crossing { drawing: Drawing, place: (Cell, Cell), run: Few, torch: Cell }
 
 // Each window's bottom is only just reached, or needs the torch. Its top only just fits at times.
 fn Crossing.expect_first_second(self, spacing: Spacing, flame_step: FlameStep, choice: u8) {
-  welded = sequencer.plan(@drawing.job(), 0).schedule
+  welded = plan_of(@drawing.job(), trials: 0).schedule
   job = Job { ..welded.job, torch_watts: [5000.0, 40_000.0, 300.0, 0.0][@torch], flame_step }
   from = Point { x: 45.0 * F64(@place.0), y: 45.0 * F64(@place.1) - 30.0 }
   line = Line { from, to: Point { x: 70.0 * F64(@run), y: 0.0 } }

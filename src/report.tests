@@ -1,6 +1,5 @@
-import ./fixtures { job_of }
+import ./fixtures { job_of, plan_of }
 import ./plain_planner
-import ./sequencer
 import ./sketches { Checks, Few, NotchedStep, Shop, Sketch, with_checks }
 import ./step { temperature }
 import ./welder
@@ -17,7 +16,7 @@ test "a printed temperature is inside the printed window, and near the true one"
   (min, max) = (F64(air - below) / 1000.0, F64(air + above) / 1000.0)
   var job = job_of(["a,0,0,100,0,1,240,1.5,{min},{max}"])
   job.plate.ambient = F64(air) / 1000.0
-  steps = sequencer.plan(job, 0).schedule.steps
+  steps = plan_of(job, trials: 0).schedule.steps
 
   printed = cell(job, steps, 0, :celsius).to_float() else panic("a number")
   expect cell(job, steps, 0, :window) == "{min} to {max}"
@@ -36,7 +35,7 @@ test "the printed flame brings the starting point into its window, however narro
     max = min + scale * F64(width)
     var job = job_of(["a,0,0,100,0,1,240,1.5,{min},{max}", "b,0,150,100,150,1,240,1.5,{min},{max}"])
     job.torch_watts = [3000.0, 10_000.0, 30_000.0][torch - 1]
-    steps = sequencer.plan(job, 0).schedule.steps
+    steps = plan_of(job, trials: 0).schedule.steps
     for at, step in steps {
       (seconds, percent) = welder.reheat_in(cell(job, steps, at, :reheat))
       unaided = temperature(job, steps[..at], step.pass.line.from, F64(step.start.time))
@@ -61,7 +60,7 @@ test "the printed reheat brings every check point into its window, with no margi
       torch_watts: 20_000.0 * F64(torch),
     }
 
-    steps = sequencer.plan(job, 0).schedule.steps
+    steps = plan_of(job, trials: 0).schedule.steps
     for at, step in steps {
       (seconds, percent) = welder.reheat_in(cell(job, steps, at, :reheat))
       for point in plain_planner.check_points(step.pass) {
@@ -83,7 +82,7 @@ test "a welder who measures at every check point finds the printed plan true" (
 ) {
   var job = with_checks(shop.job([sketches.0, sketches.1]), checks)
   job.seams[1].name = "other"
-  _ = welder.follow_plan(job, plan_text(sequencer.plan(job, 5)))
+  _ = welder.follow_plan(job, plan_text(plan_of(job, trials: 5)))
 }
 
 test "a welder whose torch has notches can set each printed flame, and finds the plan true" (
@@ -98,12 +97,12 @@ test "a welder whose torch has notches can set each printed flame, and finds the
     "c,0,-150,60,-150,1,240,1.5,90,105",
   ]
   job = Job { ..with_checks(job_of(rows), checks), torch_watts: 20_000.0, flame_step }
-  _ = welder.follow_plan(job, plan_text(sequencer.plan(job, 5)))
+  _ = welder.follow_plan(job, plan_text(plan_of(job, trials: 5)))
 }
 
 fn printed_arc(row: Str) -> Text {
   job = job_of([row])
-  cell(job, sequencer.plan(job, 0).schedule.steps, 0, :arc)
+  cell(job, plan_of(job, trials: 0).schedule.steps, 0, :arc)
 }
 
 type Micrometres = Int where -900_000_000 <= it <= 900_000_000
@@ -134,7 +133,7 @@ test "an arc is rounded up, unless it's within a millionth of a whole second fro
 }
 
 fn refusal_of(job: Job) -> Text? {
-  _ = sequencer.plan(job, 0) catch unreachable { return stuck_text(job, unreachable.seams[0]) }
+  _ = plan_of(job, trials: 0) catch unreachable { return stuck_text(job, unreachable.seams[0]) }
   none
 }
 

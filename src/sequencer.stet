@@ -1,5 +1,6 @@
 // Chooses the order of the passes.
 import ./budget { Budget }
+import ./effort { Effort }
 import ./improver
 import ./job { Job }
 import ./obstacle { Obstacle }
@@ -244,9 +245,7 @@ fn first_schedule(job: Job, as_listed: Schedule?, trials: Size, edit budget: Bud
   if listed.idle_seconds() < soonest.idle_seconds() { listed } else { soonest }
 }
 
-// `trials` is how many other orders are tried to cut the idle time, and as many to get past a dead
-// end. No more are begun once they've cost `max_slices` in all.
-pub fn plan(job: Job, trials: Size, max_slices: Int? = none) -> Plan {
+pub fn plan(job: Job, effort: Effort) -> Plan {
   claim if succeeds { result.schedule.completes(job) }
   claim if succeeds and result.as_listed is some(listed) {
     listed.completes(job)
@@ -257,14 +256,8 @@ pub fn plan(job: Job, trials: Size, max_slices: Int? = none) -> Plan {
   claim if fails Unreachable { seams: named, .. } { is_dead_end(job, named) }
   claim if fails or result.as_listed is none { improver.listed_order_gets_stuck(job) }
 
-  var budget = Budget.new(max_slices)
+  var budget = copy effort.budget
   as_listed = improver.as_listed(job)
-  Plan {
-    schedule: improver.improve(
-      first_schedule(job, as_listed, trials, edit budget),
-      trials,
-      edit budget,
-    ),
-    as_listed,
-  }
+  first = first_schedule(job, as_listed, effort.trials, edit budget)
+  Plan { schedule: improver.improve(first, effort.trials, edit budget), as_listed }
 }

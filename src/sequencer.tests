@@ -1,4 +1,4 @@
-import ./fixtures { crowded_joint, job_of, steel }
+import ./fixtures { crowded_joint, job_of, plan_of, steel }
 import ./heat { Plate, Source }
 import ./job { Spacing, Window }
 import ./plain_heat
@@ -46,7 +46,7 @@ test "every seam that's stuck is reported, and no other" {
     "later,0,900,100,900,1,240,1.5,0,250",
     "later,0,900,100,900,2,240,1.5,1400,1500",
   ])
-  expect plan(job, 10) fails Unreachable {
+  expect plan_of(job, trials: 10) fails Unreachable {
     seams: [
       Stuck { seam: 0, number: 0, obstacle: :too_hot },
       Stuck { seam: 2, number: 1, obstacle: :too_cold },
@@ -59,12 +59,12 @@ test "the listed order is used if only it reaches every window" {
   // Nothing may warm the first seam's starting point before it's welded.
   job = job_of(["cold,0,0,100,0,1,240,1.5,0,20", "b,0,50,100,50,2,240,1.5,0,250"])
   expect next_ready_for(job) fails DeadEnd { .. }
-  expect order(plan(job, 100).schedule) == "cold1 b1 b2"
+  expect order(plan_of(job, trials: 100).schedule) == "cold1 b1 b2"
 }
 
 test "a window that the listed order misses is reached with a neighbour's heat" {
   rows = ["warm,50,20,150,20,1,240,1.5,100,250", "b,0,0,100,0,1,240,1.5,0,250"]
-  found = plan(Job { ..job_of(rows), torch_watts: 0.0 }, 100)
+  found = plan_of(Job { ..job_of(rows), torch_watts: 0.0 }, trials: 100)
   expect order(found.schedule) == "b1 warm1" and found.as_listed is none
 }
 
@@ -77,7 +77,7 @@ test "a job that both simple orders get stuck on is welded in another" {
     "c,-40,-80,31,-9,1,260,1.6,150,200",
   ]
   job = Job { ..job_of(rows), plate: steel(30.0) }
-  found = plan(job, 100)
+  found = plan_of(job, trials: 100)
   expect found.as_listed is none
   expect_rules_hold(job, found.schedule.steps)
 }
@@ -103,9 +103,13 @@ test "a job with too many orders to try still gets its plan" {
     ],
   )
   job = Job { ..job_of(rows), plate: steel(30.0) }
-  expect plan(job, 0) fails Unreachable { has_untried_orders: true, .. }
-  expect plan(job, 2000, max_slices: 1) fails Unreachable { has_untried_orders: true, .. }
-  expect_rules_hold(job, plan(job, improver.default_trials(job)).schedule.steps)
+  expect plan_of(job, trials: 0) fails Unreachable { has_untried_orders: true, .. }
+  expect plan(job, Effort { trials: 2000, budget: Budget.new(1) }) fails Unreachable {
+    has_untried_orders: true,
+    ..,
+  }
+
+  expect_rules_hold(job, plan(job, Effort.for_job(job, none)).schedule.steps)
 }
 
 // Tries every order.
@@ -127,8 +131,8 @@ test "a crowded joint comes close to the best of all orders" {
 
   // No single move leads from the order that's found to the best one.
   expect least_idle_seconds(Schedule.new(job)) == 226
-  expect plan(job, improver.default_trials(job)).schedule.idle_seconds() == 235
-  expect plan(job, 0).schedule.idle_seconds() > 400
+  expect plan(job, Effort.for_job(job, none)).schedule.idle_seconds() == 235
+  expect plan_of(job, trials: 0).schedule.idle_seconds() > 400
 }
 
 // Welds the steps again in the plain heat model, and holds them to the rules in NOTES.md.
@@ -173,7 +177,7 @@ fn expect_rules_hold(job: Job, steps: [Step]) {
 
 test "any job whose windows can be reached gets a plan that keeps the rules" (drawing: Drawing) {
   job = drawing.job()
-  Plan { schedule, as_listed } = plan(job, 20)
+  Plan { schedule, as_listed } = plan_of(job, trials: 20)
   expect_rules_hold(job, schedule.steps)
 
   listed = as_listed else panic("every window can be reached in any order")
@@ -190,7 +194,7 @@ fn expect_plain_planner_agrees(sketched: Job, torch: Cell) {
   listed = plain_planner.as_listed(job, 600)
   next_ready = plain_planner.next_ready(job, 600)
   finished = [next_ready, listed].filter(attempt => attempt.unfinished().is_empty())
-  found = plan(job, 0) catch unreachable {
+  found = plan_of(job, trials: 0) catch unreachable {
     expect finished.is_empty()
     expect unreachable.seams.map(stuck => (stuck.seam, stuck.number)) == next_ready.unfinished()
     for stuck in unreachable.seams {
@@ -238,7 +242,7 @@ test "a plan holds every check point to its window, whatever order it takes" (
   checks: Checks,
 ) {
   job = with_checks(drawing.job(max_seams: 3), checks)
-  Plan { schedule, as_listed } = plan(job, 10)
+  Plan { schedule, as_listed } = plan_of(job, trials: 10)
   expect_rules_hold(job, schedule.steps)
   expect_rules_hold(job, as_listed?.steps else panic("every window can be reached in any order"))
 }
@@ -292,7 +296,7 @@ test "a job is only refused if no order welds it, and by an order that gets furt
 
   all_endings = endings(Schedule.new(job))
   (most_welded, least_left) = all_endings.max_by(ending => ending.0) else panic("an order ends")
-  found = plan(job, 90) catch unreachable {  // Three seams of two passes have 90 orders.
+  found = plan_of(job, trials: 90) catch unreachable {  // Three seams of two passes have 90 orders.
     expect not least_left.is_empty() and not unreachable.has_untried_orders
     named = unreachable.seams.map(stuck => (stuck.seam, stuck.number))
     expect all_endings.has((most_welded, named))
@@ -332,9 +336,9 @@ test "a seam is named if and only if it has a hopeless window, and at the first 
   }
 
   if hopeless.is_empty() {
-    expect plan(job, 5) succeeds
+    expect plan_of(job, trials: 5) succeeds
   } else {
-    expect plan(job, 5) fails Unreachable { seams: hopeless, .. }
+    expect plan_of(job, trials: 5) fails Unreachable { seams: hopeless, .. }
   }
 }
 
@@ -345,7 +349,7 @@ test "a seam that another order gets past isn't named beside one that's hopeless
     "b,0,50,100,50,2,240,1.5,0,250",
     "never,0,900,100,900,1,240,1.5,0,15",
   ])
-  expect plan(job, 10) fails Unreachable {
+  expect plan_of(job, trials: 10) fails Unreachable {
     seams: [Stuck { seam: 2, number: 0, obstacle: :too_hot }],
     has_untried_orders: false,
   }
@@ -360,16 +364,16 @@ fn example_job(spacing: Spacing = 0.0) -> Job {
 
 test "the example's plan keeps the rules" {
   job = example_job()
-  expect_rules_hold(job, plan(job, 200).schedule.steps)
+  expect_rules_hold(job, plan_of(job, trials: 200).schedule.steps)
 }
 
 test "the example's plan keeps the rules at every check point" {
   job = example_job(spacing: 50.0)
-  expect_rules_hold(job, plan(job, 20).schedule.steps)
+  expect_rules_hold(job, plan_of(job, trials: 20).schedule.steps)
 }
 
 fn start_times(job: Job, trials: Size) -> List<Int> {
-  plan(job, trials).schedule.steps.map(step => step.start.time)
+  plan_of(job, trials).schedule.steps.map(step => step.start.time)
 }
 
 test "the unchecked example has exactly these start times" {
