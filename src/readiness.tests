@@ -1,7 +1,7 @@
 import ./fixtures { level_line, plan_of, short_pass, steel }
 import ./geometry { Line, Point }
 import ./heat { Plate }
-import ./job { Spacing, Window }
+import ./job { FlameStep, Spacing, Window }
 import ./plain_planner { extremes }
 import ./sketches { Cell, Drawing, Few, NotchedStep }
 
