@@ -52,18 +52,23 @@ pub fn flame_seconds(job: Job, pass: Pass, unaided: [Reading], max_seconds: Int)
   }
 }
 
-// Rounds the percentage `least` up, with as few decimals as keep it within `most`, and at most
-// three.
+// A flame's percentage has at most three decimals.
+const finest_scale = 1000.0
+
+// So without notches, a flame can be set in this many equal steps up to full.
+pub const setting_count = 100.0 * finest_scale
+
+// Rounds the percentage `least` up, with as few decimals as keep it within `most`.
 fn flame_setting(least: F64, most: F64) -> F64 {
-  settings = [1.0, 10.0, 100.0, 1000.0].map(scale => (least * scale).ceil() / scale)
-  settings.first_where(percent => percent <= most) else settings[3]
+  settings = [1.0, 10.0, 100.0, finest_scale].map(scale => (least * scale).ceil() / scale)
+  settings.first_where(percent => percent <= most) else settings[settings.size - 1]
 }
 
 expect flame_setting(98.2, 99.5) == 99.0 and flame_setting(98.21, 98.9) == 98.3
 expect flame_setting(0.0123, 0.0135) == 0.013 and flame_setting(50.0001, 50.0001) == 50.001
 
 // Rounds the percentage `least` up to a notch.
-pub fn notch_for(least: F64, flame_step: FlameStep) -> Int {
+fn notch_for(least: F64, flame_step: FlameStep) -> Int {
   require flame_step > 0
 
   claim 1 <= result <= 100 and (result % flame_step == 0 or result == 100)
@@ -90,9 +95,20 @@ test notch_for {
   0.5, 100    => 100
 }
 
+// The highest notch that's less than this percentage, or 0 if there's none.
+pub fn notch_below(percent: F64, flame_step: FlameStep) -> Int {
+  (notch_for(percent, flame_step) - 1) / flame_step * flame_step
+}
+
+test notch_below {
+  90.0, 10  => 80
+  100.0, 30 => 90
+  30.0, 30  => 0
+}
+
 // The least percentage of so many seconds of flame that lifts all these points to the window, and
 // the most that lifts none above it.
-pub fn flame_limits(job: Job, pass: Pass, unaided: [Reading], seconds: Int) -> (F64, F64) {
+fn flame_limits(job: Job, pass: Pass, unaided: [Reading], seconds: Int) -> (F64, F64) {
   var least = 0.0, most = 100.0
   for spot in unaided {
     full_lift = Reheat { seconds }.lift(job, pass, spot.point)
@@ -120,10 +136,13 @@ pub fn coldest_first(job: Job, pass: Pass, unaided: [Reading], reheat: Reheat) -
     .map(((_, spot)) => spot)
 }
 
+// A reheat, and the one that a torch without notches would give in its place.
+pub data Flame { reheat: Reheat, unnotched: Reheat }
+
 // Returns the shortest reheat that lifts all these points to the bottom of the window. The flame is
 // turned down only if a full one would take one of them past the top.
-pub fn shortest_reheat(job: Job, pass: Pass, unaided: [Reading], max_seconds: Int) -> Reheat? {
-  claim if result is some(reheat) {
+pub fn shortest_flame(job: Job, pass: Pass, unaided: [Reading], max_seconds: Int) -> Flame? {
+  claim if result is some(Flame { reheat, .. }) {
     reheat.seconds <= max_seconds
       and is_just_enough(job, pass, unaided, reheat.seconds)
       and is_settable(job, reheat)
@@ -135,27 +154,28 @@ pub fn shortest_reheat(job: Job, pass: Pass, unaided: [Reading], max_seconds: In
 
   seconds = try flame_seconds(job, pass, unaided, max_seconds)
   full = Reheat { seconds }
-  if unaided.all(spot => celsius_after(job, pass, spot, full) <= pass.window.max) { return full }
-
-  (least, most) = flame_limits(job, pass, unaided, seconds)
-  if job.flame_step == 0 {
-    return Reheat { seconds, percent: flame_setting(least, most) }
+  if unaided.all(spot => celsius_after(job, pass, spot, full) <= pass.window.max) {
+    return Flame { reheat: full, unnotched: full }
   }
 
-  Reheat { seconds, percent: F64(notch_for(least, job.flame_step)) }
+  (least, most) = flame_limits(job, pass, unaided, seconds)
+  unnotched = Reheat { seconds, percent: flame_setting(least, most) }
+  if job.flame_step == 0 { return Flame { reheat: unnotched, unnotched } }
+
+  Flame { reheat: Reheat { seconds, percent: F64(notch_for(least, job.flame_step)) }, unnotched }
 }
 
 pub fn fits(job: Job, pass: Pass, unaided: [Reading], reheat: Reheat) -> Bool {
   unaided.all(spot => pass.window.has(celsius_after(job, pass, spot, reheat)))
 }
 
-// Why the torch can't fit these points into the window with so many seconds of flame.
-pub fn misfit(job: Job, pass: Pass, unaided: [Reading], seconds: Int) -> Obstacle {
+// What's to blame if this flame doesn't fit the points that it was chosen for.
+pub fn Flame.misfit(self, job: Job, pass: Pass, unaided: [Reading]) -> Obstacle {
   claim result is :too_narrow | :between_notches
 
-  if job.flame_step == 0 { return :too_narrow }
-
-  (least, most) = flame_limits(job, pass, unaided, seconds)
-  unnotched = Reheat { seconds, percent: flame_setting(least, most) }
-  if fits(job, pass, unaided, unnotched) { :between_notches } else { :too_narrow }
+  if job.flame_step > 0 and fits(job, pass, unaided, @unnotched) {
+    :between_notches
+  } else {
+    :too_narrow
+  }
 }

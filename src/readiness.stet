@@ -1,8 +1,8 @@
 // Finds the earliest second at which a pass can start inside its window, with a reheat if need be.
 import ./budget { Budget }
 import ./flame {
-  celsius_after, coldest_first, fits, flame_limits, flame_seconds, is_enough, misfit, notch_for,
-  reheated, shortest_reheat,
+  celsius_after, coldest_first, fits, flame_seconds, is_enough, notch_below, reheated,
+  shortest_flame,
 }
 import ./job { Job, Pass }
 import ./obstacle {
@@ -52,10 +52,9 @@ fn readiness_from(job: Job, pass: Pass, unaided: [Reading], ready: Int, delay: I
 
   if unaided.any(spot => spot.celsius > pass.window.max) { return :blocked(:too_hot) }
 
-  reheat = shortest_reheat(job, pass, unaided, delay) else return :blocked(:too_cold)
-  if not fits(job, pass, unaided, reheat) {
-    return :blocked(misfit(job, pass, unaided, reheat.seconds))
-  }
+  chosen = shortest_flame(job, pass, unaided, delay) else return :blocked(:too_cold)
+  reheat = chosen.reheat
+  if not fits(job, pass, unaided, reheat) { return :blocked(chosen.misfit(job, pass, unaided)) }
 
   :ready(Start { time, reheat, celsius: celsius_after(job, pass, unaided[0], reheat) })
 }
@@ -163,7 +162,7 @@ fn seconds_too_uneven(
   ready: Int,
   delay: Int,
 ) -> Int {
-  reheat = shortest_reheat(job, pass, now, delay) else panic("the pass isn't too cold")
+  reheat = shortest_flame(job, pass, now, delay)?.reheat else panic("the pass isn't too cold")
   rising = coldest_first(job, pass, now, reheat)
   clash = Clash { cold: rising[0], hot: rising[rising.size - 1] }
 
@@ -187,11 +186,11 @@ fn seconds_between_notches(
   ready: Int,
   delay: Int,
 ) -> Int {
-  seconds = flame_seconds(job, pass, now, delay) else panic("the pass isn't too cold")
-  notch = notch_for(flame_limits(job, pass, now, seconds).0, job.flame_step)
+  reheat = shortest_flame(job, pass, now, delay)?.reheat else panic("the pass isn't too cold")
+  seconds = reheat.seconds
 
   // Cooling can only help once the overshoot is gone, or a longer reheat is needed.
-  with_notch = reheated(job, pass, now, Reheat { seconds, percent: F64(notch) })
+  with_notch = reheated(job, pass, now, reheat)
   with_full = reheated(job, pass, now, Reheat { seconds })
   overshoots = with_notch.map(spot => spot.ticks_above(pass.window.max, ticks_per_second: 1))
   surpluses = with_full.map(spot => spot.ticks_above(pass.window.min, ticks_per_second: 1))
@@ -199,7 +198,7 @@ fn seconds_between_notches(
   for ticks in surpluses { span = min(span, ticks - 1) }
 
   // Warming can only help once a shorter reheat is enough, or the notch below.
-  below = (notch - 1) / job.flame_step * job.flame_step
+  below = notch_below(reheat.percent, job.flame_step)
   time = ready + delay
   for lesser in [Reheat { seconds: seconds - 1 }, Reheat { seconds, percent: F64(below) }] {
     cold = coldest_first(job, pass, now, lesser)[0].point
@@ -222,7 +221,9 @@ fn needs_luck(job: Job, pass: Pass) -> Bool {
 pub fn may_need_luck(job: Job, pass: Pass) -> Bool {
   shortfall = pass.window.min - job.plate.ambient
   most_lift = shortfall + Reheat { seconds: 1 }.lift(job, pass, pass.line.from)
-  needs_luck(job, pass) and shortfall > 0.0 and pass.window.max - pass.window.min <= most_lift / 1e5
+  needs_luck(job, pass)
+    and shortfall > 0.0
+    and pass.window.max - pass.window.min <= most_lift / flame.setting_count
 }
 
 // A neighbour's heat can take a seam in and out of its window within seconds, so this skips only
