@@ -5,8 +5,8 @@ import random
 import ./budget { Budget }
 import ./job { Job }
 import ./obstacle { Obstacle }
-import ./readiness
 import ./schedule { Schedule, has_finished_before, turns }
+import ./stride
 
 spec fn turns_in(order: [Size], seam: Int) -> Int { order.count(each => each == seam) }
 
@@ -91,7 +91,7 @@ fn order_after(schedule: Schedule, from: Size, to: Size) -> List<Size> {
 
 // Whether following an order again is sure to give the same steps.
 fn is_repeatable(job: Job) -> Bool {
-  not job.seams.any(seam => seam.passes.any(pass => readiness.may_need_luck(job, pass)))
+  not job.seams.any(seam => seam.passes.any(pass => stride.is_only_hit_by_luck(job, pass)))
 }
 
 pub fn improve(take first: Schedule, trials: Size, edit budget: Budget) -> Schedule {

@@ -1,9 +1,10 @@
 import ./fixtures { level_line, plan_of, short_pass, steel }
 import ./geometry { Line, Point }
 import ./heat { Plate }
-import ./job { FlameStep, Spacing, Window }
+import ./job { FlameStep, Job, Pass, Spacing, Window }
 import ./plain_planner { extremes }
 import ./sketches { Cell, Drawing, Few, NotchedStep }
+import ./step { Reheat, Step, temperature }
 
 const no_torch = Job { plate: steel(10.0), seams: [], changeover: 0, torch_watts: 0.0 }
 const with_torch = Job { ..no_torch, torch_watts: 3000.0 }
@@ -21,7 +22,7 @@ const earlier = [
 
 fn first_start(job: Job, steps: [Step], pass: Pass, ready: Int, max_delay: Int) -> Readiness {
   var budget = Budget.unlimited()
-  earliest(job, steps, pass, ready, max_delay, edit budget)
+  earliest(Candidate { job, earlier: steps, pass, ready }, max_delay, edit budget)
 }
 
 fn after_one_pass(pass: Pass, max_delay: Int = 50_000) -> Readiness {
@@ -295,7 +296,7 @@ fn expect_safe_skips(job: Job, pass: Pass) {
   var next_start = Int.max_value()
   for delay in reverse 0..horizon + 1 {
     unaided = points.map(point => temperature(job, earlier, point, F64(25 + delay)))
-    look = quick_probe(job, earlier, pass, 25, delay)
+    look = quick_probe(Candidate { job, earlier, pass, ready: 25 }, delay)
     if plain_planner.reheat_for(unaided, lifts[..delay + 1], pass.window, job.flame_step) is none {
       expect look is :skip(skip) and skip.ticks <= next_start - delay
     } else {

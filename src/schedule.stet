@@ -1,6 +1,7 @@
 // A job's steps so far. Only this module can add one, so the rules hold whoever picks the order.
 import ./budget { Budget }
 import ./job { Job }
+import ./look { Candidate }
 import ./obstacle { Obstacle, is_blocked, is_prompt, is_unready }
 import ./readiness
 import ./step { Step, has_settable_flame, is_after, is_in_window }
@@ -85,6 +86,12 @@ pub fn Schedule.ready(self) -> Int {
   if @steps.last() is some(last) { last.end() + @job.changeover } else { 0 }
 }
 
+// This seam's next pass, as one to follow the steps so far.
+pub fn Schedule.candidate(self, seam: Size) -> Candidate {
+  pass = @job.seams[seam].passes[@welded[seam]]
+  Candidate { job: @job, earlier: @steps, pass, ready: @ready() }
+}
+
 // Returns the earliest step for this seam's next pass, if it can start within `max_delay` seconds.
 pub fn Schedule.offer(self, seam: Size, max_delay: Int, edit budget: Budget) -> Offer {
   require seam < @job.seams.size and @passes_left(seam) > 0
@@ -92,11 +99,10 @@ pub fn Schedule.offer(self, seam: Size, max_delay: Int, edit budget: Budget) -> 
   claim if result is :step(step) { step.seam == seam and can_follow(@job, @steps, step) }
   claim if result is :blocked(obstacle) { @is_held_up(seam, max_delay, obstacle) }
 
-  number = @welded[seam]
-  pass = @job.seams[seam].passes[number]
-  ready = @ready()
-  match readiness.earliest(@job, @steps, pass, ready, max_delay, edit budget) {
-    :ready(start) => :step(Step { seam, number, pass, ready, start })
+  candidate = @candidate(seam)
+  Candidate { pass, ready, .. } = candidate
+  match readiness.earliest(candidate, max_delay, edit budget) {
+    :ready(start) => :step(Step { seam, number: @welded[seam], pass, ready, start })
     :blocked(obstacle) => :blocked(obstacle)
   }
 }

@@ -118,14 +118,13 @@ fn soonest_step(schedule: Schedule, seams: [Size], horizon: Int, edit budget: Bu
 fn raced_step(schedule: Schedule, seams: [Size], edit budget: Budget) -> Step? {
   claim if result is some(step) { can_follow(schedule.job, schedule.steps, step) }
 
-  passes = seams.map(seam => schedule.job.seams[seam].passes[schedule.welded[seam]])
+  candidates = seams.map(seam => schedule.candidate(seam))
 
   // A race tries other seconds of a window that's only hit by luck, and so could change the answer
   // for a job with no checked pass.
-  if not passes.any(pass => pass.is_checked()) { return none }
+  if not candidates.any(candidate => candidate.pass.is_checked()) { return none }
 
-  (at, delay) =
-    try readiness.race(schedule.job, schedule.steps, passes, schedule.ready(), edit budget)
+  (at, delay) = try readiness.race(candidates, schedule.job.longest_delay(), edit budget)
   :step(step) = schedule.offer(seams[at], delay, edit budget) else panic("the winner can start")
   step
 }
