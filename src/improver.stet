@@ -4,8 +4,7 @@
 import random
 import ./budget { Budget }
 import ./job { Job }
-import ./obstacle { Obstacle }
-import ./schedule { Schedule, has_finished_before, turns }
+import ./schedule { Schedule, turns }
 import ./stride
 
 spec fn turns_in(order: [Size], seam: Int) -> Int { order.count(each => each == seam) }
@@ -25,44 +24,6 @@ fn follow(take schedule: Schedule, order: [Size], max_idle: Int, edit budget: Bu
       schedule.offer(seam, min(spare, schedule.job.longest_delay()), edit budget) else return none
     spare -= step.delay()
     schedule.add(step)
-  }
-
-  schedule
-}
-
-// Welding the seams as listed leads to a pass that's still held up when the plate has settled.
-pub spec fn listed_order_gets_stuck(job: Job) -> Bool {
-  any schedule: Schedule, seam: Size, obstacle: Obstacle {
-    is_stuck_as_listed(job, schedule, seam, obstacle)
-  }
-}
-
-spec fn is_stuck_as_listed(job: Job, schedule: Schedule, seam: Size, obstacle: Obstacle) -> Bool {
-  identical(schedule.job, job)
-    and schedule.is_as_listed()
-    and has_finished_before(job, schedule.steps, seam)
-    and schedule.is_held_up(seam, job.longest_delay(), obstacle)
-}
-
-// Finishes each seam before it begins the next, as a welder with no plan would.
-pub fn as_listed(job: Job) -> Schedule? {
-  claim if result is some(listed) { listed.completes(job) and listed.is_as_listed() }
-  claim if result is none { listed_order_gets_stuck(job) }
-
-  var schedule = Schedule.new(job), budget = Budget.unlimited()
-  for seam in 0..job.seams.size {
-    while schedule.passes_left(seam) > 0 {
-      invariant identical(schedule.job, job) and schedule.is_as_listed()
-      invariant has_finished_before(job, schedule.steps, seam)
-
-      match schedule.offer(seam, job.longest_delay(), edit budget) {
-        :step(step) => schedule.add(step)
-        :blocked(obstacle) => {
-          prove is_stuck_as_listed(job, schedule, seam, obstacle)
-          return none
-        }
-      }
-    }
   }
 
   schedule

@@ -3,6 +3,7 @@ import ./budget { Budget }
 import ./effort { Effort }
 import ./improver
 import ./job { Job }
+import ./listed_order
 import ./obstacle { Obstacle }
 import ./readiness
 import ./schedule { Schedule, can_follow, turns }
@@ -253,10 +254,10 @@ pub fn plan(job: Job, effort: Effort) -> Plan {
   }
 
   claim if fails Unreachable { seams: named, .. } { is_dead_end(job, named) }
-  claim if fails or result.as_listed is none { improver.listed_order_gets_stuck(job) }
+  claim if fails or result.as_listed is none { listed_order.gets_stuck(job) }
 
   var budget = copy effort.budget
-  as_listed = improver.as_listed(job)
+  as_listed = listed_order.follow(job)
   first = first_schedule(job, as_listed, effort.trials, edit budget)
   Plan { schedule: improver.improve(first, effort.trials, edit budget), as_listed }
 }

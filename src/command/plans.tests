@@ -1,8 +1,8 @@
 // The plans that the command prints for unchecked passes and a torch without notches.
 import server/scenarios
 import ../fixtures { job_of, table_of }
-import ../improver
 import ../job { Job }
+import ../listed_order
 import ../main { expect_plan, run }
 import ../welder
 import ./drawn_tables { DrawnOptions, DrawnRows, drawn_job }
@@ -11,7 +11,7 @@ pub fn expect_welder_can_follow(job: Job, options: Str, table: Str) -> Text {
   outcome = run(options, table)
   expect outcome.exit_code == 0 and outcome.stderr.is_empty()
 
-  listed = improver.as_listed(job) else panic("the listed order reaches every window")
+  listed = listed_order.follow(job) else panic("the listed order reaches every window")
   expect welder.follow_plan(job, outcome.stdout) == listed.steps.last()?.end()
   outcome.stdout
 }
