@@ -1,5 +1,7 @@
+import random
 import ./effort { Effort }
 import ./fixtures { crowded_joint, job_of, plan_of, steel }
+import ./job { Job }
 import ./sequencer
 import ./sketches { Checks, Drawing, with_checks }
 
@@ -10,7 +12,7 @@ fn plainly_improved(first: Schedule, trials: Size) -> Schedule {
     if best.idle_seconds() == 0 { break }
 
     (from, to) = (rng.below(current.steps.size), rng.below(current.steps.size))
-    current = with_turn_moved(current, from, to, edit budget) else continue
+    current = with_turn_moved(current, Move { from, to }, edit budget) else continue
     if current.idle_seconds() < best.idle_seconds() { best = current }
   }
 
@@ -31,6 +33,12 @@ test "an order is still followed again if that may hit a window by luck" {
   job = Job { ..job_of(rows), plate: steel(8.0), changeover: 0, torch_watts: 20_000.0 }
   expect plan_of(job, trials: 0).schedule.steps[2].start.time == 613
   expect plan_of(job, trials: 2000).schedule.steps[2].start.time == 606
+}
+
+test "the search ends once every move has lost, however many trials are left" {
+  job = crowded_joint()
+  expect plan_of(job, trials: 1_000_000_000_000).schedule.steps
+    == plainly_improved(plan_of(job, trials: 0).schedule, 500).steps
 }
 
 test "a budget stops the same search sooner, and changes nothing if it's enough" {
