@@ -5,6 +5,7 @@ import system
 import unicode
 import ./geometry { Line, Point }
 import ./job { Pass, Seam, Spacing, Window }
+import ./table_text
 
 // These ranges are far wider than any real weld needs. They keep the arithmetic finite.
 type Coordinate = F64 where -1e6 <= it <= 1e6, "must be from -1000000 to 1000000"
@@ -59,36 +60,34 @@ fn travel_seconds(line: Line, speed: Speed) -> F64 {
   if whole >= 1.0 and (seconds - whole).abs() <= seconds_tolerance { whole } else { seconds }
 }
 
-fn Row.pass(self, line_number: Int, default_spacing: Spacing) -> Pass {
+// So many equal passes of the seam with this name.
+data Run { seam: Text, count: PassCount, pass: Pass }
+
+fn Row.run(self, line_number: Int, default_spacing: Spacing) -> Run {
   line = Line { from: Point { x: @x1_mm, y: @y1_mm }, to: Point { x: @x2_mm, y: @y2_mm } }
+  if unicode.name_key(@seam).is_empty() { fail TableError.no_name(line_number) }
   if line.length() == 0.0 { fail TableError.no_length(line_number, @seam) }
   if @min_c > @max_c { fail TableError.backward_window(line_number, @seam) }
 
-  Pass {
+  pass = Pass {
     line,
     seconds: travel_seconds(line, @speed_mm_min),
     watts: 1000.0 * @heat_kj_mm * @speed_mm_min / 60.0,
     window: Window { min: @min_c, max: @max_c },
     spacing: @check_mm else default_spacing,
   }
+
+  Run { seam: @seam, count: @passes, pass }
 }
 
-// The reader skips blank lines, even above the header, and still counts them. So this makes one of
-// each row that has only commas and spaces.
-fn with_empty_rows_blanked(text: Str) -> Text {
-  lines = text.trim_prefix("\u{feff}").lines()
-  lines
-    .map(line => if line.split(',').all(cell => cell.is_blank()) { "" } else { "{line}" })
-    .join("\n")
-}
-
-// Moves on to the next row. Two stray quotes, such as ditto marks, would hide the rows between them
-// in one cell. Any other mistake is left for the reader that knows the columns.
-fn refuse_line_break(edit rows: csv.Reader) {
-  has_row = rows.next() catch _ { return }
-  if has_row and rows.row.any(cell => cell.has('\n') or cell.has('\r')) {
-    fail TableError.line_break(rows.line)
+fn seams_of(runs: [Run]) -> List<Seam> {
+  var seams = Map<Text, Seam>()
+  for run in runs {
+    edit seam = seams.get_or_insert(unicode.name_key(run.seam), Seam { name: run.seam, passes: [] })
+    seam.passes.grow_by(run.count, run.pass)
   }
+
+  seams.values()
 }
 
 // The seams are in the order in which they're first named, and the columns as they're headed.
@@ -112,29 +111,19 @@ fn decode_row(reader: csv.Reader, header_line: Int) -> Row {
 
 // `default_spacing` is for the rows that give no check_mm.
 pub fn parse(text: Str, default_spacing: Spacing = 0.0) -> Table {
-  table = with_empty_rows_blanked(text)
-
-  // This sees each row first, since a line break may also be why its cells don't match the header.
-  var lookahead = csv.reader(table, ',')
-  refuse_line_break(edit lookahead)
-  header_line = lookahead.line
-
-  var reader = csv.named_reader(table, ','), seams = Map<Text, Seam>()
-  ignored_columns = unknown_headings(reader.names)
+  screened = table_text.screen(text)
+  var reader = csv.named_reader(screened.text, ',')
+  (header_line, ignored_columns) = (reader.line, unknown_headings(reader.names))
   reader.rename_columns(column_key)
-  loop {
-    refuse_line_break(edit lookahead)
-    if not reader.next() { break }
-    if reader.row.all(cell => cell.is_blank()) { continue }  // Its empty cells are quoted.
-    row = decode_row(reader, header_line)
-    key = unicode.name_key(row.seam)
-    if key.is_empty() { fail TableError.no_name(reader.line) }
 
-    pass = row.pass(reader.line, default_spacing)
-    edit seam = seams.get_or_insert(key, Seam { name: row.seam, passes: [] })
-    seam.passes.grow_by(row.passes, pass)
+  var runs = List<Run>()
+  while reader.next() {
+    runs.push(decode_row(reader, header_line).run(reader.line, default_spacing))
   }
 
-  if seams.is_empty() { fail TableError.no_seams }
-  Table { seams: seams.values(), ignored_columns }
+  // This waits until the rows above have been read, since the earliest mistake is the one to tell.
+  if screened.broken_line is some(line) { fail TableError.line_break(line) }
+  if runs.is_empty() { fail TableError.no_seams }
+
+  Table { seams: seams_of(runs), ignored_columns }
 }

@@ -41,6 +41,16 @@ test "an empty row above the header is ignored" {
   expect parse("\u{feff},,,,,,,,,\r\n{table}") == parse(table)
 }
 
+test "a row of quoted empty cells is only ignored if it has one for each column" {
+  (row, count) = ("a,0,0,100,0,1,100,1,0,250", each(9, 10, 11))
+  expect complaint([List.filled(count, `""`).join(","), row])
+    == if count == 10 {
+      "accepted"
+    } else {
+      "a row has a different number of cells than the header, on line 2"
+    }
+}
+
 table EmptyRow | text: Str {
   bare         | ""
   spaces       | " \t "
