@@ -4,6 +4,10 @@ set -eu
 
 header=seam,x1_mm,y1_mm,x2_mm,y2_mm,passes,speed_mm_min,heat_kj_mm,min_c,max_c
 
+# This is the main example in README.md.
+"$PROGRAM" "$(dirname "$0")/../examples/gusset.csv" --thickness 12 --check-every 10 > plan
+grep -q '^Total  *37:02$' plan
+
 # One seam has only one order, so trials cost it nothing.
 printf '%s\n' $header butt,0,0,500,0,36,260,1.6,150,200 > butt.csv
 for trials in '' '--trials 1000000000000'; do
