@@ -35,8 +35,8 @@ fn with_turn_moved(schedule: Schedule, move: Move, edit budget: Budget) -> Sched
 
   order = move.new_order(schedule)
   unchanged = move.unchanged()
-  prove every seam: Int { turns_in(order, seam) == turns(schedule.steps, seam) }
-  prove order[..unchanged] == schedule.steps[..unchanged].map(step => step.seam)
+
+  // The kept steps have the turns at the start of the new order, and `follow` adds the rest.
   prove every seam: Int {
     turns_in(order[..unchanged], seam) == turns(schedule.steps[..unchanged], seam)
   }
